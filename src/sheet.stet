@@ -1,0 +1,143 @@
+// Reads a table of scores, as a spreadsheet saves it in CSV.
+import csv
+import unicode
+import ./scores { Batch, Score, Tasting }
+
+// What graders and their programs write where there's no score.
+const blank_marks: List<Text> = ["", "-", "?", "na", "n/a"]
+
+pub data Sheet {
+  tasting: Tasting,
+  // The headings of the columns that hold no scores, such as the taster's notes.
+  ignored_columns: List<Text>,
+  separator: csv.Separator,
+}
+
+pub type Problem =
+  | not_csv(csv.ParseError)
+  | no_headings
+  | no_scores
+  | unnamed_quality(column: Int)
+  | repeated_quality(name: Text)
+  | wrong_cell_count(line: Int, found: Int, expected: Int)
+  | unnamed_batch(line: Int)
+  | repeated_batch(line: Int, name: Text)
+  | not_a_score(line: Int, quality: Text, cell: Text)
+
+Problem is Shown {
+  fn text(self) -> LogLine {
+    match self {
+      :not_csv(error) => "{error}"
+      :no_headings => "the first row has to name the qualities, as in Batch,Salt,Acidity"
+      :no_scores => "it has no scores. Each row needs a batch's name and then its scores"
+      :unnamed_quality(column) => "column {column} has scores but no heading"
+      :repeated_quality(name) => "two columns are called {name}"
+      :wrong_cell_count(line, found, expected) =>
+        "line {line}: expected {expected} cells like the first row, but found {found}"
+      :unnamed_batch(line) => "line {line}: the batch has no name"
+      :repeated_batch(line, name) => "line {line}: there's already a batch called {name}"
+      :not_a_score(line, quality, cell) =>
+        "line {line}: {cell} under {quality} has to be blank or a number within 9 billion of 0"
+    }
+  }
+}
+
+type Row { line: Int, cells: List<Text> }
+
+fn is_blank(cell: Str) -> Bool { blank_marks.has(cell.lower_ascii()) }
+
+// Spreadsheets separate cells by semicolons in the countries that write 7,5 for 7.5.
+fn with_decimal_point(cell: Str, separator: csv.Separator) -> Text {
+  if separator == ';' { cell.replace(",", ".") } else { cell }
+}
+
+fn is_number(cell: Str, separator: csv.Separator) -> Bool {
+  with_decimal_point(cell, separator).to_float() is not none
+}
+
+fn parse_score(cell: Str, separator: csv.Separator) -> Score? {
+  number = with_decimal_point(cell, separator)
+  if Score.read(number) is some(exact) { return exact }
+  Score.from_float(try number.to_float(), :half_even)  // It has an exponent, or too many places.
+}
+
+// Returns the rows that aren't empty, with their cells trimmed. They all have the same length.
+fn read_rows(text: Str, separator: csv.Separator) -> List<Row> {
+  leniency = csv.Leniency { allow_lone_cr: true, trim_around_quotes: true }
+  repaired = csv.repair(text, separator, leniency)
+  var reader = csv.reader(repaired, separator), rows = List<Row>()
+  while (reader.next() catch error { fail Problem.not_csv(error) }) {
+    cells: List<Text> = reader.row.map(cell => copy unicode.trim(cell))
+    if cells.all(cell => cell.is_empty()) { continue }
+
+    // A short row isn't padded with blanks, since there's no telling which score is missing.
+    if rows.first() is some(first) and first.cells.size != cells.size {
+      fail Problem.wrong_cell_count(reader.line, cells.size, first.cells.size)
+    }
+
+    rows.push(Row { line: reader.line, cells })
+  }
+
+  rows
+}
+
+fn check_headings(headings: [Text], score_columns: [Int], separator: csv.Separator) {
+  if score_columns.is_empty() { fail Problem.no_scores }
+
+  // A table with no headings would otherwise lose its first batch.
+  titles = score_columns.map(column => headings[column])
+  if titles.all(title => is_number(title, separator) or is_blank(title)) {
+    fail Problem.no_headings
+  }
+
+  var seen = Set<Text>()
+  for column in score_columns {
+    name = headings[column]
+    if name.is_empty() { fail Problem.unnamed_quality(column + 1) }
+    if not seen.add(unicode.name_key(name)) { fail Problem.repeated_quality(name) }
+  }
+}
+
+fn check_batch_names(rows: [Row]) {
+  var seen = Set<Text>()
+  for row in rows {
+    name = row.cells[0]
+    if name.is_empty() { fail Problem.unnamed_batch(row.line) }
+    if not seen.add(unicode.name_key(name)) { fail Problem.repeated_batch(row.line, name) }
+  }
+}
+
+fn read_score(row: Row, column: Int, quality: Str, separator: csv.Separator) -> Score? {
+  cell = row.cells[column]
+  if is_blank(cell) { return none }
+  score = parse_score(cell, separator) else fail Problem.not_a_score(row.line, quality, cell)
+  score
+}
+
+// The first row names the qualities, and the first column names the batches.
+pub fn parse(text: Str) -> Sheet {
+  separator = csv.guess_separator(text)
+  all_rows = read_rows(text, separator)
+  header = all_rows.first() else fail Problem.no_scores
+  headings = header.cells
+  rows = all_rows[1..]
+
+  var score_columns = List<Int>(), ignored_columns = List<Text>()
+  for column in 1..headings.size {
+    if rows.any(row => is_number(row.cells[column], separator)) {
+      score_columns.push(column)
+    } else if not headings[column].is_empty() {
+      ignored_columns.push(headings[column])
+    }
+  }
+
+  check_headings(headings, score_columns, separator)
+  check_batch_names(rows)
+  batches = rows.map(row => Batch {
+    name: row.cells[0],
+    scores: score_columns.map(column => read_score(row, column, headings[column], separator)),
+  })
+
+  qualities = score_columns.map(column => headings[column])
+  Sheet { tasting: Tasting.new(qualities, batches), ignored_columns, separator }
+}

@@ -1,0 +1,53 @@
+fn scores_of(text: Str, name: Str) -> List<Score?> {
+  sheet = parse(text)
+  batch = sheet.tasting.batches.first_where(batch => batch.name == name) else panic("no {name}")
+  batch.scores
+}
+
+test "a blank stays blank, and a zero stays zero" {
+  blank = each("", "  ", "-", "?", "NA", "n/a")
+  text = "Batch,Salt,Acid\nA,{blank},0\nB,2.5,-1\n"
+  expect scores_of(text, "A") == [none, 0]
+  expect scores_of(text, "B") == [2.5, -1]
+}
+
+test "it reads what spreadsheets save" {
+  text = each(
+    "\u{feff}Batch,Salt\r\nA,7.5\r\n,\r\n",
+    "Batch;Salt\nA;7,5\n",
+    "Batch\tSalt\nA\t7.5",
+    "Batch,Salt\rA,7.5\r",
+    ", Salt ,\n\n \"A\" , 75e-1,\n",
+    "Batch,Salt\nA,7.50000000000001\n",
+  )
+  expect parse(text).tasting.qualities == ["Salt"]
+  expect scores_of(text, "A") == [7.5]
+}
+
+test "columns and batches with no scores are set aside by name" {
+  sheet = parse("Batch,Notes,Salt,Rind\nA,nutty,1,\nB,not tasted,,\n")
+  expect sheet.tasting.qualities == ["Salt"] and sheet.ignored_columns == ["Notes", "Rind"]
+  expect sheet.tasting.batches.size == 1 and sheet.tasting.unscored == ["B"]
+}
+
+expect parse("") fails Problem.no_scores
+expect parse("Batch,Salt\n") fails Problem.no_scores
+expect parse("Batch,Salt\nA,\n") fails Problem.no_scores
+expect parse("A,1,\nB,2,3\n") fails Problem.no_headings
+expect parse("Batch,Salt,\nA,1,2\n") fails Problem.unnamed_quality(3)
+expect parse("Batch,Salt,salt\nA,1,2\n") fails Problem.repeated_quality("salt")
+expect parse("Batch,Salt,Acid\nA,1\n") fails Problem.wrong_cell_count(2, 2, 3)
+expect parse("Batch,Salt\n,1\n") fails Problem.unnamed_batch(2)
+expect parse("Batch,Salt\nA,1\n\na,2\n") fails Problem.repeated_batch(4, "a")
+expect parse("Batch,Salt\nA,1\nB,1O\n") fails Problem.not_a_score(3, "Salt", "1O")
+expect parse("Batch,Salt\nA,1\nB,NaN\n") fails Problem.not_a_score(3, "Salt", "NaN")
+expect parse("Batch,Salt\nA,1e10\n") fails Problem.not_a_score(2, "Salt", "1e10")
+expect parse("Batch,Salt\nA,1\nB,\"1,200\"\n") fails Problem.not_a_score(3, "Salt", "1,200")
+expect parse("Batch,Salt\n\"A,1\n") fails Problem.not_csv(_)
+
+test "a damaged table is read or refused, and never panics" (position: u8, inserted: Text) {
+  var text = "Batch,Salt,Acid\nA,1,\n\"B, vat 2\",2.5,3\n"
+  text.insert(Int(position) % text.size, inserted)
+  sheet = parse(text) catch _ { return }
+  expect sheet.tasting.batches.all(batch => batch.scores.size == sheet.tasting.qualities.size)
+}

@@ -1,0 +1,13 @@
+// What the screen shows, and what each key does.
+import extra/term_ui as ui
+import ./app { App }
+
+// This runs again after every key, so it changes the state only inside a handler.
+pub fn show(edit app: App) {
+  ui.panel(app.title, height: :fill, () => {
+    for batch in app.sheet.tasting.batches { ui.label(batch.name) }
+  })
+
+  if ui.is_pressed(:char('q'), help: "quit") { ui.quit() }
+  ui.key_help()
+}
