@@ -8,18 +8,62 @@ pub data Batch { name: Text, scores: List<Score?> }
 
 pub fn Batch.is_scored(self) -> Bool { @scores.any(score => score is not none) }
 
-pub data Tasting {
-  qualities: List<Text>,
-  // The batches that have at least one score.
-  batches: List<Batch>,
-  // The names of the batches that have none.
-  unscored: List<Text>,
+// Blanks sort first.
+fn score_sorts_before(a: Score?, b: Score?) -> Bool {
+  second = b else return false
+  first = a else return true
+  first < second
 }
 
-pub fn Tasting.new(take qualities: List<Text>, rows: [Batch]) -> Tasting {
-  Tasting {
-    qualities,
-    batches: rows.filter(row => row.is_scored()),
-    unscored: rows.filter(row => not row.is_scored()).map(row => row.name),
+// A name decides only between batches that scored exactly alike, so that renumbering the batches
+// doesn't regroup them either.
+fn sorts_before(a: Batch, b: Batch) -> Bool {
+  if a.scores.size != b.scores.size { return a.scores.size < b.scores.size }
+  for quality, score in a.scores {
+    if score != b.scores[quality] { return score_sorts_before(score, b.scores[quality]) }
   }
+
+  a.name < b.name
+}
+
+fn in_standard_order(rows: [Batch]) -> List<Batch> {
+  var ordered = copy rows
+  ordered.sort_with((a, b) => sorts_before(a, b))
+  ordered
+}
+
+// A Tasting keeps no trace of the order that its rows came in, so nothing that's worked out from it
+// can depend on that.
+pub type Tasting {
+  pub readonly qualities: List<Text>,
+  // The batches that have at least one score.
+  pub readonly batches: List<Batch>,
+  // The names of the batches that have none.
+  pub readonly unscored: List<Text>,
+}
+
+pub fn Tasting.new(qualities: [Text], rows: [Batch]) -> Tasting {
+  claim every row in rows { result.batches.has(row) == row.is_scored() }
+
+  in_order = in_standard_order(rows)
+  Tasting {
+    qualities: copy qualities,
+    batches: in_order.filter(row => row.is_scored()),
+    unscored: in_order.filter(row => not row.is_scored()).map(row => row.name),
+  }
+}
+
+pub proof fn row_order_is_forgotten(qualities: [Text], rows: [Batch], shuffled: [Batch]) {
+  require is_permutation(rows, shuffled)
+
+  claim Tasting.new(qualities, rows) == Tasting.new(qualities, shuffled)
+
+  prove is_strict_weak_order(rows, (a, b) => sorts_before(a, b))
+  prove is_strict_weak_order(shuffled, (a, b) => sorts_before(a, b))
+
+  permutation_sorted(
+    in_standard_order(rows),
+    in_standard_order(shuffled),
+    (a, b) => sorts_before(a, b),
+  )
 }

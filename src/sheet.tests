@@ -51,3 +51,8 @@ test "a damaged table is read or refused, and never panics" (position: u8, inser
   sheet = parse(text) catch _ { return }
   expect sheet.tasting.batches.all(batch => batch.scores.size == sheet.tasting.qualities.size)
 }
+
+test "the order of the rows is forgotten" {
+  expect parse("Batch,Salt,Acid\nC,1,\nE,,\nA,2,2\nB,1,\nD,,\n")
+    == parse("Batch,Salt,Acid\nD,,\nB,1,\nA,2,2\nE,,\nC,1,\n")
+}
