@@ -1,0 +1,111 @@
+// A tree of batches, and the groups that hang below a line across it.
+//
+// The batches are the leaves, in a row. Every branch is a run of neighboring leaves, so the whole
+// tree is given by the height at which each leaf is first joined to the next.
+import ./likeness { full_range }
+
+// The height of a join between branches that have no scored quality in common. It's above the rest.
+pub const incomparable = full_range + 1
+
+// How much two branches differ, in steps of `full_range`.
+pub type Height = Int where 0 <= it <= incomparable
+
+// The leaves from `start` up to but not including `end`.
+pub data Branch { start: Size, end: Size }
+
+pub fn Branch.has(self, leaf: Int) -> Bool { @start <= leaf < @end }
+
+pub fn Branch.size(self) -> Int { @end - @start }
+
+pub type Tree {
+  // The batch at each leaf, from left to right, as its index in the tasting.
+  pub readonly batches: List<Size>,
+  // The heights that have a join, from the lowest up. A *level* is an index in this list. Joins
+  // that tie share a level, since no line could pass between them.
+  pub readonly heights: List<Height>,
+  // The level at which each leaf is joined to the one on its right.
+  pub readonly joins: List<Size>,
+}
+  claim @batches.size == @joins.size + 1
+
+pub fn Tree.new(take batches: List<Size>, join_heights: [Height]) -> Tree {
+  require batches.size == join_heights.size + 1
+
+  var heights = join_heights.sorted()
+  heights.dedup()
+  joins: List<Size> = join_heights.map(height => heights.partition_point(other => other < height))
+  Tree { batches, heights, joins }
+}
+
+// A *cut* says where the line is, as the number of levels below it.
+pub fn Tree.highest_cut(self) -> Size { @heights.size }
+
+// Two leaves hang from one branch below the line if every join between them is below it.
+spec fn Tree.hang_together(self, left: Int, right: Int, cut: Int) -> Bool {
+  every at, level in @joins {
+    if left <= at < right { level < cut }
+  }
+}
+
+// Returns the branches that hang below the line, from left to right.
+pub fn Tree.groups(self, cut: Size) -> List<Branch> {
+  // No group is empty, and each leaf is in exactly one.
+  claim result.size > 0 and result[0].start == 0 and result[result.size - 1].end == @batches.size
+  claim every group in result { group.start < group.end <= @batches.size }
+  claim every i in 1..result.size { result[i - 1].end == result[i].start }
+
+  // A leaf's group has the leaves that hang together with it, and no others.
+  claim every group in result {
+    every leaf in group.start..group.end {
+      every other in 0..@batches.size {
+        group.has(other) == @hang_together(min(leaf, other), max(leaf, other), cut)
+      }
+    }
+  }
+
+  var groups = List<Branch>(), start: Size = 0
+  for leaf, level in @joins {
+    invariant start <= leaf and @hang_together(start, leaf, cut)
+    invariant start == 0 or @joins[start - 1] >= cut
+    invariant if groups.is_empty() {
+      start == 0
+    } else {
+      groups[0].start == 0 and groups[groups.size - 1].end == start
+    }
+
+    invariant every i in 1..groups.size { groups[i - 1].end == groups[i].start }
+    invariant every group in groups { @is_whole_branch(group, cut) }
+
+    if level >= cut {
+      groups.push(Branch { start, end: leaf + 1 })
+      start = leaf + 1
+    }
+  }
+
+  groups.push(Branch { start, end: @batches.size })
+  prove every group in groups { @is_whole_branch(group, cut) }
+  groups
+}
+
+spec fn Tree.is_whole_branch(self, branch: Branch, cut: Int) -> Bool {
+  branch.start < branch.end <= @joins.size + 1
+    and @hang_together(branch.start, branch.end - 1, cut)
+    and (branch.start == 0 or @joins[branch.start - 1] >= cut)
+    and (branch.end == @joins.size + 1 or @joins[branch.end - 1] >= cut)
+}
+
+// Returns the batches that hang from a branch, from left to right.
+pub fn Tree.batches_in(self, branch: Branch) -> [Size] { @batches[branch.start..branch.end] }
+
+// Returns the cut in the widest gap between two levels, where the groups are most distinct.
+pub fn Tree.clearest_cut(self) -> Size {
+  var best = min(1, @heights.size), widest = 0
+  for cut in 1..@heights.size {
+    gap = @heights[cut] - @heights[cut - 1]
+
+    // The height of an incomparable join isn't a measurement, so nor is the gap below it.
+    if gap > widest and @heights[cut] != incomparable { (best, widest) = (cut, gap) }
+  }
+
+  best
+}

@@ -1,0 +1,28 @@
+fn with_joins(heights: [Height]) -> Tree {
+  Tree.new(List.filled_by(heights.size + 1, i => i), heights)
+}
+
+fn group_sizes(tree: Tree, cut: Size) -> List<Int> { tree.groups(cut).map(group => group.size()) }
+
+test "each step up joins the branches at one level, and ties join together" {
+  tree = with_joins([10, 70, 10, 25])
+  expect tree.highest_cut() == 3
+  expect group_sizes(tree, 0) == [1, 1, 1, 1, 1]
+  expect group_sizes(tree, 1) == [2, 2, 1]
+  expect group_sizes(tree, 2) == [2, 3]
+  expect group_sizes(tree, 3) == [5]
+}
+
+test "a single batch is a single group" {
+  tree = with_joins([])
+  expect tree.highest_cut() == 0 and tree.clearest_cut() == 0 and group_sizes(tree, 0) == [1]
+}
+
+test "a join's level has its height" (heights: List<Height>) {
+  tree = with_joins(heights)
+  expect tree.joins.map(level => tree.heights[level]) == heights
+  expect tree.heights == Set.of(heights).keys().sorted()
+}
+
+expect with_joins([10, 70, 10, 25]).clearest_cut() == 2
+expect with_joins([10, 50, 55, incomparable]).clearest_cut() == 1
