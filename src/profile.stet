@@ -1,0 +1,75 @@
+// Works out which qualities set a group apart from the rest of the batches.
+import ./likeness { Positions, full_range }
+import ./scores { Tasting }
+
+// A smaller difference than this share of a quality's range isn't worth pointing out.
+const notable_distance = full_range * 15 / 100
+
+pub table Standing | mark: Str | word: Str    | is_distinct: Bool {
+  higher           | "▲"       | "higher"     | true
+  lower            | "▼"       | "lower"      | true
+  // The other batches are well to both sides of the group, which their average would hide.
+  between          | "◆"       | "in-between" | true
+  alike            | " "       | "similar"    | false
+  // The group or the rest has only blanks.
+  unknown          | " "       | "unknown"    | false
+}
+
+// How a group compares with the rest in one quality. The averages are on its own scale.
+pub data Contrast {
+  quality: Text,
+  standing: Standing,
+  // How far the group stands from the rest, in steps of `full_range`.
+  distance: Int,
+  group_average: F64?,
+  rest_average: F64?,
+}
+
+fn standing_of(group: [Int], rest: [Int]) -> (Standing, Int) {
+  if group.is_empty() or rest.is_empty() { return (:unknown, 0) }
+
+  lead = group.sum() / group.size - rest.sum() / rest.size
+  if lead >= notable_distance { return (:higher, lead) }
+  if -lead >= notable_distance { return (:lower, -lead) }
+
+  lowest = group.min() else panic("the group has a score")
+  highest = group.max() else panic("the group has a score")
+  clearance = rest.map(other => max(lowest - other, other - highest)).min()
+    else panic("the rest have a score")
+  if clearance >= notable_distance { (:between, clearance) } else { (:alike, lead.abs()) }
+}
+
+fn average_score(tasting: Tasting, batches: [Size], quality: Size) -> F64? {
+  given = batches.filter_map(batch => tasting.batches[batch].scores[quality])
+  if given.is_empty() { return none }
+  given.sum(score => F64(score.units)) / 1e9 / F64(given.size)
+}
+
+fn given_positions(positions: [Positions], batches: [Size], quality: Size) -> List<Int> {
+  batches.filter_map(batch => positions[batch][quality].map(position => Int(position)))
+}
+
+// Returns a contrast for each quality, with those that most set the group apart first.
+pub fn contrasts(
+  tasting: Tasting,
+  positions: [Positions],
+  group: [Size],
+  rest: [Size],
+) -> List<Contrast> {
+  var all = List.filled_by(tasting.qualities.size, quality => {
+    (standing, distance) = standing_of(
+      given_positions(positions, group, quality),
+      given_positions(positions, rest, quality),
+    )
+    Contrast {
+      quality: tasting.qualities[quality],
+      standing,
+      distance,
+      group_average: average_score(tasting, group, quality),
+      rest_average: average_score(tasting, rest, quality),
+    }
+  })
+
+  all.sort_by(contrast => -contrast.distance)
+  all
+}
