@@ -1,6 +1,60 @@
-// What the grader is looking at. This module knows nothing about the screen or files.
+// What the grader is looking at: a tasting, its tree, the line and the batch under the cursor. This
+// module knows nothing about the screen or files.
+import ./cluster
+import ./likeness { Positions }
+import ./profile { Contrast }
+import ./scores { Batch }
 import ./sheet { Sheet }
+import ./tree { Branch, Tree }
 
-pub type App { pub readonly title: Text, pub readonly sheet: Sheet }
+// The state is copied for every key, so the parts that never change are Frozen.
+pub type App {
+  pub readonly title: Text,
+  pub readonly sheet: Frozen<Sheet>,
+  positions: Frozen<List<Positions>>,
+  pub readonly tree: Frozen<Tree>,
+  pub readonly cut: Size,
+  // The cursor is on a leaf and not a group, so that it stays put while groups join and separate.
+  pub readonly cursor: Size,
+}
+  claim @cut <= @tree.heights.size and @cursor < @tree.batches.size
 
-pub fn App.new(title: Str, take sheet: Sheet) -> App { App { title, sheet } }
+pub fn App.new(title: Str, take sheet: Sheet) -> App {
+  tree = cluster.build_tree(sheet.tasting)
+  App {
+    title,
+    positions: Frozen.of(likeness.positions(sheet.tasting)),
+    sheet: Frozen.of(sheet),
+    cut: tree.clearest_cut(),
+    tree: Frozen.of(tree),
+    cursor: 0,
+  }
+}
+
+// The tree, the list and the saved file all take their groups from here.
+pub fn App.groups(self) -> List<Branch> { @tree.groups(@cut) }
+
+// Returns the index of the group that the cursor is in.
+pub fn App.selected(self) -> Size {
+  @groups().find_where(group => group.has(@cursor)) else panic("every leaf is in a group")
+}
+
+pub fn App.batch_at(self, leaf: Size) -> read Batch { @sheet.tasting.batches[@tree.batches[leaf]] }
+
+pub fn App.contrasts(self, group: Branch) -> List<Contrast> {
+  rest = @tree.batches[..group.start] + @tree.batches[group.end..]
+  profile.contrasts(@sheet.tasting, @positions.value, @tree.batches_in(group), rest)
+}
+
+// Raises the line by some levels, or lowers it if that's negative. Each move stops at the end.
+pub fn App.move_line(edit self, levels: i8) { @cut = (@cut + levels).clamp(0, @tree.highest_cut()) }
+
+pub fn App.move_by_batches(edit self, steps: Int) {
+  @cursor = (@cursor + steps).clamp(0, @tree.batches.size - 1)
+}
+
+pub fn App.move_by_groups(edit self, steps: i8) {
+  groups = @groups()
+  target = (@selected() + steps).clamp(0, groups.size - 1)
+  if target != @selected() { @cursor = groups[target].start }
+}

@@ -28,7 +28,7 @@ fn position_between(score: Score, lowest: Score, highest: Score) -> Position {
 }
 
 // A column is one quality's scores, with an entry for each batch.
-fn extremes(column: [Score?]) -> (Score, Score)? {
+pub fn extremes(column: [Score?]) -> (Score, Score)? {
   claim (result is none) == column.all(entry => entry is none)
   claim if result is some((lowest, highest)) {
     column.has(lowest) and column.has(highest) and every entry in column {

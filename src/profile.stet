@@ -23,6 +23,8 @@ pub data Contrast {
   distance: Int,
   group_average: F64?,
   rest_average: F64?,
+  // The decimal places that the averages need.
+  places: Int,
 }
 
 fn standing_of(group: [Int], rest: [Int]) -> (Standing, Int) {
@@ -43,6 +45,16 @@ fn average_score(tasting: Tasting, batches: [Size], quality: Size) -> F64? {
   given = batches.filter_map(batch => tasting.batches[batch].scores[quality])
   if given.is_empty() { return none }
   given.sum(score => F64(score.units)) / 1e9 / F64(given.size)
+}
+
+// Returns enough places to tell a twentieth of the quality's range, or to show its only score.
+fn places_for(tasting: Tasting, quality: Size) -> Int {
+  (lowest, highest) = likeness.extremes(tasting.batches.map(batch => batch.scores[quality]))
+    else panic("every quality has a score")
+  range = if lowest == highest { F64(lowest.units) } else { F64(highest.units) - F64(lowest.units) }
+  var places = 0
+  while range != 0.0 and range.abs() * F64(10).powi(places) < 20e9 { places += 1 }
+  places
 }
 
 fn given_positions(positions: [Positions], batches: [Size], quality: Size) -> List<Int> {
@@ -67,6 +79,7 @@ pub fn contrasts(
       distance,
       group_average: average_score(tasting, group, quality),
       rest_average: average_score(tasting, rest, quality),
+      places: places_for(tasting, quality),
     }
   })
 

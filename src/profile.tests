@@ -36,3 +36,8 @@ test "a group in the middle stands out, though the rest average the same" {
 test "a group of every batch has nothing to be compared with" {
   expect standings("Batch,Salt\nA,1\nB,5\n", ["A", "B"]) == [("Salt", :unknown)]
 }
+
+test "averages get the places that their scale needs" {
+  all = contrasts_of("Batch,Salt,pH,Grams,Holes\nA,1,5.1,200,0\nB,9,5.3,900,0\n", ["A"])
+  expect all.map(contrast => contrast.places) == [1, 2, 0, 0]
+}

@@ -99,6 +99,8 @@ pub fn Tree.batches_in(self, branch: Branch) -> [Size] { @batches[branch.start..
 
 // Returns the cut in the widest gap between two levels, where the groups are most distinct.
 pub fn Tree.clearest_cut(self) -> Size {
+  claim result <= @heights.size
+
   var best = min(1, @heights.size), widest = 0
   for cut in 1..@heights.size {
     gap = @heights[cut] - @heights[cut - 1]

@@ -1,13 +1,93 @@
 // What the screen shows, and what each key does.
 import extra/term_ui as ui
+import extra/tui { Key, Run, Style }
 import ./app { App }
+import ./palette
+import ./panels { batch_count }
+
+const panel_width = 34
+const long_step = 10
+
+const key_help: List<(Text, Text)> = [
+  ("↑↓", "line"),
+  ("←→", "group"),
+  ("n/p", "batch"),
+  ("PgUp/PgDn N/P", "by {long_step}"),
+  ("q", "quit"),
+]
 
 // This runs again after every key, so it changes the state only inside a handler.
 pub fn show(edit app: App) {
-  ui.panel(app.title, height: :fill, () => {
-    for batch in app.sheet.tasting.batches { ui.label(batch.name) }
+  handle_keys(edit app)
+  colors = palette.group_colors(app.tree.value, app.groups())
+  heading(app)
+  ui.row(height: :fill, () => {
+    ui.spacer()
+    ui.column(width: :fixed(panel_width), () => {
+      panels.group_list(app, colors)
+      panels.group_details(app, colors[app.selected()])
+    })
   })
 
-  if ui.is_pressed(:char('q'), help: "quit") { ui.quit() }
-  ui.key_help()
+  batch_line(app)
+  left_out_line(app)
+  help_line()
+}
+
+fn is_either_pressed(key: Key, letter: Char) -> Bool {
+  ui.is_pressed(key) or ui.is_pressed(:char(letter))
+}
+
+fn handle_keys(edit app: App) {
+  if is_either_pressed(:up, 'k') { app.move_line(1) }
+  if is_either_pressed(:down, 'j') { app.move_line(-1) }
+  if is_either_pressed(:page_up, 'K') { app.move_line(long_step) }
+  if is_either_pressed(:page_down, 'J') { app.move_line(-long_step) }
+  if is_either_pressed(:left, 'h') { app.move_by_groups(-1) }
+  if is_either_pressed(:right, 'l') { app.move_by_groups(1) }
+  if ui.is_pressed(:char('p')) { app.move_by_batches(-1) }
+  if ui.is_pressed(:char('n')) { app.move_by_batches(1) }
+  if ui.is_pressed(:char('P')) { app.move_by_batches(-long_step) }
+  if ui.is_pressed(:char('N')) { app.move_by_batches(long_step) }
+  if ui.is_pressed(:home) { app.move_by_batches(-app.tree.batches.size) }
+  if ui.is_pressed(:end) { app.move_by_batches(app.tree.batches.size) }
+  if ui.is_pressed(:char('q')) { ui.quit() }
+}
+
+fn heading(app: App) {
+  groups = app.groups().size.with_noun("group", "groups")
+  summary = " {batch_count(app.tree.batches.size)} in {groups} "
+  ui.row(gap: 1, () => {
+    ui.label(summary, style: Style { bold: true, reverse: true })
+    ui.label(app.title, width: :fill)
+  })
+}
+
+// Shows the scores of the batch under the cursor.
+fn batch_line(app: App) {
+  batch = app.batch_at(app.cursor)
+  var runs: List<Run> = [Run { text: batch.name, style: Style { bold: true } }]
+  for quality, name in app.sheet.tasting.qualities {
+    runs.push(Run { text: "  {name} ", style: Style { dim: true } })
+    score = batch.scores[quality].map(given => given.text().without_trailing_zeros())
+    runs.push(Run { text: score else "blank" })
+  }
+
+  ui.styled_text(runs, wraps: false)
+}
+
+fn left_out_line(app: App) {
+  columns = app.sheet.ignored_columns.map(name => "column {name}")
+  left_out = app.sheet.tasting.unscored.map(name => "batch {name}") + columns
+  if left_out.is_empty() { return }
+  message = "{left_out.size} left out for having no scores: {left_out.join(", ")}"
+  ui.label(message, style: Style { color: :yellow })
+}
+
+fn help_line() {
+  runs = key_help.flat_map(((keys, action)) => [
+    Run { text: keys, style: Style { bold: true } },
+    Run { text: " {action}   ", style: Style { dim: true } },
+  ])
+  ui.styled_text(runs, wraps: false)
 }

@@ -29,7 +29,9 @@ fn main() {
   :started(child) = exec.start(program, options) else panic("it didn't start")
   terminal = Exec.stream(child, :input) else panic("it has no terminal")
   var screen = tui.Pane.new(80, 24, 0)
-  wait_for(terminal, edit screen, "V01")
+  wait_for(terminal, edit screen, "in 5 groups")
+  terminal.add("k".bytes)
+  wait_for(terminal, edit screen, "in 4 groups")
   terminal.add("q".bytes)
 
   // Read to the end, since it can't end while the terminal's buffer is full.

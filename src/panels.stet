@@ -1,0 +1,99 @@
+// The list of groups, and the details of the one that the cursor is in.
+import unicode
+import extra/term_ui as ui
+import extra/tui { Color, Frame, Style }
+import ./app { App }
+import ./profile { Contrast }
+import ./tree { Branch }
+
+const muted = Style { dim: true }
+
+// Returns the first item to show, so that `wanted` is as near the middle as the ends allow.
+pub fn first_shown(count: Int, wanted: Int, room: Int) -> Int {
+  (wanted - room / 2).clamp(0, max(count - room, 0))
+}
+
+pub fn batch_count(count: Int) -> Text { count.with_noun("batch", "batches") }
+
+pub fn group_list(app: App, colors: [Color]) {
+  groups = app.groups()
+  selected = app.selected()
+  ui.panel("Group {selected + 1} of {groups.size}", height: :percent(33), () => {
+    ui.canvas((edit frame) => {
+      first = first_shown(groups.size, selected, frame.rows)
+      for index in first..min(first + frame.rows, groups.size) {
+        style = Style { color: colors[index], reverse: index == selected }
+        line = group_line(app, groups[index], "{index + 1}".pad_start("{groups.size}".size))
+        frame.put(0, index - first, unicode.fit(line, frame.columns), style)
+      }
+    })
+  })
+}
+
+fn group_line(app: App, group: Branch, number: Str) -> Text {
+  distinct = app.contrasts(group).filter(contrast => contrast.standing.is_distinct)
+  marks = distinct.map(contrast => "{contrast.standing.mark}{contrast.quality}").join(" ")
+  "{number} {"({group.size()})".pad_end(4)} {marks}"
+}
+
+pub fn group_details(app: App, color: Color) {
+  group = app.groups()[app.selected()]
+  contrasts = app.contrasts(group)
+  ui.panel(batch_count(group.size()), height: :fill, border_style: Style { color }, () => {
+    ui.with_size((columns, rows) => {
+      // The batches get the rows that the qualities leave, and at least a third.
+      name_rows = max(rows - contrasts.size - 2, rows / 3)
+      batch_names(app, group, color, columns, max(name_rows, 1))
+      ui.label("")
+      contrast_table(contrasts, columns)
+    })
+  })
+}
+
+// Lists the names in columns. If there are too many, it shows the rows around the cursor.
+fn batch_names(app: App, group: Branch, color: Color, columns: Size, max_rows: Size) {
+  names = List.filled_by(group.size(), i => app.batch_at(group.start + i).name)
+  longest = names.map(name => tui.display_width(name)).max() else panic("no group is empty")
+  per_row = max((columns + 2) / (longest + 2), 1)
+  all_rows = names.size.ceil_div(per_row)
+  is_cut_short = all_rows > max_rows
+  name_rows = if is_cut_short { max(max_rows - 1, 1) } else { all_rows }
+  first = first_shown(all_rows, (app.cursor - group.start) / per_row, name_rows) * per_row
+  end = min(first + name_rows * per_row, names.size)
+
+  ui.canvas(height: :fixed(name_rows), (edit frame) => {
+    for i in first..end {
+      style = Style { color, reverse: group.start + i == app.cursor }
+      name = tui.truncate(names[i], columns)
+      frame.put(i % per_row * (longest + 2), (i - first) / per_row, name, style)
+    }
+  })
+
+  if is_cut_short {
+    ui.label("{first + 1}-{end} of {names.size}, n/p for more", style: muted)
+  }
+}
+
+fn average_text(average: F64?, places: Int) -> Text {
+  if average is some(value) { value.round_to(places).to_fixed(places) } else { "-" }
+}
+
+fn contrast_table(contrasts: [Contrast], columns: Size) {
+  is_distinct = contrasts.any(contrast => contrast.standing.is_distinct)
+  heading = if is_distinct { "Sets it apart" } else { "Nothing stands out" }
+  ui.label(table_row(heading, "group", "rest", columns), style: Style { underline: true })
+  for contrast in contrasts {
+    line = table_row(
+      "{contrast.standing.mark} {contrast.quality}",
+      average_text(contrast.group_average, contrast.places),
+      average_text(contrast.rest_average, contrast.places),
+      columns,
+    )
+    ui.label(line, style: Style { dim: not contrast.standing.is_distinct })
+  }
+}
+
+fn table_row(name: Str, group: Str, rest: Str, columns: Size) -> Text {
+  numbers = " {group.pad_start(5)} {rest.pad_start(5)}"
+  unicode.fit(name, max(columns - numbers.size, 0)) + numbers
+}
