@@ -3,15 +3,11 @@ import unicode
 import extra/term_ui as ui
 import extra/tui { Color, Frame, Style }
 import ./app { App }
+import ./layout { first_shown }
 import ./profile { Contrast }
 import ./tree { Branch }
 
 const muted = Style { dim: true }
-
-// Returns the first item to show, so that `wanted` is as near the middle as the ends allow.
-pub fn first_shown(count: Int, wanted: Int, room: Int) -> Int {
-  (wanted - room / 2).clamp(0, max(count - room, 0))
-}
 
 pub fn batch_count(count: Int) -> Text { count.with_noun("batch", "batches") }
 
