@@ -2,8 +2,10 @@
 import extra/term_ui as ui
 import extra/tui { Key, Run, Style }
 import ./app { App }
+import ./drawing
 import ./palette
 import ./panels { batch_count }
+import ./tree
 
 const panel_width = 34
 const long_step = 10
@@ -21,13 +23,13 @@ pub fn show(edit app: App) {
   handle_keys(edit app)
   colors = palette.group_colors(app.tree.value, app.groups())
   heading(app)
-  ui.row(height: :fill, () => {
-    ui.spacer()
-    ui.column(width: :fixed(panel_width), () => {
+  ui.with_size((columns, _) => ui.row(height: :fill, () => {
+    ui.canvas((edit frame) => drawing.draw(edit frame, app, colors))
+    ui.column(width: :fixed(min(panel_width, columns / 2)), () => {
       panels.group_list(app, colors)
       panels.group_details(app, colors[app.selected()])
     })
-  })
+  }))
 
   batch_line(app)
   left_out_line(app)
@@ -60,7 +62,16 @@ fn heading(app: App) {
   ui.row(gap: 1, () => {
     ui.label(summary, style: Style { bold: true, reverse: true })
     ui.label(app.title, width: :fill)
+    ui.label(cut_text(app), style: Style { dim: true })
   })
+}
+
+// Says what the highest join below the line means.
+fn cut_text(app: App) -> Text {
+  if app.cut == 0 { return "nothing is joined" }
+  height = app.tree.heights[app.cut - 1]
+  if height == tree.incomparable { return "joined with no scores in common" }
+  "joined up to {drawing.height_text(height)} apart"
 }
 
 // Shows the scores of the batch under the cursor.

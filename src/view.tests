@@ -1,6 +1,7 @@
 // A Session runs the view with no terminal.
 import ./sample
 import ./sheet
+import ./tastings
 
 const up = "\x1b[A"
 const down = "\x1b[B"
@@ -55,4 +56,20 @@ test "a group that's too long for its panel scrolls to the cursor" {
 test "what has no scores is named" {
   screen = table_after("Batch,Salt,Notes\nA,1,fine\nB,,\n", "")
   expect screen.contains("2 left out for having no scores: batch B, column Notes")
+}
+
+type Cells = Int where 1 <= it <= 60
+
+test "any keys work on a screen of any size" (
+  panel: tastings.Panel,
+  columns: Cells,
+  rows: Cells,
+  choices: List<u8>,
+) {
+  var app = App.new("table", tastings.sheet_of(tastings.csv_rows(panel)) else return)
+  keys = "kjKJhlnpNP"
+  for choice in choices.first_items(6) {
+    _ = frame_after(edit app, "{Char(keys[choice % keys.size])}", (columns, rows))
+    expect app.groups()[app.selected()].has(app.cursor)
+  }
 }
