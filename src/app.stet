@@ -7,6 +7,8 @@ import ./scores { Batch }
 import ./sheet { Sheet }
 import ./tree { Branch, Tree }
 
+pub type Notice = saved(file_name: Text) | not_saved(reason: Text)
+
 // The state is copied for every key, so the parts that never change are Frozen.
 pub type App {
   pub readonly title: Text,
@@ -16,6 +18,8 @@ pub type App {
   pub readonly cut: Size,
   // The cursor is on a leaf and not a group, so that it stays put while groups join and separate.
   pub readonly cursor: Size,
+  // How the last save went. It's shown until the next key.
+  pub notice: Notice? = none,
 }
   claim @cut <= @tree.heights.size and @cursor < @tree.batches.size
 

@@ -11,6 +11,9 @@ import ./sample
 import ./sheet
 import ./view
 
+// No file is ever replaced, changed or removed.
+claim never uses files except [io.read_text, io.save_new]
+
 // Shows which cheese batches belong together, from a table of tasting scores.
 data Options {
   file: cli.File?,  // a CSV table with a row for each batch. Leave it out to try a made-up sample

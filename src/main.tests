@@ -1,7 +1,7 @@
 // These tests run the real main on a simulated machine, with a terminal and a disk.
 import extra/tui
 import server/scenarios { CommandResult, HostProcess, becomes_true }
-import server/scenarios { run_command, start_command, write_file }
+import server/scenarios { main_host, read_file, run_command, start_command, write_file }
 
 const may_scores = "Batch,Salt,Firmness\nA,1,10\nB,2,20\nC,9,90\nD,8,\n"
 
@@ -57,5 +57,55 @@ test "it says why it can't start" with scenarios {
     without_terminal = run_command("may.csv")
     expect without_terminal.exit_code == 1
     expect without_terminal.stderr.contains("can't use the terminal")
+  })
+}
+
+const two_groups = """
+  Batch,Group,What sets the group apart\r
+  A,1,"lower Firmness, lower Salt"\r
+  B,1,"lower Firmness, lower Salt"\r
+  D,2,"higher Firmness, higher Salt"\r
+  C,2,"higher Firmness, higher Salt"\r\n
+  """
+
+const one_group = "Batch,Group,What sets the group apart\r\nA,1,\r\nB,1,\r\nD,1,\r\nC,1,\r\n"
+
+test "each save goes to a new file, and leaves the others alone" with scenarios {
+  on_machine(() => {
+    write_file("may-groups-1.csv", "last week's")
+    program = start_command("may.csv", has_terminal: true)
+    press(program, "s", "Saved as may-groups-2.csv")
+    press(program, "k", "s save")
+    press(program, "s", "Saved as may-groups-3.csv")
+    expect read_file("may.csv") == may_scores and read_file("may-groups-1.csv") == "last week's"
+    expect read_file("may-groups-2.csv") == two_groups
+    expect read_file("may-groups-3.csv") == one_group
+  })
+}
+
+test "two graders who save at once each get a file" with scenarios {
+  on_machine(() => {
+    first = start_command("may.csv", has_terminal: true)
+    second = start_command("may.csv", has_terminal: true)
+    press(first, "", "in 2 groups")
+    press(second, "k", "in 1 group")
+    first.type_text("s")
+    press(second, "s", "Saved as")
+    press(first, "", "Saved as")
+    saved = [read_file("may-groups-1.csv"), read_file("may-groups-2.csv")]
+    expect saved.has(two_groups) and saved.has(one_group)
+  })
+}
+
+test "a save that fails says so, leaves no file and can be tried again" with scenarios {
+  on_machine(() => {
+    program = start_command("may.csv", has_terminal: true)
+    main_host().edit_disk(disk => { disk.free_bytes = 0 })
+    press(program, "s", "Not saved")
+    expect read_file("may-groups-1.csv") is none
+
+    main_host().edit_disk(disk => { disk.free_bytes = 1 << 20 })
+    press(program, "s", "Saved as may-groups-1.csv")
+    expect read_file("may-groups-1.csv") == two_groups
   })
 }

@@ -1,10 +1,11 @@
 // What the screen shows, and what each key does.
 import extra/term_ui as ui
 import extra/tui { Key, Run, Style }
-import ./app { App }
+import ./app { App, Notice }
 import ./drawing
 import ./palette
 import ./panels { batch_count }
+import ./saving
 import ./tree
 
 const panel_width = 34
@@ -14,8 +15,9 @@ const key_help: List<(Text, Text)> = [
   ("↑↓", "line"),
   ("←→", "group"),
   ("n/p", "batch"),
-  ("PgUp/PgDn N/P", "by {long_step}"),
+  ("s", "save"),
   ("q", "quit"),
+  ("PgUp/PgDn N/P", "by {long_step}"),
 ]
 
 // This runs again after every key, so it changes the state only inside a handler.
@@ -33,7 +35,7 @@ pub fn show(edit app: App) {
 
   batch_line(app)
   left_out_line(app)
-  help_line()
+  if app.notice is some(notice) { notice_line(notice) } else { help_line() }
 }
 
 fn is_either_pressed(key: Key, letter: Char) -> Bool {
@@ -41,6 +43,11 @@ fn is_either_pressed(key: Key, letter: Char) -> Bool {
 }
 
 fn handle_keys(edit app: App) {
+  ui.intercept_keys(_ => {
+    app.notice = none
+    false
+  })
+
   if is_either_pressed(:up, 'k') { app.move_line(1) }
   if is_either_pressed(:down, 'j') { app.move_line(-1) }
   if is_either_pressed(:page_up, 'K') { app.move_line(long_step) }
@@ -53,7 +60,13 @@ fn handle_keys(edit app: App) {
   if ui.is_pressed(:char('N')) { app.move_by_batches(long_step) }
   if ui.is_pressed(:home) { app.move_by_batches(-app.tree.batches.size) }
   if ui.is_pressed(:end) { app.move_by_batches(app.tree.batches.size) }
+  if ui.is_pressed(:char('s')) { app.notice = save(app) }
   if ui.is_pressed(:char('q')) { ui.quit() }
+}
+
+fn save(app: App) -> Notice {
+  file_name = saving.save_grouping(app) catch error { return :not_saved("{error}") }
+  :saved(file_name)
 }
 
 fn heading(app: App) {
@@ -93,6 +106,13 @@ fn left_out_line(app: App) {
   if left_out.is_empty() { return }
   message = "{left_out.size} left out for having no scores: {left_out.join(", ")}"
   ui.label(message, style: Style { color: :yellow })
+}
+
+fn notice_line(notice: Notice) {
+  match notice {
+    :saved(file_name) => ui.text("Saved as {file_name}", style: Style { color: :green, bold: true })
+    :not_saved(reason) => ui.text("Not saved: {reason}", style: Style { color: :red, bold: true })
+  }
 }
 
 fn help_line() {

@@ -1,0 +1,43 @@
+// Saves the current grouping in a new CSV file.
+import csv
+import io
+import ./app { App }
+import ./tree { Branch }
+
+fn description(app: App, group: Branch) -> Text {
+  distinct = app.contrasts(group).filter(contrast => contrast.standing.is_distinct)
+  distinct.map(contrast => "{contrast.standing.word} {contrast.quality}").join(", ")
+}
+
+// Returns a row for each batch, in the order of the tree and with the group numbers on the screen.
+fn grouping_csv(app: App) -> Text {
+  var writer = csv.Writer.for_people(app.sheet.separator)
+  writer.write_row(["Batch", "Group", "What sets the group apart"])
+  for index, group in app.groups() {
+    apart = description(app, group)
+    for leaf in group.start..group.end {
+      writer.write_row([app.batch_at(leaf).name, "{index + 1}", apart])
+    }
+  }
+
+  for name in app.sheet.tasting.unscored { writer.write_row([name, "", "not scored"]) }
+
+  // Without a byte-order mark, Excel garbles letters that aren't ASCII.
+  text = writer.take_text()
+  if text.is_ascii() { text } else { "\u{feff}" + text }
+}
+
+// Saves in the working folder under the first free name, such as may-groups-1.csv, and returns it.
+pub fn save_grouping(app: App) -> Text {
+  claim if succeeds { io.save_new returned _ }
+
+  contents = grouping_csv(app)
+  (stem, _) = app.title.cut_last('.')
+  var number = 0
+  loop {
+    number += 1
+    name = "{stem}-groups-{number}.csv"
+    io.save_new("./{name}", contents) catch io.Error { reason: :exists, .. } { continue }
+    return name
+  }
+}
