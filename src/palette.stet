@@ -2,7 +2,7 @@
 import extra/tui { Color }
 import ./tree { Branch, Tree }
 
-// These are mid-tones, which can be read on a dark or a light background.
+// These are mid-tones, which can be read on a dark or a light background. Red is the line's.
 const colors: List<Color> = [
   :numbered(172),  // amber
   :numbered(33),   // blue
@@ -10,7 +10,7 @@ const colors: List<Color> = [
   :numbered(168),  // pink
   :numbered(135),  // violet
   :numbered(37),   // teal
-  :numbered(160),  // red
+  :numbered(67),   // steel
   :numbered(106),  // olive
 ]
 

@@ -41,7 +41,9 @@ pub fn group_details(app: App, color: Color) {
       name_rows = max(rows - contrasts.size - 2, rows / 3)
       batch_names(app, group, color, columns, max(name_rows, 1))
       ui.label("")
-      contrast_table(contrasts, columns)
+      heading = table_heading(contrasts, group.size() == app.tree.batches.size)
+      ui.label(table_row(heading, "group", "rest", columns), style: Style { underline: true })
+      ui.canvas((edit frame) => draw_contrasts(edit frame, contrasts))
     })
   })
 }
@@ -74,18 +76,28 @@ fn average_text(average: F64?, places: Int) -> Text {
   if average is some(value) { value.round_to(places).to_fixed(places) } else { "-" }
 }
 
-fn contrast_table(contrasts: [Contrast], columns: Size) {
+fn table_heading(contrasts: [Contrast], has_every_batch: Bool) -> Str {
+  if has_every_batch { return "The only group" }
   is_distinct = contrasts.any(contrast => contrast.standing.is_distinct)
-  heading = if is_distinct { "Sets it apart" } else { "Nothing stands out" }
-  ui.label(table_row(heading, "group", "rest", columns), style: Style { underline: true })
-  for contrast in contrasts {
+  if is_distinct { "Sets it apart" } else { "Nothing stands out" }
+}
+
+// If the qualities don't all fit, the last row counts the ones that are left, which stand out
+// least.
+fn draw_contrasts(edit frame: Frame, contrasts: [Contrast]) {
+  shown = if contrasts.size <= frame.rows { contrasts.size } else { max(frame.rows - 1, 1) }
+  for row, contrast in contrasts.first_items(shown) {
     line = table_row(
       "{contrast.standing.mark} {contrast.quality}",
       average_text(contrast.group_average, contrast.places),
       average_text(contrast.rest_average, contrast.places),
-      columns,
+      frame.columns,
     )
-    ui.label(line, style: Style { dim: not contrast.standing.is_distinct })
+    frame.put(0, row, line, Style { dim: not contrast.standing.is_distinct })
+  }
+
+  if shown < contrasts.size {
+    frame.put(2, shown, "and {contrasts.size - shown} more", muted)
   }
 }
 

@@ -119,7 +119,9 @@ pub fn parse(text: Str) -> Sheet {
   separator = csv.guess_separator(text)
   all_rows = read_rows(text, separator)
   header = all_rows.first() else fail Problem.no_scores
-  headings = header.cells
+
+  // A heading may be wrapped.
+  headings: List<Text> = header.cells.map(cell => cell.lines().join(" "))
   rows = all_rows[1..]
 
   var score_columns = List<Int>(), ignored_columns = List<Text>()

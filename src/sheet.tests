@@ -56,3 +56,5 @@ test "the order of the rows is forgotten" {
   expect parse("Batch,Salt,Acid\nC,1,\nE,,\nA,2,2\nB,1,\nD,,\n")
     == parse("Batch,Salt,Acid\nD,,\nB,1,\nA,2,2\nE,,\nC,1,\n")
 }
+
+expect parse("Batch,\"Salt\n(1-9)\"\nA,1\n").tasting.qualities == ["Salt (1-9)"]

@@ -75,7 +75,7 @@ fn heading(app: App) {
   ui.row(gap: 1, () => {
     ui.label(summary, style: Style { bold: true, reverse: true })
     ui.label(app.title, width: :fill)
-    ui.label(cut_text(app), style: Style { dim: true })
+    ui.label(cut_text(app), style: Style { dim: true }, align: :right, width: :fill)
   })
 }
 
@@ -83,7 +83,7 @@ fn heading(app: App) {
 fn cut_text(app: App) -> Text {
   if app.cut == 0 { return "nothing is joined" }
   height = app.tree.heights[app.cut - 1]
-  if height == tree.incomparable { return "joined with no scores in common" }
+  if height == tree.incomparable { return "joined without shared scores" }
   "joined up to {drawing.height_text(height)} apart"
 }
 

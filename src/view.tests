@@ -73,3 +73,29 @@ test "any keys work on a screen of any size" (
     expect app.groups()[app.selected()].has(app.cursor)
   }
 }
+
+test "qualities that don't fit are counted" {
+  headings = List.filled_by(20, i => ",Q{i}").join("")
+  screen = table_after("Batch{headings}\nA{",1".repeat(20)}\n", "")
+  expect screen.contains("The only group")
+    and screen.contains("Q8   ")
+    and screen.contains("and 11 more")
+}
+
+test "a narrow screen still says how many groups there are" {
+  var app = App.new("sample", sample.load())
+  expect frame_after(edit app, "", (40, 14)).text().contains("16 batches in 5 groups")
+}
+
+// Returns the number of colors in the row of the tree that has the batches' first letters.
+fn name_colors_after(keys: Str) -> Int {
+  var app = App.new("sample", sample.load())
+  frame = frame_after(edit app, keys)
+  row = frame.text().lines().find_where(line => line.contains("V V V")) else panic("no names")
+  letters = frame.runs()[row].filter(run => run.text.contains("V"))
+  Set.of(letters.map(run => "{run.style.color}")).size
+}
+
+test "the batches are recolored as groups join and separate" {
+  expect [name_colors_after(""), name_colors_after(up), name_colors_after(down)] == [5, 4, 6]
+}
