@@ -109,3 +109,13 @@ test "a save that fails says so, leaves no file and can be tried again" with sce
     expect read_file("may-groups-1.csv") == two_groups
   })
 }
+
+test "SIGTERM puts the terminal back" with scenarios {
+  on_machine(() => {
+    program = start_command("", has_terminal: true)
+    press(program, "", "sample")
+    program.signal(:term)
+    expect program.wait_for_exit(10s) == 143
+    expect program.terminal_output().contains("\x1b[?1049l")  // This leaves the full screen.
+  })
+}
