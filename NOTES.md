@@ -15,3 +15,23 @@
 3. No quality counts for more because it was scored on a bigger scale.
 4. A score that I left blank is never taken for a zero.
 5. Saving never replaces or changes a file that I already have.
+
+## Other rules
+- `-`, `?`, `NA` and `n/a` are blanks too. Any other word among a quality's scores is refused, with
+  its line.
+- A column with no numbers in it is left out, and named on the screen if it has a heading.
+- A decimal comma is read only in a file that's separated by semicolons.
+- Scores are kept to nine decimal places, and one beyond about 9.2 billion either way is refused.
+- A table is refused if it has no headings, a row of the wrong length, an unnamed batch or quality,
+  or two of either whose names differ only in case.
+- Where two joins are equally close, the batches with the lower scores, read from the first column
+  on, join first. Names decide only between batches that scored exactly alike.
+- Joins at exactly the same height cross the line together, so one key can join several groups.
+- Branches with no scored quality in common join at the very top, at a height that's shown as `?`.
+- A quality on which all batches agree counts as agreement.
+- The line starts in the widest gap between two joins' heights.
+- On a short screen, nearby joins on the same side of the line share a row.
+- Groups are numbered from left to right, on the screen and in the saved file.
+- The saved file has the columns Batch, Group and What sets the group apart, with the table's
+  separator. A name that a spreadsheet would run as a formula gets a `'` in front.
+- It exits with 1 if it can't use the table or the terminal, 2 for a wrong option and 130 at Ctrl-C.

@@ -1,4 +1,91 @@
 # Cheese Batch Grouping Tree
 
-A full-screen terminal program that shows which cheese batches belong together, from a CSV table of
-tasting scores. So far it reads the table, or a made-up sample, and lists the batches.
+Slide a cut line up and down a tree of tasting scores, to see which cheese batches belong together
+and what sets each group apart.
+
+```text
+ 16 batches in 5 groups  sample                           joined up to 14% apart
+49%                  ┌──────────────┐         ╭ Group 2 of 5 ──────────────────╮
+                     │              │         │1 (4)  ▲Acidity ▼Creaminess ▲Sa…│
+44%               ┌──┴───┐          │         │2 (3)  ▲Salt ▲Aroma ▲Creaminess…│
+41%            ┌──┴───┐  │          │         │3 (1)  ▲Acidity ▼Firmness ▼Salt…│
+36%         ┌──┴──┐   │  │          │         │4 (4)  ▲Nuttiness ▲Firmness ▼Ac…│
+cut╌╌╌╌╌╌╌╌╌┼╌╌╌╌╌╂╌╌╌┼╌╌┼╌╌╌╌╌╌╌╌╌╌┼╌╌╌╌╌╌╌╌ ╰────────────────────────────────╯
+14%         │     ┃   │ ┌┴─┐        │         ╭ 3 batches ─────────────────────╮
+14%         │     ┃   │ │  │      ┌─┴─┐       │V04  V12  V08                   │
+14%       ┌─┴─┐   ┃   │ │  │      │   │       │                                │
+12%       │   │   ┃   │ │  │     ┌┴─┐ │       │Sets it apart        group  rest│
+11%       │   │   ┃   │ │ ┌┴─┐   │  │ │       │▲ Salt                 8.3   4.5│
+11%       │   │  ┏┻━┓ │ │ │  │   │  │ │       │▲ Aroma                4.7   2.8│
+ 8%      ┌┴─┐ │  ┃  ┃ │ │ │  │   │  │ │       │▲ Creaminess           7.5   4.8│
+ 8%      │  │ │  ┃  ┃ │ │ │  │  ┌┴┐ │ │       │▼ Firmness              36    58│
+ 7%      │  │ │  ┃  ┃ │ │ │ ┌┴┐ │ │ │ │       │  Nuttiness            3.3   4.2│
+ 7%      │  │ │ ┏┻┓ ┃ │ │ │ │ │ │ │ │ │       │  Acidity              5.3   5.2│
+ 6%     ┌┴┐ │ │ ┃ ┃ ┃ │ │ │ │ │ │ │ │ │       │                                │
+           1      2   3    4       5          │                                │
+        V V V V V V V V V V V V V V V V       │                                │
+        1 0 1 0 0 1 0 1 1 0 0 1 0 0 0 1       │                                │
+        4 2 0 6 4 2 8 6 1 7 3 5 5 1 9 3       ╰────────────────────────────────╯
+V04  Salt 8  Acidity 5  Firmness 36  Creaminess 7  Nuttiness 3  Aroma 5
+↑↓ line   ←→ group   n/p batch   s save   q quit   PgUp/PgDn N/P by 10
+```
+
+## Running it
+
+    stet build -o cheese-tree
+    ./cheese-tree                  # a made-up sample
+    ./cheese-tree src/sample.csv   # or any table of scores
+
+| Key | What it does |
+|-|-|
+| ↑ ↓ or `k` `j` | Raise or lower the line by one join. PgUp and PgDn, or `K` and `J`, move ten |
+| ← → or `h` `l` | Move to the next group |
+| `n` `p` | Move to the next or previous batch. `N` and `P` move ten, and Home and End go to the ends |
+| `s` | Save the grouping in the working folder, as `sample-groups-1.csv` or the next free number |
+| `q` | Quit |
+
+A tree that's wider than the screen scrolls as you move.
+
+The table is a CSV file in UTF-8, with commas, semicolons or tabs. Its first row names the qualities
+and its first column names the batches. Each quality can have its own scale, and scores can be blank.
+
+    Batch,Salt,Acidity,Firmness
+    V01,3,3,28
+    V02,7,8,62
+    V09,3,2,
+
+## How it groups
+
+Each quality is stretched to run from 0%, its lowest score, to 100%, its highest. Two branches are
+as far apart as the average gap between their scores, leaving out every comparison with a blank, and
+the closest two are joined first. That's average linkage on Gower's distance. The figures beside the
+tree are those gaps. The rows keep their order, but aren't to scale.
+
+▲ and ▼ mark a quality in which the group's average is at least 15% of the range above or below that
+of the other batches. ◆ marks one in which the group sits between the others, that far from them all.
+
+## What's proved, and what's tested
+
+Proved:
+- The groups are exactly the tree's branches below the line, and each leaf is in just one. On a
+  screen of any height, each join is given a row on the right side of the line.
+- Rows in any order become the same list of batches, which is all that the tree is built from.
+- Multiplying a quality's scores by a positive whole number, or adding a constant, leaves each of
+  them at the same place in its range. The gap between two batches counts all qualities alike.
+- A blank has no place in the range and doesn't stretch it, and the gap between two batches counts
+  only the qualities that both were scored on.
+- The only things that the program does to files are reading one and saving under a name that's free.
+
+Only tested:
+- Reading the table, including that an empty cell is read as a blank.
+- Building the tree from the gaps, with each scored batch at one leaf. It's compared with a plain
+  model, and with the same table shuffled and rescaled.
+- That the picture and the saved file show those groups. One test follows the drawn strokes down
+  from the line, and another reads the file back.
+- The list of groups, what sets each apart, the colors and the keys.
+
+Indexes and arithmetic that the compiler couldn't prove safe are checked at run time.
+
+Memory grows with the square of the number of batches. With 12 qualities, 3,000 batches open in 0.3
+seconds and 80 MB, and 10,000 in 4 seconds and 800 MB. Saving with every batch in a group of its own
+takes 1 second and 20 seconds at those sizes.
