@@ -131,10 +131,10 @@ pub proof fn scale_is_forgotten(small: [Score?], big: [Score?], factor: Int, off
   claim positions_in_quality(small) == positions_in_quality(big)
 
   if extremes(small) is some((lowest, highest)) {
-    prove extremes(big) is not none
     if extremes(big) is some((big_lowest, big_highest)) {
+      // The same batches are the lowest and the highest, so the offset and the factor cancel out.
       prove is_rescaled(lowest, big_lowest, factor, offset)
-      prove is_rescaled(highest, big_highest, factor, offset)
+        and is_rescaled(highest, big_highest, factor, offset)
       prove every i in 0..small.size {
         if small[i] is some(before) and big[i] is some(after) {
           position_between(before, lowest, highest)

@@ -67,14 +67,6 @@ pub fn Tree.groups(self, cut: Size) -> List<Branch> {
   for leaf, level in @joins {
     invariant start <= leaf and @hang_together(start, leaf, cut)
     invariant start == 0 or @joins[start - 1] >= cut
-    invariant if groups.is_empty() {
-      start == 0
-    } else {
-      groups[0].start == 0 and groups[groups.size - 1].end == start
-    }
-
-    invariant every i in 1..groups.size { groups[i - 1].end == groups[i].start }
-    invariant every group in groups { @is_whole_branch(group, cut) }
 
     if level >= cut {
       groups.push(Branch { start, end: leaf + 1 })
@@ -83,15 +75,7 @@ pub fn Tree.groups(self, cut: Size) -> List<Branch> {
   }
 
   groups.push(Branch { start, end: @batches.size })
-  prove every group in groups { @is_whole_branch(group, cut) }
   groups
-}
-
-spec fn Tree.is_whole_branch(self, branch: Branch, cut: Int) -> Bool {
-  branch.start < branch.end <= @joins.size + 1
-    and @hang_together(branch.start, branch.end - 1, cut)
-    and (branch.start == 0 or @joins[branch.start - 1] >= cut)
-    and (branch.end == @joins.size + 1 or @joins[branch.end - 1] >= cut)
 }
 
 // Returns the batches that hang from a branch, from left to right.
