@@ -68,7 +68,7 @@ of the other batches. ◆ marks one in which the group sits between the others, 
 
 Proved:
 - The groups are exactly the tree's branches below the line, and each leaf is in just one. On a
-  screen of any height, each join is given a row on the right side of the line.
+  screen of any height, each join is given a row on the correct side of the line.
 - Rows in any order become the same list of batches, which is all that the tree is built from.
 - Multiplying a quality's scores by a positive whole number, or adding a constant, leaves each of
   them at the same place in its range. The gap between two batches counts all qualities alike.
@@ -78,8 +78,8 @@ Proved:
 
 Only tested:
 - Reading the table, including that an empty cell is read as a blank.
-- Building the tree from the gaps, with each scored batch at one leaf. It's compared with a plain
-  model, and with the same table shuffled and rescaled.
+- Putting those steps together and building the tree, with each scored batch at one leaf. It's
+  compared with a plain model, and with the same table shuffled and rescaled.
 - That the picture and the saved file show those groups. One test follows the drawn strokes down
   from the line, and another reads the file back.
 - The list of groups, what sets each apart, the colors and the keys.
