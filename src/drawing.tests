@@ -1,4 +1,5 @@
 import ./palette
+import ./pictures { branches_below_line }
 import ./sheet
 import ./tastings { Panel, csv_rows, sheet_of }
 
@@ -10,28 +11,6 @@ fn picture_of(app: App, size: (Int, Int)) -> Frame {
 
 fn lines_of(frame: Frame) -> List<Text> { frame.text().lines().map(line => copy line.trim_end()) }
 
-// Follows the strokes from a cell of the picture, sideways and down, as a reader's eye would, and
-// returns the names that they end at. Those are written across, under the row of group bars.
-fn names_hanging_from(cells: [List<Char>], column: Int, row: Int) -> List<Text> {
-  if row == cells.size - 2 {
-    under = Text.from_chars(cells[row + 1][column - 1..min(column + 3, cells[row + 1].size)])
-    return [under.trim()]
-  }
-
-  if cells[row][column] is '│' | '┃' { return names_hanging_from(cells, column, row + 1) }
-  expect cells[row][column] is '┴' | '┻' | '┼' | '╋'
-  var at = column, names = List<Text>()
-  while cells[row][at] is not '┌' | '┏' { at -= 1 }
-  loop {
-    if cells[row][at] is not '─' | '━' | '┴' | '┻' {
-      names += names_hanging_from(cells, at, row + 1)
-    }
-
-    if cells[row][at] is '┐' | '┓' { return names }
-    at += 1
-  }
-}
-
 type RowCount = Int where 6 <= it <= 24
 
 test "the branches that are drawn below the line are the groups" (
@@ -42,12 +21,7 @@ test "the branches that are drawn below the line are the groups" (
   app.move_line(-100)
   for _ in 0..=app.tree.highest_cut() {
     cells = lines_of(picture_of(app, (80, row_count))).map(line => line.char_list())
-    line = cells.find_where(row => row.has('╌')) else panic("there's no line")
-    var seen = List<List<Text>>()
-    for column, cell in cells[line] {
-      if cell is '┼' | '╂' { seen.push(names_hanging_from(cells, column, line + 1)) }
-    }
-
+    seen = branches_below_line(cells).map(branch => branch.names)
     expect seen == app.groups()
       .map(group => app.tree.batches_in(group).map(batch => app.sheet.tasting.batches[batch].name))
     app.move_line(1)

@@ -1,4 +1,5 @@
 // A Session runs the view with no terminal.
+import ./pictures { DrawnBranch, branches_below_line }
 import ./sample
 import ./sheet
 import ./tastings
@@ -98,4 +99,116 @@ fn name_colors_after(keys: Str) -> Int {
 
 test "the batches are recolored as groups join and separate" {
   expect [name_colors_after(""), name_colors_after(up), name_colors_after(down)] == [5, 4, 6]
+}
+
+// This is wide enough for every name in a generated table to be written across.
+const wide_screen = 100
+
+// A box beside the tree, with the words of its title and of each line.
+type Listing { title: List<Text>, lines: List<List<Text>> }
+
+type Screen {
+  heading: Text,
+  branches: List<DrawnBranch>,
+  group_numbers: List<Text>,
+  groups: Listing,
+  details: Listing,
+  cursor_name: Text,
+}
+
+fn words_of(cells: [Char]) -> List<Text> { Text.from_chars(cells).words().map(word => copy word) }
+
+fn read_listing(rows: [List<Char>]) -> Listing {
+  inside = rows.map(row => words_of(row[wide_screen - panel_width + 1..wide_screen - 1]))
+  Listing {
+    title: inside[0].filter(word => not word.contains("─")),
+    lines: copy inside[1..inside.size - 1],
+  }
+}
+
+fn read_screen(frame: tui.Frame) -> Screen {
+  cells = frame.text().lines().map(line => line.pad_end(wide_screen).char_list())
+  middle = cells.find_where(row => row.has('╰')) else panic("there are no boxes")
+  bottom = cells.find_last_where(row => row.has('╰')) else panic("there are no boxes")
+  picture = cells[1..bottom + 1].map(row => copy row[..wide_screen - panel_width])
+  Screen {
+    heading: Text.from_chars(cells[0]),
+    branches: branches_below_line(picture),
+    group_numbers: words_of(picture[picture.size - 2]),
+    groups: read_listing(cells[1..middle + 1]),
+    details: read_listing(cells[middle + 1..bottom + 1]),
+    cursor_name: words_of(cells[bottom + 1])[0],
+  }
+}
+
+// The list may be scrolled, but it shows the chosen group and has no gaps.
+fn expect_groups_listed(screen: Screen, chosen: Size) {
+  count = screen.branches.size
+  expect screen.heading.contains(" in {count} group")
+  expect screen.group_numbers == List.filled_by(count, index => "{index + 1}")
+  expect screen.groups.title == ["Group", "{chosen + 1}", "of", "{count}"]
+
+  all = List.filled_by(count, index => "{index + 1} ({screen.branches[index].names.size})")
+  listed = screen.groups.lines.filter(line => not line.is_empty()).map(line => line[..2].join(" "))
+  first = all.find(listed[0]) else panic("{listed[0]} isn't drawn")
+  expect listed == all[first..].first_items(screen.groups.lines.size)
+  expect listed.size == min(count, screen.groups.lines.size) and listed.has(all[chosen])
+}
+
+// If some of the names are left out, the last line says which are shown.
+fn expect_batches_listed(screen: Screen, names: [Text]) {
+  expect screen.details.title[0] == "{names.size}"
+  lines = screen.details.lines.split_where(line => line.is_empty())[0]
+  listed = lines.flat_map(line => line.filter(word => word.starts_with("B")))
+  expect listed.has(screen.cursor_name)
+
+  first = names.find(listed[0]) else panic("{listed[0]} isn't in the branch")
+  if listed != names {
+    expect listed == names[first..].first_items(listed.size)
+    expect lines[lines.size - 1].join(" ")
+      == "{first + 1}-{first + listed.size} of {names.size}, n/p for more"
+  }
+}
+
+// Moves the cursor over every batch, and compares the boxes with the strokes beside them.
+fn expect_lists_to_match_tree(edit app: App, rows: Int) {
+  var screen = read_screen(frame_after(edit app, "\x1b[H", (wide_screen, rows)))
+  branches = copy screen.branches
+  expect branches.flat_map(branch => branch.names).sorted()
+    == app.sheet.tasting.batches.map(batch => batch.name).sorted()
+
+  for chosen, branch in branches {
+    for name in branch.names {
+      expect screen.cursor_name == name
+      expect screen.branches.map(drawn => drawn.names) == branches.map(drawn => drawn.names)
+      expect screen.branches.filter(drawn => drawn.is_heavy).map(drawn => drawn.names)
+        == [branch.names]
+      expect_groups_listed(screen, chosen)
+      expect_batches_listed(screen, branch.names)
+      screen = read_screen(frame_after(edit app, "n", (wide_screen, rows)))
+    }
+  }
+}
+
+type ScreenRows = Int where 14 <= it <= 30
+
+test "the groups and batches that are listed are the branches drawn below the line" (
+  panel: tastings.Panel,
+  rows: ScreenRows,
+  choice: u8,
+) {
+  set_time_limit(120s)
+  var app = App.new("table", tastings.sheet_of(tastings.csv_rows(panel)) else return)
+  _ = frame_after(edit app, "JJ" + "k".repeat(Int(choice) % (app.tree.highest_cut() + 1)))
+  expect_lists_to_match_tree(edit app, rows)
+}
+
+test "the lists match the tree at every cut, on a screen that makes both of them scroll" {
+  rows = List.filled_by(14, i => "B{i},{i * i}").join("\n")
+  var app = App.new("table", sheet.parse("Batch,Salt\n{rows}"))
+  app.move_line(-100)
+  for _ in 0..=app.tree.highest_cut() {
+    expect_lists_to_match_tree(edit app, 14)
+    app.move_line(1)
+  }
 }
