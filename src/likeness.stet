@@ -1,5 +1,6 @@
 // Measures how far apart batches are, with every quality on the same footing.
-import ./scores { Score, Tasting }
+import ./scale { Scale, scales_of }
+import ./scores { Tasting }
 
 // The steps in a quality's range. It divides by 1 to 16, 20, 25, 50 and 100, so on the usual scales
 // equal differences stay exactly equal.
@@ -14,38 +15,8 @@ pub type Positions = List<Position?>
 // Returns a distance between positions as a whole percentage of the range.
 pub fn percent(distance: Position) -> Int { (distance * 100 + full_range / 2) / full_range }
 
-fn position_between(score: Score, lowest: Score, highest: Score) -> Position {
-  require lowest <= score <= highest
-
-  // Every quality spans the same range, whatever its scale.
-  claim if score == lowest { result == 0 }
-  claim if score == highest and lowest < highest { result == full_range }
-
-  if lowest == highest { return 0 }
-  above_lowest = i128(score.units) - i128(lowest.units)
-  range = i128(highest.units) - i128(lowest.units)
-  Int(above_lowest * full_range / range)
-}
-
-// A column is one quality's scores, with an entry for each batch.
-pub fn extremes(column: [Score?]) -> (Score, Score)? {
-  claim (result is none) == column.all(entry => entry is none)
-  claim if result is some((lowest, highest)) {
-    column.has(lowest) and column.has(highest) and every entry in column {
-      if entry is some(score) { lowest <= score <= highest }
-    }
-  }
-
-  given = column.filter_map(entry => entry)
-  (try given.min(), try given.max())
-}
-
-fn positions_in_quality(column: [Score?]) -> List<Position?> {
-  claim result.size == column.size
-  claim every i in 0..column.size { (result[i] is none) == (column[i] is none) }
-
-  (lowest, highest) = extremes(column) else return column.map(_ => none)
-  column.map(entry => entry.map(score => position_between(score, lowest, highest)))
+fn positions_on(scale: Scale) -> List<Position?> {
+  scale.steps.map(entry => entry.map(step => Int(i128(step) * full_range / scale.range)))
 }
 
 // Returns the positions of each of the tasting's batches.
@@ -58,10 +29,7 @@ pub fn positions(tasting: Tasting) -> List<Positions> {
     }
   }
 
-  columns = List.filled_by(
-    tasting.qualities.size,
-    quality => positions_in_quality(tasting.batches.map(batch => batch.scores[quality])),
-  )
+  columns = scales_of(tasting).map(scale => positions_on(scale))
   List.filled_by(tasting.batches.size, i => columns.map(column => column[i]))
 }
 
@@ -111,48 +79,4 @@ pub fn difference(a: [Position?], b: [Position?]) -> Difference {
   }
 
   Difference { total, count }
-}
-
-spec fn is_rescaled(before: Score, after: Score, factor: Int, offset: Int) -> Bool {
-  after.units == before.units * factor + offset
-}
-
-// Scoring a quality on a scale that's some times bigger, or starts elsewhere, moves no batch.
-pub proof fn scale_is_forgotten(small: [Score?], big: [Score?], factor: Int, offset: Int) {
-  require factor > 0, small.size == big.size
-  require every i in 0..small.size {
-    if small[i] is some(before) {
-      big[i] is some(after) and is_rescaled(before, after, factor, offset)
-    } else {
-      big[i] is none
-    }
-  }
-
-  claim positions_in_quality(small) == positions_in_quality(big)
-
-  if extremes(small) is some((lowest, highest)) {
-    if extremes(big) is some((big_lowest, big_highest)) {
-      // The same batches are the lowest and the highest, so the offset and the factor cancel out.
-      prove is_rescaled(lowest, big_lowest, factor, offset)
-        and is_rescaled(highest, big_highest, factor, offset)
-      prove every i in 0..small.size {
-        if small[i] is some(before) and big[i] is some(after) {
-          position_between(before, lowest, highest)
-            == position_between(after, big_lowest, big_highest)
-        }
-      } by {
-        if small[i] is some(before) and big[i] is some(after) {
-          factor_cancels(before.units - lowest.units, highest.units - lowest.units, factor)
-        }
-      }
-    }
-  }
-}
-
-proof fn factor_cancels(part: Int, whole: Int, factor: Int) {
-  require factor > 0, 0 <= part <= whole
-
-  claim if whole > 0 {
-    part * factor * full_range / (whole * factor) == part * full_range / whole
-  }
 }

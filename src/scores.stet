@@ -53,6 +53,11 @@ pub fn Tasting.new(qualities: [Text], rows: [Batch]) -> Tasting {
   }
 }
 
+// Returns one quality's scores, with an entry for each batch.
+pub fn Tasting.column(self, quality: Size) -> List<Score?> {
+  @batches.map(batch => batch.scores[quality])
+}
+
 pub proof fn row_order_is_forgotten(qualities: [Text], rows: [Batch], shuffled: [Batch]) {
   require is_permutation(rows, shuffled)
 
@@ -66,4 +71,13 @@ pub proof fn row_order_is_forgotten(qualities: [Text], rows: [Batch], shuffled: 
     in_standard_order(shuffled),
     (a, b) => sorts_before(a, b),
   )
+}
+
+// A change of scale, which turns a score into (score * factor + offset) / divisor.
+pub spec data Rescaling { factor: Int, divisor: Int, offset: Int }
+
+pub spec fn Rescaling.turns(self, before: Score?, after: Score?) -> Bool {
+  if @factor <= 0 or @divisor <= 0 { return false }
+  score = before else return after is none
+  after is some(new_score) and new_score.units * @divisor == score.units * @factor + @offset
 }

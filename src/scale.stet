@@ -1,0 +1,123 @@
+// Puts each quality on a scale of its own, which keeps no trace of the one that it was scored on.
+import ./scores { Rescaling, Score, Tasting }
+
+part proofs/scale
+
+// One quality's scores, as whole steps up from the lowest. The steps are as long as they can be, so
+// 10, 30 and 70 become 0, 1 and 3, and so do 0.5, 0.6 and 0.8. Nothing is rounded.
+pub type Scale {
+  // Each batch's step, or none for a blank.
+  pub readonly steps: List<u64?>,
+  // The highest score's step, or 1 if all the scores agree.
+  pub readonly range: u64,
+}
+  claim @range > 0 and every entry in @steps {
+    if entry is some(step) { step <= @range }
+  }
+
+// A column is one quality's scores, with an entry for each batch.
+pub fn extremes(column: [Score?]) -> (Score, Score)? {
+  claim (result is none) == column.all(entry => entry is none)
+  claim if result is some((lowest, highest)) {
+    column.has(lowest) and column.has(highest) and every entry in column {
+      if entry is some(score) { lowest <= score <= highest }
+    }
+  }
+
+  given = column.filter_map(entry => entry)
+  (try given.min(), try given.max())
+}
+
+// std's `u64.gcd` doesn't claim enough to prove that a factor cancels.
+fn common_divisor(a: u64, b: u64) -> u64 {
+  claim result == gcd(a, b)
+
+  var divisor = a, remainder = b
+  while remainder > 0 {
+    invariant gcd(divisor, remainder) == gcd(a, b)
+
+    (divisor, remainder) = (remainder, divisor % remainder)
+  }
+
+  divisor
+}
+
+fn rise(lowest: Score, score: Score) -> u64 { u64(i128(score.units) - i128(lowest.units)) }
+
+// Returns the longest step that lands on every score, or 0 if they're all the lowest.
+fn step_length(column: [Score?], lowest: Score) -> u64 {
+  claim result == gcd_of_rises(column, lowest)
+
+  var length: u64 = 0
+  for at, entry in column {
+    invariant length == gcd_of_rises(column[..at], lowest)
+
+    if entry is some(score) { length = common_divisor(length, rise(lowest, score)) }
+  }
+
+  length
+}
+
+// Every score is the same share of the way up the scale as it is from the lowest to the highest. A
+// blank stays blank, and a score never turns into one.
+pub spec fn Scale.stands_for(self, column: [Score?]) -> Bool {
+  @steps.size == column.size and every i in 0..column.size {
+    if column[i] is some(score) {
+      @steps[i] is some(step)
+        and extremes(column) is some((lowest, highest))
+        and step * (highest.units - lowest.units) == @range * (score.units - lowest.units)
+        and (step == 0) == (score == lowest)
+    } else {
+      @steps[i] is none
+    }
+  }
+}
+
+pub fn Scale.of(column: [Score?]) -> Scale {
+  claim result.stands_for(column)
+
+  (lowest, highest) = extremes(column) else return Scale { steps: column.map(_ => none), range: 1 }
+  length = max(step_length(column, lowest), 1)
+  proof steps_are_exact(column, lowest, highest)
+  Scale {
+    steps: column.map(entry => entry.map(score => rise(lowest, score) / length)),
+    range: max(rise(lowest, highest) / length, 1),
+  }
+}
+
+// Returns a scale for each of the tasting's qualities.
+pub fn scales_of(tasting: Tasting) -> List<Scale> {
+  claim result.size == tasting.qualities.size
+  claim every quality, scale in result { scale.stands_for(tasting.column(quality)) }
+
+  List.filled_by(tasting.qualities.size, quality => Scale.of(tasting.column(quality)))
+}
+
+// Scoring a quality on a scale that's bigger or smaller, or starts elsewhere, moves no batch.
+pub proof fn scale_is_forgotten(before: [Score?], after: [Score?], rescaling: Rescaling) {
+  require before.size == after.size
+  require every i in 0..before.size { rescaling.turns(before[i], after[i]) }
+
+  claim Scale.of(before) == Scale.of(after)
+
+  if extremes(before) is some((lowest, highest)) {
+    if extremes(after) is some((new_lowest, new_highest)) {
+      // The same batches are the lowest and the highest, so the offset and the factor cancel out.
+      extremes_are_rescaled(before, after, rescaling)
+      gcd_of_rises_is_rescaled(before, after, lowest, new_lowest, rescaling)
+      spec length = gcd_of_rises(before, lowest)
+      spec new_length = gcd_of_rises(after, new_lowest)
+      step_is_kept(lowest, highest, length, new_lowest, new_highest, new_length, rescaling)
+      prove every i in 0..before.size {
+        if before[i] is some(score) and after[i] is some(new_score) {
+          (score.units - lowest.units) / max(length, 1)
+            == (new_score.units - new_lowest.units) / max(new_length, 1)
+        }
+      } by {
+        if before[i] is some(score) and after[i] is some(new_score) {
+          step_is_kept(lowest, score, length, new_lowest, new_score, new_length, rescaling)
+        }
+      }
+    }
+  }
+}
