@@ -1,8 +1,8 @@
 // What the grader is looking at: a tasting, its tree, the line and the batch under the cursor. This
 // module knows nothing about the screen or files.
 import ./cluster
-import ./likeness { Positions }
 import ./profile { Contrast }
+import ./scale { Scale, scales_of }
 import ./scores { Batch }
 import ./sheet { Sheet }
 import ./tree { Branch, Tree }
@@ -13,7 +13,7 @@ pub type Notice = saved(file_name: Text) | not_saved(reason: Text)
 pub type App {
   pub readonly title: Text,
   pub readonly sheet: Frozen<Sheet>,
-  positions: Frozen<List<Positions>>,
+  scales: Frozen<List<Scale>>,
   pub readonly tree: Frozen<Tree>,
   pub readonly cut: Size,
   // The cursor is on a leaf and not a group, so that it stays put while groups join and separate.
@@ -27,7 +27,7 @@ pub fn App.new(title: Str, take sheet: Sheet) -> App {
   tree = cluster.build_tree(sheet.tasting)
   App {
     title,
-    positions: Frozen.of(likeness.positions(sheet.tasting)),
+    scales: Frozen.of(scales_of(sheet.tasting)),
     sheet: Frozen.of(sheet),
     cut: tree.clearest_cut(),
     tree: Frozen.of(tree),
@@ -47,7 +47,7 @@ pub fn App.batch_at(self, leaf: Size) -> read Batch { @sheet.tasting.batches[@tr
 
 pub fn App.contrasts(self, group: Branch) -> List<Contrast> {
   rest = @tree.batches[..group.start] + @tree.batches[group.end..]
-  profile.contrasts(@sheet.tasting, @positions.value, @tree.batches_in(group), rest)
+  profile.contrasts(@sheet.tasting, @scales.value, @tree.batches_in(group), rest)
 }
 
 // Raises the line by some levels, or lowers it if that's negative. Each move stops at the end.

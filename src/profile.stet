@@ -1,6 +1,6 @@
 // Works out which qualities set a group apart from the rest of the batches.
-import ./likeness { Positions, full_range }
-import ./scale { extremes }
+import ./likeness { full_range }
+import ./scale { Scale, extremes }
 import ./scores { Tasting }
 
 // A smaller difference than this share of a quality's range isn't worth pointing out.
@@ -28,17 +28,20 @@ pub data Contrast {
   places: Int,
 }
 
-fn standing_of(group: [Int], rest: [Int]) -> (Standing, Int) {
+// Each distance is rounded down just once, which can't take it across `notable_distance`.
+fn standing_of(group: [i128], rest: [i128], range: i128) -> (Standing, Int) {
   if group.is_empty() or rest.is_empty() { return (:unknown, 0) }
 
-  lead = group.sum() / group.size - rest.sum() / rest.size
+  total_lead = group.sum() * rest.size - rest.sum() * group.size
+  lead = Int(total_lead * full_range / (range * group.size * rest.size))
   if lead >= notable_distance { return (:higher, lead) }
   if -lead >= notable_distance { return (:lower, -lead) }
 
   lowest = group.min() else panic("the group has a score")
   highest = group.max() else panic("the group has a score")
-  clearance = rest.map(other => max(lowest - other, other - highest)).min()
+  steps_clear = rest.map(other => max(lowest - other, other - highest)).min()
     else panic("the rest have a score")
+  clearance = Int(steps_clear * full_range / range)
   if clearance >= notable_distance { (:between, clearance) } else { (:alike, lead.abs()) }
 }
 
@@ -57,22 +60,16 @@ fn places_for(tasting: Tasting, quality: Size) -> Int {
   places
 }
 
-fn given_positions(positions: [Positions], batches: [Size], quality: Size) -> List<Int> {
-  batches.filter_map(batch => positions[batch][quality].map(position => Int(position)))
+fn given_steps(scale: Scale, batches: [Size]) -> List<i128> {
+  batches.filter_map(batch => scale.steps[batch].map(step => i128(step)))
 }
 
 // Returns a contrast for each quality, with those that most set the group apart first.
-pub fn contrasts(
-  tasting: Tasting,
-  positions: [Positions],
-  group: [Size],
-  rest: [Size],
-) -> List<Contrast> {
+pub fn contrasts(tasting: Tasting, scales: [Scale], group: [Size], rest: [Size]) -> List<Contrast> {
   var all = List.filled_by(tasting.qualities.size, quality => {
-    (standing, distance) = standing_of(
-      given_positions(positions, group, quality),
-      given_positions(positions, rest, quality),
-    )
+    scale = scales[quality]
+    (standing, distance) =
+      standing_of(given_steps(scale, group), given_steps(scale, rest), scale.range)
     Contrast {
       quality: tasting.qualities[quality],
       standing,

@@ -4,7 +4,7 @@ fn contrasts_of(text: Str, names: List<Text>) -> List<Contrast> {
   tasting = sheet.parse(text).tasting
   all: List<Size> = List.filled_by(tasting.batches.size, batch => batch)
   group = all.filter(batch => names.has(tasting.batches[batch].name))
-  contrasts(tasting, likeness.positions(tasting), group, all.filter(batch => not group.has(batch)))
+  contrasts(tasting, scale.scales_of(tasting), group, all.filter(batch => not group.has(batch)))
 }
 
 fn standings(text: Str, names: List<Text>) -> List<(Text, Standing)> {
@@ -40,4 +40,13 @@ test "a group of every batch has nothing to be compared with" {
 test "averages get the places that their scale needs" {
   all = contrasts_of("Batch,Salt,pH,Grams,Holes\nA,1,5.1,200,0\nB,9,5.3,900,0\n", ["A"])
   expect all.map(contrast => contrast.places) == [1, 2, 0, 0]
+}
+
+test "exactly 15% of the range stands out, and a little less doesn't" {
+  text = "Batch,Grams\nA,86\nB,89\nC,0\nD,170\nE,16"
+  expect standings(text, ["A", "B"]) == [("Grams", :higher)]
+  expect standings(text, ["C", "D", "E"]) == [("Grams", :lower)]
+  expect standings(text + ".000000001", ["A", "B"]) == [("Grams", :between)]
+  expect standings("Batch,Grams\nA,0\nB,85\nC,110.5\nD,170\n", ["B"]) == [("Grams", :between)]
+  expect standings("Batch,Grams\nA,0\nB,85\nC,110.499999999\nD,170\n", ["B"]) == [("Grams", :alike)]
 }
