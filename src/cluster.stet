@@ -3,41 +3,55 @@
 // Two branches differ by the average distance over every pair of scores that can be compared
 // between them. With no blanks, that's average linkage (UPGMA) on Gower's distance. With blanks, a
 // batch has a say in proportion to the scores that it has.
-import ./likeness { Difference, Positions }
+//
+// Estimates narrow the search for each join, and exact fractions decide it.
+import ./estimate { Difference, Resolution, margin }
+import ./fraction { Fraction }
+import ./likeness { average_distance }
+import ./scale { Scale, scales_of }
 import ./scores { Tasting }
-import ./tree { Height, Tree, incomparable }
+import ./tree { Tree }
 
-type Subtree { batches: List<Size>, join_heights: List<Height> }
+// A branch's batches from left to right, and the level at which each is joined to the next.
+type Subtree { batches: List<Size>, joins: List<Size> }
 
 // A branch goes by the index of its first batch in the tasting. Where joins tie, the one with the
-// earlier branches is made first, which is the order of these fields.
-type Join { height: Height, left: Size, right: Size }
+// earlier left branch is made first, and then the one with the earlier right.
+type Join { left: Size, right: Size, height: Fraction }
 
-Join is Ordered
+// The later branch that has the lowest estimate from some branch.
+type Neighbor { branch: Size, estimate: Int }
 
 type Forest {
+  scales: List<Scale>,
+  resolution: Resolution,
   // The branches that are left, in order.
   branches: List<Size>,
   subtrees: List<Subtree>,
+  // The heights of the joins so far, from the lowest up and without repeats.
+  heights: List<Fraction>,
   // Each row has a branch's difference from each later one.
   differences: List<List<Difference>>,
-  // Each branch's best join with a later one, which saves searching every pair for every join.
-  best_joins: List<Join?>,
+  // Each branch's nearest, which saves searching every pair for every join.
+  nearest: List<Neighbor?>,
 }
 
-fn Forest.new(rows: [Positions]) -> Forest {
-  count = rows.size
+fn Forest.new(take scales: List<Scale>, count: Size, resolution: Resolution) -> Forest {
+  rows = List.filled_by(count, batch => estimate.positions(scales, batch, resolution))
   var forest = Forest {
+    scales,
+    resolution,
     branches: List.filled_by(count, batch => batch),
-    subtrees: List.filled_by(count, batch => Subtree { batches: [batch], join_heights: [] }),
+    subtrees: List.filled_by(count, batch => Subtree { batches: [batch], joins: [] }),
+    heights: [],
     differences: List.filled_by(
       count,
-      batch => rows[batch + 1..].map(later => likeness.difference(rows[batch], later)),
+      batch => rows[batch + 1..].map(later => estimate.difference(rows[batch], later)),
     ),
-    best_joins: [],
+    nearest: [],
   }
 
-  forest.best_joins = List.filled_by(count, branch => forest.find_best_join(branch))
+  forest.nearest = List.filled_by(count, branch => forest.find_nearest(branch))
   forest
 }
 
@@ -49,26 +63,49 @@ fn Forest.set_difference(edit self, a: Size, b: Size, difference: Difference) {
   @differences[min(a, b)][(a - b).abs() - 1] = difference
 }
 
-fn Forest.join_of(self, left: Size, right: Size) -> Join {
-  average: Height? = @difference(left, right).average()
-  Join { height: average else incomparable, left, right }
+fn Forest.estimate(self, a: Size, b: Size) -> Int { @difference(a, b).average(@resolution) }
+
+fn Forest.branches_after(self, left: Size) -> [Size] {
+  @branches[@branches.partition_point(branch => branch <= left)..]
 }
 
-fn Forest.find_best_join(self, left: Size) -> Join? {
-  later = @branches[@branches.partition_point(branch => branch <= left)..]
-  right = try later.min_by(branch => @join_of(left, branch).height)
-  @join_of(left, right)
+fn Forest.find_nearest(self, left: Size) -> Neighbor? {
+  branch = try @branches_after(left).min_by(right => @estimate(left, right))
+  Neighbor { branch, estimate: @estimate(left, branch) }
 }
 
-fn Forest.next_join(self) -> Join? { @branches.filter_map(branch => @best_joins[branch]).min() }
+// No join that's left can be lower than this.
+fn Forest.floor(self) -> Fraction { @heights.last() else Fraction.whole(0) }
+
+fn Forest.next_join(self) -> Join? {
+  limit = (try @branches.filter_map(branch => @nearest[branch]?.estimate).min()) + margin
+  floor = @floor()
+  var best: Join? = none
+  for left in @branches {
+    neighbor = @nearest[left] else continue
+    if neighbor.estimate > limit { continue }
+    for right in @branches_after(left) {
+      if @estimate(left, right) > limit { continue }
+      height = average_distance(@scales, @subtrees[left].batches, @subtrees[right].batches)
+
+      // Stopping as soon as nothing can be closer keeps a table that's full of ties quick.
+      if not floor.is_below(height) { return Join { left, right, height } }
+      if best is some(earlier) and not height.is_below(earlier.height) { continue }
+      best = Join { left, right, height }
+    }
+  }
+
+  best
+}
 
 // The left branch takes in the right one.
 fn Forest.make_join(edit self, join: Join) {
-  absorbed = replace(edit @subtrees[join.right], Subtree { batches: [], join_heights: [] })
+  if @heights.is_empty() or @floor().is_below(join.height) { @heights.push(join.height) }
+  absorbed = replace(edit @subtrees[join.right], Subtree { batches: [], joins: [] })
   edit kept = @subtrees[join.left]
   kept.batches.extend(absorbed.batches)
-  kept.join_heights.push(join.height)
-  kept.join_heights.extend(absorbed.join_heights)
+  kept.joins.push(@heights.size - 1)
+  kept.joins.extend(absorbed.joins)
   @branches.retain(branch => branch != join.right)
 
   for other in copy @branches {
@@ -77,24 +114,26 @@ fn Forest.make_join(edit self, join: Join) {
     @set_difference(other, join.left, combined)
   }
 
-  for branch in copy @branches { @best_joins[branch] = @best_join_after(branch, join) }
+  for branch in copy @branches { @nearest[branch] = @nearest_after(branch, join) }
 }
 
-fn Forest.best_join_after(self, branch: Size, made: Join) -> Join? {
-  best = try @best_joins[branch]
-  if best.right == made.left or best.right == made.right { return @find_best_join(branch) }
-  if branch < made.left and @join_of(branch, made.left) < best {
-    return @join_of(branch, made.left)
-  }
+// A joined branch is no nearer than the nearer of its parts, so most branches keep their neighbor.
+fn Forest.nearest_after(self, branch: Size, made: Join) -> Neighbor? {
+  neighbor = try @nearest[branch]
+  is_stale = branch == made.left or neighbor.branch == made.left or neighbor.branch == made.right
+  if is_stale { @find_nearest(branch) } else { neighbor }
+}
 
-  best
+fn grow(take scales: List<Scale>, count: Size, resolution: Resolution) -> Tree {
+  var forest = Forest.new(scales, count, resolution)
+  while forest.next_join() is some(join) { forest.make_join(join) }
+  whole = forest.subtrees[0]
+  Tree.new(whole.batches, forest.heights, whole.joins)
 }
 
 pub fn build_tree(tasting: Tasting) -> Tree {
   require not tasting.batches.is_empty()
 
-  var forest = Forest.new(likeness.positions(tasting))
-  while forest.next_join() is some(join) { forest.make_join(join) }
-  whole = forest.subtrees[0]
-  Tree.new(whole.batches, whole.join_heights)
+  count = tasting.batches.size
+  grow(scales_of(tasting), count, estimate.finest_resolution(count, tasting.qualities.size))
 }

@@ -1,4 +1,5 @@
 import random
+import ./model { Ladder }
 import ./sample
 import ./sheet
 import ./tastings { Panel, csv_rows, sheet_of }
@@ -17,53 +18,39 @@ fn every_grouping(tasting: Tasting) -> List<List<Text>> {
   List.filled_by(tree.highest_cut() + 1, cut => groups_at(tasting, tree, cut))
 }
 
-// The model works from the raw scores, and compares every pair again for each join.
-fn model_height(tasting: Tasting, a: [Int], b: [Int]) -> Int {
-  var total = 0, count = 0
-  for quality in 0..tasting.qualities.size {
-    marks = tasting.batches.map(batch => batch.scores[quality].map(score => score.to_int(:down)))
-    given = marks.filter_map(mark => mark).sorted()
-    for x in a.filter_map(batch => marks[batch]) {
-      for y in b.filter_map(batch => marks[batch]) {
-        if x != y {
-          total += (x - y).abs() * 3_603_600 / (given[given.size - 1] - given[0])
-        }
+fn expect_tree_to_match_model(rows: [model.Row]) {
+  tasting = sheet_of(rows.map(row => row.csv()))?.tasting else return
+  tree = build_tree(tasting)
+  cuts = model.cuts(rows)
+  expect every_grouping(tasting) == cuts.map(cut => cut.groups)
+  expect tree.heights.map(height => Int(height)) == cuts[1..].map(cut => cut.shown_height)
 
-        count += 1
-      }
-    }
+  // Rougher estimates leave more joins to be decided exactly, and change nothing else.
+  for resolution in [1, 7, 100] {
+    expect grow(scales_of(tasting), tasting.batches.size, resolution) == tree
   }
-
-  if count == 0 { 3_603_601 } else { total / count }
-}
-
-fn model_groups(tasting: Tasting, up_to_height: Int) -> List<Text> {
-  var groups: List<List<Int>> = List.filled_by(tasting.batches.size, batch => [batch])
-  loop {
-    var pairs = List<(Int, Int, Int)>()
-    for a in 0..groups.size {
-      for b in a + 1..groups.size {
-        pairs.push((model_height(tasting, groups[a], groups[b]), a, b))
-      }
-    }
-
-    (height, left, right) = pairs.min() else break
-    if height > up_to_height { break }
-    absorbed = groups.remove(right)
-    groups[left].extend(absorbed)
-  }
-
-  groups.map(group => group.map(batch => tasting.batches[batch].name).sorted().join(" ")).sorted()
 }
 
 test "every cut matches a plain model" (panel: Panel) {
-  tasting = sheet_of(csv_rows(panel))?.tasting else return
-  tree = build_tree(tasting)
-  expect groups_at(tasting, tree, 0) == model_groups(tasting, -1)
-  for level, height in tree.heights {
-    expect groups_at(tasting, tree, level + 1) == model_groups(tasting, height)
-    expect groups_at(tasting, tree, level) == model_groups(tasting, height - 1)
-  }
+  expect_tree_to_match_model(model.rows_of(panel, (:even, :even, :even)))
+}
+
+test "so does every cut of a table that has ties on awkward ranges" (
+  panel: Panel,
+  ladders: (Ladder, Ladder, Ladder),
+) {
+  expect_tree_to_match_model(model.rows_of(panel, ladders))
+}
+
+type FineMark = Int where -1000 <= it <= 1000
+type FinePanel = List<(FineMark?, FineMark?, FineMark?)> where it.size <= 10
+
+test "so does every cut of a table of any marks" (panel: FinePanel) {
+  expect_tree_to_match_model(List.filled_by(panel.size, i => {
+    (salt, acid, firmness) = panel[i]
+    marks = [salt, acid, firmness].map(entry => entry.map(mark => Int(mark)))
+    model.Row { name: "B{i}", marks }
+  }))
 }
 
 test "shuffling the rows changes nothing" (panel: Panel, seed: u32) {
@@ -94,7 +81,7 @@ test "a blank keeps a good batch with its kind, where a zero would leave it alon
 test "batches with no quality in common join last" {
   tasting = sheet.parse("Batch,Salt,Acid\nA,1,\nB,9,\nC,,1\nD,,9\n").tasting
   expect every_grouping(tasting) == [["A", "B", "C", "D"], ["A B", "C D"], ["A B C D"]]
-  expect build_tree(tasting).heights == [likeness.full_range, incomparable]
+  expect build_tree(tasting).heights == [likeness.full_range, tree.incomparable]
 }
 
 test "the sample's clearest cut finds its four styles and the odd batch" {
@@ -102,4 +89,32 @@ test "the sample's clearest cut finds its four styles and the odd batch" {
   tree = build_tree(tasting)
   expect groups_at(tasting, tree, tree.clearest_cut())
     == ["V01 V05 V09 V13", "V02 V06 V10 V14", "V03 V07 V11 V15", "V04 V08 V12", "V16"]
+}
+
+test "equally close pairs cross the line together, whatever the range" {
+  tasting = sheet.parse("Batch,Salt\nA,0\nB,1\nC,40\nD,41\nE,97\n").tasting
+  expect every_grouping(tasting)[1] == ["A B", "C D", "E"]
+}
+
+test "of two equally close pairs, the one with the lower scores joins first" {
+  tasting = sheet.parse("Batch,pH\nA,4.91\nB,4.96\nC,4.98\nD,5.00\nE,5.29\n").tasting
+  expect every_grouping(tasting)[1] == ["A", "B C", "D", "E"]
+}
+
+test "pairs tie when their gaps are in different qualities" {
+  text = "Batch,Salt,Acid\nA,0,0\nB,1,0\nC,97,191\nD,97,193\nE,40,194\n"
+  expect every_grouping(sheet.parse(text).tasting)[1] == ["A B", "C D", "E"]
+}
+
+test "the smallest difference on the widest range isn't a tie" {
+  text = "Batch,Salt\nA,0\nB,0.000000002\nC,0.000000003\nD,-9e9\nE,9e9\n"
+  expect every_grouping(sheet.parse(text).tasting)[1..3]
+    == [["A", "B C", "D", "E"], ["A B C", "D", "E"]]
+}
+
+test "a branch keeps its place in a tie when a join gives it scores to compare" {
+  // B has nothing in common with A, but once it has joined D, it's as near to A as C is.
+  text = "Batch,Salt,Acid,Rind\nA,,,5\nB,,1,\nC,,9,4\nD,,1,6\nE,1,5,0\n"
+  expect every_grouping(sheet.parse(text).tasting)[1..3]
+    == [["A", "B D", "C", "E"], ["A B D", "C", "E"]]
 }

@@ -3,7 +3,8 @@ test "rows stay on the screen and in order, and are apart if there's room" (
   choice: u8,
   spare_rows: u8,
 ) {
-  heights = Set.of(drawn).keys().sorted()
+  // Once they're rounded, two levels can have the same height.
+  heights = each(Set.of(drawn).keys().sorted(), drawn.sorted())
   row_count = min_tree_rows + Int(spare_rows)
   rows = place_rows(heights, Int(choice) % (heights.size + 1), row_count)
   expect 0 <= rows.line < row_count and rows.of_level.all(row => 0 <= row < row_count)

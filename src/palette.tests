@@ -1,5 +1,7 @@
+import ./trees { with_joins }
+
 fn colors_at(heights: [tree.Height], cut: Size) -> List<Color> {
-  whole = Tree.new(List.filled_by(heights.size + 1, i => i), heights)
+  whole = with_joins(heights)
   group_colors(whole, whole.groups(cut))
 }
 

@@ -2,12 +2,13 @@
 //
 // The batches are the leaves, in a row. Every branch is a run of neighboring leaves, so the whole
 // tree is given by the height at which each leaf is first joined to the next.
+import ./fraction { Fraction }
 import ./likeness { full_range }
 
 // The height of a join between branches that have no scored quality in common. It's above the rest.
 pub const incomparable = full_range + 1
 
-// How much two branches differ, in steps of `full_range`.
+// How much two branches differ, rounded down to parts of `full_range` for the screen.
 pub type Height = Int where 0 <= it <= incomparable
 
 // The leaves from `start` up to but not including `end`.
@@ -22,19 +23,23 @@ pub type Tree {
   pub readonly batches: List<Size>,
   // The heights that have a join, from the lowest up. A *level* is an index in this list. Joins
   // that tie share a level, since no line could pass between them.
+  pub readonly exact_heights: List<Fraction>,
+  // The same, rounded. Two levels may then look equally high.
   pub readonly heights: List<Height>,
   // The level at which each leaf is joined to the one on its right.
   pub readonly joins: List<Size>,
 }
-  claim @batches.size == @joins.size + 1
+  claim @batches.size == @joins.size + 1 and @heights.size == @exact_heights.size
 
-pub fn Tree.new(take batches: List<Size>, join_heights: [Height]) -> Tree {
-  require batches.size == join_heights.size + 1
+pub fn Tree.new(
+  take batches: List<Size>,
+  take exact_heights: List<Fraction>,
+  take joins: List<Size>,
+) -> Tree {
+  require batches.size == joins.size + 1
 
-  var heights = join_heights.sorted()
-  heights.dedup()
-  joins: List<Size> = join_heights.map(height => heights.partition_point(other => other < height))
-  Tree { batches, heights, joins }
+  heights: List<Height> = exact_heights.map(height => min(height.of(full_range), incomparable))
+  Tree { batches, exact_heights, heights, joins }
 }
 
 // A *cut* says where the line is, as the number of levels below it.
@@ -85,12 +90,12 @@ pub fn Tree.batches_in(self, branch: Branch) -> [Size] { @batches[branch.start..
 pub fn Tree.clearest_cut(self) -> Size {
   claim result <= @heights.size
 
-  var best = min(1, @heights.size), widest = 0
+  var best = min(1, @heights.size), widest = Fraction.whole(0)
   for cut in 1..@heights.size {
-    gap = @heights[cut] - @heights[cut - 1]
+    gap = @exact_heights[cut].minus(@exact_heights[cut - 1])
 
     // The height of an incomparable join isn't a measurement, so nor is the gap below it.
-    if gap > widest and @heights[cut] != incomparable { (best, widest) = (cut, gap) }
+    if widest.is_below(gap) and @heights[cut] != incomparable { (best, widest) = (cut, gap) }
   }
 
   best

@@ -1,6 +1,5 @@
-fn with_joins(heights: [Height]) -> Tree {
-  Tree.new(List.filled_by(heights.size + 1, i => i), heights)
-}
+import big { Integer }
+import ./trees { with_joins }
 
 fn group_sizes(tree: Tree, cut: Size) -> List<Int> { tree.groups(cut).map(group => group.size()) }
 
@@ -26,3 +25,12 @@ test "a join's level has its height" (heights: List<Height>) {
 
 expect with_joins([10, 70, 10, 25]).clearest_cut() == 2
 expect with_joins([10, 50, 55, incomparable]).clearest_cut() == 1
+
+test "the widest gap is found by the exact heights, and of two as wide it's the lower" {
+  for (top, clearest) in [(3_000_000_000, 1), (3_000_000_001, 2)] {
+    heights = [1_000_000_000, 2_000_000_000, top].map(
+      height => Fraction(Integer.from_int(height), Integer.from_int(97_000_000_000))
+    )
+    expect Tree.new([0, 1, 2, 3], heights, [0, 1, 2]).clearest_cut() == clearest
+  }
+}

@@ -1,7 +1,12 @@
 import ./sheet
 
 fn percents(text: Str) -> List<List<Int?>> {
-  positions(sheet.parse(text).tasting).map(row => row.map(entry => entry.map(at => percent(at))))
+  tasting = sheet.parse(text).tasting
+  scales = scale.scales_of(tasting)
+  List.filled_by(
+    tasting.batches.size,
+    batch => positions(scales, batch, 100).map(entry => entry.map(at => Int(at))),
+  )
 }
 
 test "each quality runs from its lowest score to its highest, and blanks don't stretch it" {
@@ -16,5 +21,5 @@ test "the widest range of scores fits" {
   expect percents("Batch,Salt\nA,-9e9\nB,0\nC,9e9\n") == [[0], [50], [100]]
 }
 
-expect difference([10, none, 5], [4, 100, 7]).average() == 4
-expect difference([10, none], [none, 100]).average() is none
+expect difference([10, none, 5], [4, 100, 7]).average(100) == 4
+expect difference([10, none], [none, 100]).average(100) > 100
