@@ -12,6 +12,8 @@ import ./scale { Scale, scales_of }
 import ./scores { Tasting }
 import ./tree { Tree }
 
+part proofs/cluster
+
 // A branch's batches from left to right, and the level at which each is joined to the next.
 type Subtree { batches: List<Size>, joins: List<Size> }
 
@@ -37,6 +39,10 @@ type Forest {
 }
 
 fn Forest.new(take scales: List<Scale>, count: Size, resolution: Resolution) -> Forest {
+  proved require count > 0
+
+  claim result.is_sound() and result.subtrees.size == count
+
   rows = List.filled_by(count, batch => estimate.positions(scales, batch, resolution))
   var forest = Forest {
     scales,
@@ -51,25 +57,50 @@ fn Forest.new(take scales: List<Scale>, count: Size, resolution: Resolution) -> 
     nearest: [],
   }
 
+  proof starts_with_every_batch(forest.subtrees)
   forest.nearest = List.filled_by(count, branch => forest.find_nearest(branch))
   forest
 }
 
 fn Forest.difference(self, a: Size, b: Size) -> Difference {
+  claim result == stored(@differences, a, b) and a != b
+
   @differences[min(a, b)][(a - b).abs() - 1]
 }
 
 fn Forest.set_difference(edit self, a: Size, b: Size, difference: Difference) {
+  claim self == Forest { ..old self, differences: @differences }
+  claim every c: Size {
+    every d: Size {
+      stored(@differences, c, d)
+        == if (c, d) == (a, b) or (c, d) == (b, a) {
+          difference
+        } else {
+          stored(old @differences, c, d)
+        }
+    }
+  }
+
   @differences[min(a, b)][(a - b).abs() - 1] = difference
 }
 
 fn Forest.estimate(self, a: Size, b: Size) -> Int { @difference(a, b).average(@resolution) }
 
 fn Forest.branches_after(self, left: Size) -> [Size] {
+  proved require is_increasing(@branches)
+
+  claim is_increasing(result)
+  claim every branch in result { branch > left and @branches.has(branch) }
+  claim every branch in @branches { branch <= left or result.has(branch) }
+
   @branches[@branches.partition_point(branch => branch <= left)..]
 }
 
 fn Forest.find_nearest(self, left: Size) -> Neighbor? {
+  proved require is_increasing(@branches)
+
+  claim is_nearest(@branches, @differences, @resolution, left, result)
+
   branch = try @branches_after(left).min_by(right => @estimate(left, right))
   Neighbor { branch, estimate: @estimate(left, branch) }
 }
@@ -78,13 +109,24 @@ fn Forest.find_nearest(self, left: Size) -> Neighbor? {
 fn Forest.floor(self) -> Fraction { @heights.last() else Fraction.whole(0) }
 
 fn Forest.next_join(self) -> Join? {
+  proved require @is_sound()
+
+  claim (result is none) == (@branches.size == 1)
+  claim if result is some(join) { @is_pair(join.left, join.right) }
+
   limit = (try @branches.filter_map(branch => @nearest[branch]?.estimate).min()) + margin
   floor = @floor()
   var best: Join? = none
-  for left in @branches {
+  for done, left in @branches {
+    invariant best is not none or every a in @branches[..done] { @is_ruled_out(a, limit) }
+
     neighbor = @nearest[left] else continue
     if neighbor.estimate > limit { continue }
-    for right in @branches_after(left) {
+    later = @branches_after(left)
+    for at, right in later {
+      invariant best is not none or every a in @branches[..done] { @is_ruled_out(a, limit) }
+      invariant best is not none or not later[..at].has(neighbor.branch)
+
       if @estimate(left, right) > limit { continue }
       height = average_distance(@scales, @subtrees[left].batches, @subtrees[right].batches)
 
@@ -100,39 +142,134 @@ fn Forest.next_join(self) -> Join? {
 
 // The left branch takes in the right one.
 fn Forest.make_join(edit self, join: Join) {
-  if @heights.is_empty() or @floor().is_below(join.height) { @heights.push(join.height) }
-  absorbed = replace(edit @subtrees[join.right], Subtree { batches: [], joins: [] })
-  edit kept = @subtrees[join.left]
-  kept.batches.extend(absorbed.batches)
-  kept.joins.push(@heights.size - 1)
-  kept.joins.extend(absorbed.joins)
-  @branches.retain(branch => branch != join.right)
+  proved require @is_sound(), @is_pair(join.left, join.right)
 
-  for other in copy @branches {
-    if other == join.left { continue }
-    combined = @difference(other, join.left).plus(@difference(other, join.right))
-    @set_difference(other, join.left, combined)
+  claim @is_sound() and @subtrees.size == (old @subtrees).size
+
+  spec before = self
+  if @heights.is_empty() or @floor().is_below(join.height) { @heights.push(join.height) }
+  join_subtrees(edit @subtrees, join.left, join.right, @heights.size - 1)
+  @branches.retain(branch => branch != join.right)
+  @combine_differences(join.left, join.right)
+  @update_nearest(join)
+}
+
+fn join_subtrees(edit subtrees: List<Subtree>, left: Size, right: Size, level: Size) {
+  proved require left < right < subtrees.size
+
+  claim subtrees.size == (old subtrees).size
+  claim subtrees[left].batches == (old subtrees)[left].batches + (old subtrees)[right].batches
+  claim subtrees[left].joins == (old subtrees)[left].joins + [level] + (old subtrees)[right].joins
+  claim subtrees[right].batches.is_empty()
+  claim every other in 0..subtrees.size {
+    other == left or other == right or subtrees[other] == (old subtrees)[other]
   }
 
-  for branch in copy @branches { @nearest[branch] = @nearest_after(branch, join) }
+  claim every batch: Size {
+    leaves_with(subtrees, batch) == leaves_with(old subtrees, batch)
+  }
+
+  absorbed = replace(edit subtrees[right], Subtree { batches: [], joins: [] })
+  edit kept = subtrees[left]
+  kept.batches.extend(absorbed.batches)
+  kept.joins.push(level)
+  kept.joins.extend(absorbed.joins)
+}
+
+fn Forest.combine_differences(edit self, left: Size, right: Size) {
+  proved require is_increasing(@branches), not @branches.has(right), left != right
+
+  claim self == Forest { ..old self, differences: @differences }
+  claim every a in @branches {
+    every b in @branches {
+      if a != left and b != left { stored(@differences, a, b) == stored(old @differences, a, b) }
+    }
+  }
+
+  claim every other in @branches {
+    if other != left {
+      is_combined(@differences, old @differences, other, left, right)
+    }
+  }
+
+  for done, other in copy @branches {
+    invariant self == Forest { ..old self, differences: @differences }
+    invariant every a: Size {
+      every b: Size {
+        if not (b == left and @branches[..done].has(a))
+            and not (a == left and @branches[..done].has(b)) {
+          stored(@differences, a, b) == stored(old @differences, a, b)
+        }
+      }
+    }
+
+    invariant every earlier in @branches[..done] {
+      if earlier != left {
+        is_combined(@differences, old @differences, earlier, left, right)
+      }
+    }
+
+    if other == left { continue }
+    @set_difference(other, left, @difference(other, left).plus(@difference(other, right)))
+  }
+}
+
+fn Forest.update_nearest(edit self, made: Join) {
+  proved require is_increasing(@branches)
+  proved require every branch in @branches {
+    branch < @nearest.size and @is_still_nearest(branch, made)
+  }
+
+  claim self == Forest { ..old self, nearest: @nearest } and @nearest.size == (old @nearest).size
+  claim @knows_nearest()
+
+  for done, branch in copy @branches {
+    invariant self == Forest { ..old self, nearest: @nearest }
+      and @nearest.size == (old @nearest).size
+    invariant every earlier in @branches[..done] {
+      is_nearest(@branches, @differences, @resolution, earlier, @nearest[earlier])
+    }
+
+    invariant every later in @branches[done..] { @nearest[later] == (old @nearest)[later] }
+
+    if is_stale(branch, @nearest[branch], made) { @nearest[branch] = @find_nearest(branch) }
+  }
 }
 
 // A joined branch is no nearer than the nearer of its parts, so most branches keep their neighbor.
-fn Forest.nearest_after(self, branch: Size, made: Join) -> Neighbor? {
-  neighbor = try @nearest[branch]
-  is_stale = branch == made.left or neighbor.branch == made.left or neighbor.branch == made.right
-  if is_stale { @find_nearest(branch) } else { neighbor }
+fn is_stale(branch: Size, nearest: Neighbor?, made: Join) -> Bool {
+  neighbor = nearest else return false
+  branch == made.left or neighbor.branch == made.left or neighbor.branch == made.right
 }
 
 fn grow(take scales: List<Scale>, count: Size, resolution: Resolution) -> Tree {
+  proved require count > 0
+
+  claim has_each_batch_once(result.batches, count)
+
   var forest = Forest.new(scales, count, resolution)
-  while forest.next_join() is some(join) { forest.make_join(join) }
+  while forest.next_join() is some(join) {
+    invariant forest.is_sound() and forest.subtrees.size == count
+
+    forest.make_join(join)
+  }
+
+  proof last_branch_has_every_batch(forest)
   whole = forest.subtrees[0]
   Tree.new(whole.batches, forest.heights, whole.joins)
 }
 
+pub spec fn has_each_batch_once(leaves: [Size], count: Int) -> Bool {
+  every batch: Size {
+    leaves.count_of(batch) == if batch < count { 1 } else { 0 }
+  }
+}
+
 pub fn build_tree(tasting: Tasting) -> Tree {
   require not tasting.batches.is_empty()
+
+  // Each scored batch is at exactly one leaf, and nothing else is.
+  claim has_each_batch_once(result.batches, tasting.batches.size)
 
   count = tasting.batches.size
   grow(scales_of(tasting), count, estimate.finest_resolution(count, tasting.qualities.size))

@@ -29,11 +29,21 @@ pub fn positions(scales: [Scale], batch: Size, resolution: Resolution) -> Positi
 // The sum of the differences between some pairs of positions, and the number of those pairs.
 pub data Difference { total: Int = 0, count: Int = 0 }
 
+pub spec fn Difference.is_sum_of(self, a: Difference, b: Difference) -> Bool {
+  @total == a.total + b.total and @count == a.count + b.count
+}
+
 pub fn Difference.plus(self, other: Difference) -> Difference {
   Difference { total: @total + other.total, count: @count + other.count }
 }
 
+pub spec fn Difference.estimate(self, resolution: Resolution) -> Int {
+  if @count == 0 { incomparable_ranges * resolution } else { @total / @count }
+}
+
 pub fn Difference.average(self, resolution: Resolution) -> Int {
+  claim result == @estimate(resolution)
+
   if @count == 0 { incomparable_ranges * resolution } else { @total / @count }
 }
 
