@@ -43,17 +43,14 @@ fn Forest.new(take scales: List<Scale>, count: Size, resolution: Resolution) -> 
 
   claim result.is_sound() and result.subtrees.size == count
 
-  rows = List.filled_by(count, batch => estimate.positions(scales, batch, resolution))
+  differences = estimate.all_differences(scales, count, resolution)
   var forest = Forest {
     scales,
     resolution,
     branches: List.filled_by(count, batch => batch),
     subtrees: List.filled_by(count, batch => Subtree { batches: [batch], joins: [] }),
     heights: [],
-    differences: List.filled_by(
-      count,
-      batch => rows[batch + 1..].map(later => estimate.difference(rows[batch], later)),
-    ),
+    differences,
     nearest: [],
   }
 

@@ -1,7 +1,9 @@
 // Estimates how far apart branches are. An estimate is quick to compare and to keep up as branches
 // join, but it's rounded, so it can only rule out a join that's clearly not the closest.
-import ./likeness { incomparable_ranges }
+import ./likeness { Comparison, comparison, incomparable_ranges }
 import ./scale { Scale }
+
+part proofs/estimate
 
 // The number of parts that an estimate divides each quality's range into.
 pub type Resolution = Size where it > 0
@@ -16,12 +18,13 @@ pub fn finest_resolution(batch_count: Size, quality_count: Size) -> Resolution {
 }
 
 // The part of each quality's range that a batch is in, or none for a blank.
-pub type Positions = List<Size?>
+type Positions = List<Size?>
 
-pub fn positions(scales: [Scale], batch: Size, resolution: Resolution) -> Positions {
+fn positions(scales: [Scale], batch: Size, resolution: Resolution) -> Positions {
   // A blank stays blank, and a score never turns into one.
   claim result.size == scales.size
   claim every quality, scale in scales { (result[quality] is none) == (scale.steps[batch] is none) }
+  claim are_positions(result, scales, batch, resolution)
 
   scales.map(scale => scale.steps[batch].map(step => Size(i128(step) * resolution / scale.range)))
 }
@@ -47,6 +50,15 @@ pub fn Difference.average(self, resolution: Resolution) -> Int {
   if @count == 0 { incomparable_ranges * resolution } else { @total / @count }
 }
 
+// Rounding moves each distance by at most one part of the range.
+pub spec fn Difference.approximates(self, exact: Comparison, resolution: Resolution) -> Bool {
+  error = @total * exact.whole - exact.total * resolution
+  @total >= 0
+    and @count == exact.count
+    and exact.whole > 0
+    and -@count * exact.whole <= error <= @count * exact.whole
+}
+
 spec fn shared_qualities(a: [Size?], b: [Size?], end: Int) -> [Int] {
   range_list(0, end)
     .filter(quality => a.get(quality) is some(some(_)) and b.get(quality) is some(some(_)))
@@ -60,7 +72,7 @@ spec fn distance_in(a: [Size?], b: [Size?], quality: Int) -> Int {
   }
 }
 
-pub fn difference(a: [Size?], b: [Size?]) -> Difference {
+fn difference(a: [Size?], b: [Size?]) -> Difference {
   require a.size == b.size
 
   // Only the qualities that both batches were scored on count, and they all count alike.
@@ -81,4 +93,25 @@ pub fn difference(a: [Size?], b: [Size?]) -> Difference {
   }
 
   Difference { total, count }
+}
+
+// Returns a row for each batch, with its difference from each later one.
+pub fn all_differences(
+  scales: [Scale],
+  count: Size,
+  resolution: Resolution,
+) -> List<List<Difference>> {
+  claim result.size == count
+  claim every a, row in result {
+    row.size == count - a - 1 and every at, entry in row {
+      entry.approximates(comparison(scales, [a], [a + 1 + at]), resolution)
+    }
+  }
+
+  rows = List.filled_by(count, batch => positions(scales, batch, resolution))
+  List.filled_by(count, a => List.filled_by(count - a - 1, at => {
+    b = a + 1 + at
+    proof positions_approximate(scales, a, b, rows[a], rows[b], resolution, scales.size)
+    difference(rows[a], rows[b])
+  }))
 }

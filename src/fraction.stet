@@ -13,6 +13,18 @@ pub spec fn Ratio.is_below(self, other: Ratio) -> Bool {
   @numerator * other.denominator < other.numerator * @denominator
 }
 
+pub spec fn Ratio.equals(self, other: Ratio) -> Bool {
+  not @is_below(other) and not other.is_below(self)
+}
+
+pub proof fn order_is_transitive(a: Ratio, b: Ratio, c: Ratio) {
+  require a.denominator > 0, b.denominator > 0, c.denominator > 0
+
+  claim if not b.is_below(a) and not c.is_below(b) { not c.is_below(a) }
+  claim if a.is_below(b) and not c.is_below(b) { a.is_below(c) }
+  claim if not b.is_below(a) and b.is_below(c) { a.is_below(c) }
+}
+
 pub spec fn Fraction.value(self) -> Ratio {
   Ratio { numerator: @numerator.value(), denominator: @denominator.value() }
 }

@@ -3,6 +3,8 @@ import big { Integer }
 import ./fraction { Fraction, Ratio }
 import ./scale { Scale }
 
+part proofs/likeness
+
 // A share of a quality's range is shown in this many parts. Nothing is grouped by them.
 pub const full_range = 3_603_600
 
@@ -28,6 +30,7 @@ pub spec data Comparison { total: Int, whole: Int, count: Int }
 
 pub spec fn comparison(scales: [Scale], left: [Size], right: [Size]) -> Comparison {
   claim result.total >= 0 and result.whole > 0 and result.count >= 0
+  claim result.count > 0 or result.total == 0
 
   scale = scales.last() else return Comparison { total: 0, whole: 1, count: 0 }
   earlier = comparison(scales[..scales.size - 1], left, right)

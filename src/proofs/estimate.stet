@@ -1,0 +1,165 @@
+// Why an estimate is close to the exact distance.
+part of estimate
+
+import ../fraction
+
+spec fn are_positions(row: [Size?], scales: [Scale], batch: Size, resolution: Resolution) -> Bool {
+  row.size == scales.size and every quality, scale in scales {
+    if scale.steps.get(batch) is some(some(step)) {
+      row[quality] is some(position) and position == step * resolution / scale.range
+    } else {
+      row[quality] is none
+    }
+  }
+}
+
+spec fn is_close(total: Int, exact: Comparison, resolution: Resolution) -> Bool {
+  error = total * exact.whole - exact.total * resolution
+  total >= 0 and -exact.count * exact.whole <= error <= exact.count * exact.whole
+}
+
+proof fn rounded_distance_is_close(x: Int, y: Int, range: Int, resolution: Resolution) {
+  require x >= 0, y >= 0, range > 0
+
+  claim is_close(
+    max(
+      x * resolution / range - y * resolution / range,
+      y * resolution / range - x * resolution / range,
+    ),
+    Comparison { total: max(x - y, y - x), whole: range, count: 1 },
+    resolution,
+  )
+}
+
+proof fn errors_add_up(
+  total: Int,
+  exact: Comparison,
+  added: Int,
+  next: Comparison,
+  resolution: Resolution,
+) {
+  require exact.whole > 0, next.whole > 0
+  require is_close(total, exact, resolution), is_close(added, next, resolution)
+
+  claim is_close(
+    total + added,
+    Comparison {
+      total: exact.total * next.whole + next.total * exact.whole,
+      whole: exact.whole * next.whole,
+      count: exact.count + next.count,
+    },
+    resolution,
+  )
+
+  spec error = total * exact.whole - exact.total * resolution
+  spec next_error = added * next.whole - next.total * resolution
+  mul_monotonic(error, exact.count * exact.whole, next.whole)
+  mul_monotonic(-exact.count * exact.whole, error, next.whole)
+  mul_monotonic(next_error, next.count * next.whole, exact.whole)
+  mul_monotonic(-next.count * next.whole, next_error, exact.whole)
+}
+
+proof fn positions_approximate(
+  scales: [Scale],
+  a: Size,
+  b: Size,
+  row_a: [Size?],
+  row_b: [Size?],
+  resolution: Resolution,
+  end: Int,
+) {
+  require 0 <= end <= scales.size
+  require are_positions(row_a, scales, a, resolution), are_positions(row_b, scales, b, resolution)
+
+  claim shared_qualities(row_a, row_b, end).size == comparison(scales[..end], [a], [b]).count
+  claim is_close(
+    range_list(0, end).sum(quality => distance_in(row_a, row_b, quality)),
+    comparison(scales[..end], [a], [b]),
+    resolution,
+  )
+
+  if end > 0 {
+    positions_approximate(scales, a, b, row_a, row_b, resolution, end - 1)
+    spec scale = scales[end - 1]
+    spec xs = likeness.given(scale, [a])
+    spec ys = likeness.given(scale, [b])
+    spec next = Comparison {
+      total: likeness.distance_sum(xs, ys),
+      whole: scale.range,
+      count: xs.size * ys.size,
+    }
+
+    if scale.steps.get(a) is some(some(x)) and scale.steps.get(b) is some(some(y)) {
+      prove xs == [x] and ys == [y]
+      prove next == Comparison { total: max(x - y, y - x), whole: scale.range, count: 1 }
+      rounded_distance_is_close(x, y, scale.range, resolution)
+    } else {
+      prove xs.is_empty() or ys.is_empty()
+      prove next == Comparison { total: 0, whole: scale.range, count: 0 }
+    }
+
+    errors_add_up(
+      range_list(0, end - 1).sum(quality => distance_in(row_a, row_b, quality)),
+      comparison(scales[..end - 1], [a], [b]),
+      distance_in(row_a, row_b, end - 1),
+      next,
+      resolution,
+    )
+  }
+}
+
+pub proof fn sum_approximates(
+  sum: Difference,
+  a: Difference,
+  b: Difference,
+  exact_sum: Comparison,
+  exact_a: Comparison,
+  exact_b: Comparison,
+  resolution: Resolution,
+) {
+  require sum.is_sum_of(a, b), exact_sum.is_sum_of(exact_a, exact_b)
+  require a.approximates(exact_a, resolution), b.approximates(exact_b, resolution)
+
+  claim sum.approximates(exact_sum, resolution)
+  claim sum.estimate(resolution) >= min(a.estimate(resolution), b.estimate(resolution))
+
+  if a.count > 0 and b.count > 0 {
+    spec least = min(a.estimate(resolution), b.estimate(resolution))
+    prove least * a.count <= a.total and least * b.count <= b.total
+  }
+}
+
+proof fn estimate_is_close(difference: Difference, exact: Comparison, resolution: Resolution) {
+  require difference.approximates(exact, resolution)
+
+  claim exact.average().denominator > 0
+  claim (difference.estimate(resolution) - 1) * exact.average().denominator
+    <= exact.average().numerator * resolution
+  claim exact.average().numerator * resolution
+    < (difference.estimate(resolution) + 2) * exact.average().denominator
+
+  if exact.count > 0 {
+    spec estimate = difference.estimate(resolution)
+    mul_monotonic(estimate * exact.count, difference.total, exact.whole)
+    mul_monotonic(difference.total + 1, (estimate + 1) * exact.count, exact.whole)
+  }
+}
+
+pub proof fn margin_is_enough(
+  low: Difference,
+  high: Difference,
+  exact_low: Comparison,
+  exact_high: Comparison,
+  resolution: Resolution,
+) {
+  require low.approximates(exact_low, resolution), high.approximates(exact_high, resolution)
+  require low.estimate(resolution) + margin < high.estimate(resolution)
+
+  claim exact_low.average().is_below(exact_high.average())
+
+  estimate_is_close(low, exact_low, resolution)
+  estimate_is_close(high, exact_high, resolution)
+  spec between = fraction.Ratio { numerator: low.estimate(resolution) + 2, denominator: resolution }
+  mul_monotonic(between.numerator, high.estimate(resolution) - 1, exact_high.average().denominator)
+  fraction.order_is_transitive(exact_low.average(), between, exact_high.average())
+}
