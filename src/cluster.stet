@@ -6,11 +6,11 @@
 //
 // Estimates narrow the search for each join, and exact fractions decide it.
 import ./estimate { Difference, Resolution, margin }
-import ./fraction { Fraction }
-import ./likeness { average_distance }
+import ./fraction { Fraction, Ratio }
+import ./likeness { Comparison, average_distance, comparison }
 import ./scale { Scale, scales_of }
 import ./scores { Tasting }
-import ./tree { Tree }
+import ./tree { Tree, is_rising }
 
 part proofs/cluster
 
@@ -41,7 +41,7 @@ type Forest {
 fn Forest.new(take scales: List<Scale>, count: Size, resolution: Resolution) -> Forest {
   proved require count > 0
 
-  claim result.is_sound() and result.subtrees.size == count
+  claim result.is_sound() and result.subtrees.size == count and result.scales == old scales
 
   differences = estimate.all_differences(scales, count, resolution)
   var forest = Forest {
@@ -56,6 +56,7 @@ fn Forest.new(take scales: List<Scale>, count: Size, resolution: Resolution) -> 
 
   proof starts_with_every_batch(forest.subtrees)
   forest.nearest = List.filled_by(count, branch => forest.find_nearest(branch))
+  proof starts_with_estimates(forest)
   forest
 }
 
@@ -103,51 +104,79 @@ fn Forest.find_nearest(self, left: Size) -> Neighbor? {
 }
 
 // No join that's left can be lower than this.
-fn Forest.floor(self) -> Fraction { @heights.last() else Fraction.whole(0) }
+fn Forest.floor(self) -> Fraction {
+  claim result.value() == floor_of(@heights)
+
+  @heights.last() else Fraction.whole(0)
+}
+
+// Returns the highest estimate that the closest join could have, or none if one branch is left.
+fn Forest.estimate_limit(self) -> Int? {
+  proved require @is_sound()
+
+  claim (result is none) == (@branches.size == 1)
+  claim if result is some(limit) { @has_limit(limit) }
+
+  (try @branches.filter_map(branch => @nearest[branch]?.estimate).min()) + margin
+}
 
 fn Forest.next_join(self) -> Join? {
   proved require @is_sound()
 
   claim (result is none) == (@branches.size == 1)
-  claim if result is some(join) { @is_pair(join.left, join.right) }
 
-  limit = (try @branches.filter_map(branch => @nearest[branch]?.estimate).min()) + margin
+  // It joins the two closest branches, or the earliest two if there's a tie.
+  claim if result is some(join) { @is_measured(join) and @is_first(join) }
+
+  limit = try @estimate_limit()
   floor = @floor()
   var best: Join? = none
   for done, left in @branches {
-    invariant best is not none or every a in @branches[..done] { @is_ruled_out(a, limit) }
+    invariant @leads(
+      best,
+      limit,
+      if done < @branches.size { @branches[done] } else { @subtrees.size },
+      0,
+    )
 
     neighbor = @nearest[left] else continue
     if neighbor.estimate > limit { continue }
     later = @branches_after(left)
     for at, right in later {
-      invariant best is not none or every a in @branches[..done] { @is_ruled_out(a, limit) }
-      invariant best is not none or not later[..at].has(neighbor.branch)
+      invariant @leads(best, limit, left, if at < later.size { later[at] } else { @subtrees.size })
 
       if @estimate(left, right) > limit { continue }
       height = average_distance(@scales, @subtrees[left].batches, @subtrees[right].batches)
+      join = Join { left, right, height }
+      proof weigh_candidate(self, best, limit, join)
 
       // Stopping as soon as nothing can be closer keeps a table that's full of ties quick.
-      if not floor.is_below(height) { return Join { left, right, height } }
+      if not floor.is_below(height) { return join }
       if best is some(earlier) and not height.is_below(earlier.height) { continue }
-      best = Join { left, right, height }
+      best = join
     }
   }
 
+  proof leader_is_first(self, best, limit)
   best
 }
 
 // The left branch takes in the right one.
 fn Forest.make_join(edit self, join: Join) {
-  proved require @is_sound(), @is_pair(join.left, join.right)
+  proved require @is_sound(), @is_measured(join), @is_first(join)
 
-  claim @is_sound() and @subtrees.size == (old @subtrees).size
+  claim @is_sound() and @subtrees.size == (old @subtrees).size and @scales == old @scales
 
   spec before = self
   if @heights.is_empty() or @floor().is_below(join.height) { @heights.push(join.height) }
   join_subtrees(edit @subtrees, join.left, join.right, @heights.size - 1)
   @branches.retain(branch => branch != join.right)
   @combine_differences(join.left, join.right)
+  prove @follows(before, join)
+  proof join_keeps_estimates(before, self, join)
+  proof join_keeps_nearest(before, self, join)
+  proof join_keeps_subtrees(before, self, join)
+  prove @has_every_batch()
   @update_nearest(join)
 }
 
@@ -243,10 +272,11 @@ fn grow(take scales: List<Scale>, count: Size, resolution: Resolution) -> Tree {
   proved require count > 0
 
   claim has_each_batch_once(result.batches, count)
+  claim is_branch(old scales, result.exact_heights, result.batches, result.joins)
 
   var forest = Forest.new(scales, count, resolution)
   while forest.next_join() is some(join) {
-    invariant forest.is_sound() and forest.subtrees.size == count
+    invariant forest.is_sound() and forest.subtrees.size == count and forest.scales == old scales
 
     forest.make_join(join)
   }
@@ -262,11 +292,30 @@ pub spec fn has_each_batch_once(leaves: [Size], count: Int) -> Bool {
   }
 }
 
+// A branch is a single leaf, or else two branches and the join between them. That join's height is
+// their exact average distance, and no join beneath it is higher.
+pub spec fn is_branch(scales: [Scale], heights: [Fraction], leaves: [Size], joins: [Size]) -> Bool {
+  decreases joins.size
+
+  if leaves.size != joins.size + 1 { return false }
+  joins.is_empty() or any top in 0..joins.size {
+    joins[top] < heights.size
+      and heights[joins[top]].value()
+        .equals(comparison(scales, leaves[..top + 1], leaves[top + 1..]).average())
+      and joins.all(level => level <= joins[top])
+      and is_branch(scales, heights, leaves[..top + 1], joins[..top])
+      and is_branch(scales, heights, leaves[top + 1..], joins[top + 1..])
+  }
+}
+
 pub fn build_tree(tasting: Tasting) -> Tree {
   require not tasting.batches.is_empty()
 
   // Each scored batch is at exactly one leaf, and nothing else is.
   claim has_each_batch_once(result.batches, tasting.batches.size)
+
+  // No join is lower than one beneath it, which is what lets a Tree be kept as a row of joins.
+  claim is_branch(scales_of(tasting), result.exact_heights, result.batches, result.joins)
 
   count = tasting.batches.size
   grow(scales_of(tasting), count, estimate.finest_resolution(count, tasting.qualities.size))

@@ -18,6 +18,10 @@ pub fn Branch.has(self, leaf: Int) -> Bool { @start <= leaf < @end }
 
 pub fn Branch.size(self) -> Int { @end - @start }
 
+pub spec fn is_rising(heights: [Fraction]) -> Bool {
+  every level in 1..heights.size { heights[level - 1].value().is_below(heights[level].value()) }
+}
+
 pub type Tree {
   // The batch at each leaf, from left to right, as its index in the tasting.
   pub readonly batches: List<Size>,
@@ -30,6 +34,7 @@ pub type Tree {
   pub readonly joins: List<Size>,
 }
   claim @batches.size == @joins.size + 1 and @heights.size == @exact_heights.size
+  claim is_rising(@exact_heights)
 
 pub fn Tree.new(
   take batches: List<Size>,
@@ -37,6 +42,7 @@ pub fn Tree.new(
   take joins: List<Size>,
 ) -> Tree {
   require batches.size == joins.size + 1
+  proved require is_rising(exact_heights)
 
   heights: List<Height> = exact_heights.map(height => min(height.of(full_range), incomparable))
   Tree { batches, exact_heights, heights, joins }
