@@ -3,7 +3,7 @@
 import ./cluster
 import ./profile { Contrast }
 import ./scale { Scale, scales_of }
-import ./scores { Batch }
+import ./scores { Batch, Rescaling, Tasting, are_rescaled }
 import ./sheet { Sheet }
 import ./tree { Branch, Tree }
 
@@ -22,8 +22,13 @@ pub type App {
   pub notice: Notice? = none,
 }
   claim @cut <= @tree.heights.size and @cursor < @tree.batches.size
+  // The tree is the one that the scores give, whatever keys have been pressed.
+  claim cluster.build_tree(@sheet.tasting) returns _
+    and @tree.value == cluster.build_tree(@sheet.tasting)
 
 pub fn App.new(title: Str, take sheet: Sheet) -> App {
+  claim result.sheet.value == old sheet and result.cut == result.tree.clearest_cut()
+
   tree = cluster.build_tree(sheet.tasting)
   App {
     title,
@@ -61,4 +66,49 @@ pub fn App.move_by_groups(edit self, steps: i8) {
   groups = @groups()
   target = (@selected() + steps).clamp(0, groups.size - 1)
   if target != @selected() { @cursor = groups[target].start }
+}
+
+// Both have the same tree, with the same batch at each leaf. So wherever the line is put, they have
+// the same groups, and it starts in the same place.
+pub spec fn App.groups_like(self, other: App) -> Bool {
+  @tree.value == other.tree.value
+    and @sheet.tasting.batches.map(batch => batch.name)
+      == other.sheet.tasting.batches.map(batch => batch.name)
+}
+
+pub proof fn row_order_changes_no_group(
+  a: App,
+  b: App,
+  qualities: [Text],
+  rows: [Batch],
+  shuffled: [Batch],
+) {
+  require is_permutation(rows, shuffled)
+  require a.sheet.tasting == Tasting.new(qualities, rows),
+    b.sheet.tasting == Tasting.new(qualities, shuffled)
+
+  claim a.groups_like(b)
+  claim if a.cut == b.cut { a.groups() == b.groups() }
+
+  scores.row_order_is_forgotten(qualities, rows, shuffled)
+}
+
+// Each quality can be rescaled in its own way.
+pub proof fn scale_changes_no_group(
+  a: App,
+  b: App,
+  qualities: [Text],
+  rows: [Batch],
+  rescaled: [Batch],
+  rescalings: [Rescaling],
+) {
+  require rescalings.size == qualities.size, are_rescaled(rows, rescaled, rescalings)
+  require a.sheet.tasting == Tasting.new(qualities, rows),
+    b.sheet.tasting == Tasting.new(qualities, rescaled)
+
+  claim a.groups_like(b)
+  claim if a.cut == b.cut { a.groups() == b.groups() }
+
+  scores.rescaling_keeps_order(qualities, rows, rescaled, rescalings)
+  scale.every_scale_is_forgotten(a.sheet.tasting, b.sheet.tasting, rescalings)
 }

@@ -1,5 +1,5 @@
 // Puts each quality on a scale of its own, which keeps no trace of the one that it was scored on.
-import ./scores { Rescaling, Score, Tasting }
+import ./scores { Rescaling, Score, Tasting, are_rescaled }
 
 part proofs/scale
 
@@ -89,6 +89,9 @@ pub fn Scale.of(column: [Score?]) -> Scale {
 pub fn scales_of(tasting: Tasting) -> List<Scale> {
   claim result.size == tasting.qualities.size
   claim every quality, scale in result { scale.stands_for(tasting.column(quality)) }
+  claim every quality, scale in result {
+    tasting.column(quality) returns _ and scale == Scale.of(tasting.column(quality))
+  }
 
   List.filled_by(tasting.qualities.size, quality => Scale.of(tasting.column(quality)))
 }
@@ -119,5 +122,22 @@ pub proof fn scale_is_forgotten(before: [Score?], after: [Score?], rescaling: Re
         }
       }
     }
+  }
+}
+
+pub proof fn every_scale_is_forgotten(before: Tasting, after: Tasting, rescalings: [Rescaling]) {
+  require before.qualities.size == after.qualities.size == rescalings.size
+  require are_rescaled(before.batches, after.batches, rescalings)
+  require scales_of(before) returns _, scales_of(after) returns _
+
+  claim scales_of(before) == scales_of(after)
+
+  prove every quality in 0..rescalings.size {
+    scales_of(before)[quality] == scales_of(after)[quality]
+  } by {
+    spec column = before.batches.map(batch => batch.scores.get(quality) else none)
+    spec rescaled = after.batches.map(batch => batch.scores.get(quality) else none)
+    scale_is_forgotten(column, rescaled, rescalings[quality])
+    prove before.column(quality) == column and after.column(quality) == rescaled
   }
 }

@@ -1,4 +1,5 @@
 // The scores from one tasting.
+part proofs/scores
 
 // Scores are exact, so that changing a quality's scale can't tip a tie by a rounding error.
 pub type Score = Decimal(9)
@@ -80,4 +81,48 @@ pub spec fn Rescaling.turns(self, before: Score?, after: Score?) -> Bool {
   if @factor <= 0 or @divisor <= 0 { return false }
   score = before else return after is none
   after is some(new_score) and new_score.units * @divisor == score.units * @factor + @offset
+}
+
+// The batch has the same name, and each of its scores is rescaled as its quality is.
+pub spec fn is_rescaled(before: Batch, after: Batch, rescalings: [Rescaling]) -> Bool {
+  before.name == after.name
+    and before.scores.size == after.scores.size == rescalings.size
+    and every quality, rescaling in rescalings {
+      rescaling.turns(before.scores[quality], after.scores[quality])
+    }
+}
+
+pub spec fn are_rescaled(before: [Batch], after: [Batch], rescalings: [Rescaling]) -> Bool {
+  before.size == after.size
+    and every i in 0..before.size { is_rescaled(before[i], after[i], rescalings) }
+}
+
+// Ties go by the standard order, so rescaling mustn't change that either.
+pub proof fn rescaling_keeps_order(
+  qualities: [Text],
+  rows: [Batch],
+  rescaled: [Batch],
+  rescalings: [Rescaling],
+) {
+  require are_rescaled(rows, rescaled, rescalings)
+
+  claim are_rescaled(
+    Tasting.new(qualities, rows).batches,
+    Tasting.new(qualities, rescaled).batches,
+    rescalings,
+  )
+
+  spec ordered = in_standard_order(rows)
+  spec partners = ordered.map(row => partner(rows, rescaled, row))
+  partners_are_rescaled(rows, rescaled, rescalings, ordered)
+  prove is_strict_weak_order(rows, (a, b) => sorts_before(a, b))
+  prove is_strict_weak_order(rescaled, (a, b) => sorts_before(a, b))
+  prove every i in 1..ordered.size {
+    sorts_before(partners[i - 1], partners[i]) or partners[i - 1] == partners[i]
+  } by {
+    order_is_kept(ordered[i - 1], ordered[i], partners[i - 1], partners[i], rescalings)
+  }
+
+  permutation_sorted(in_standard_order(rescaled), partners, (a, b) => sorts_before(a, b))
+  scored_rows_are_kept(ordered, partners, rescalings)
 }
