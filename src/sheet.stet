@@ -81,6 +81,18 @@ fn read_rows(text: Str, separator: csv.Separator) -> List<Row> {
   rows
 }
 
+fn lines_up(text: Str, separator: csv.Separator) -> Bool {
+  rows = read_rows(text, separator) catch _ { return false }
+  rows.all(row => row.cells.size > 1)
+}
+
+// The guess looks only at the first rows, so by itself it would make their order matter.
+fn separator_of(text: Str) -> csv.Separator {
+  guess = csv.guess_separator(text)
+  candidates: [csv.Separator; 5] = [guess, ';', '\t', ',', '|']
+  candidates.first_where(separator => lines_up(text, separator)) else guess
+}
+
 fn check_headings(headings: [Text], score_columns: [Int], separator: csv.Separator) {
   if score_columns.is_empty() { fail Problem.no_scores }
 
@@ -116,7 +128,7 @@ fn read_score(row: Row, column: Int, quality: Str, separator: csv.Separator) -> 
 
 // The first row names the qualities, and the first column names the batches.
 pub fn parse(text: Str) -> Sheet {
-  separator = csv.guess_separator(text)
+  separator = separator_of(text)
   all_rows = read_rows(text, separator)
   header = all_rows.first() else fail Problem.no_scores
 

@@ -58,3 +58,16 @@ test "the order of the rows is forgotten" {
 }
 
 expect parse("Batch,\"Salt\n(1-9)\"\nA,1\n").tasting.qualities == ["Salt (1-9)"]
+
+test "the separator doesn't depend on which rows come first" {
+  (headings, usual, odd) = each(
+    ("Batch;Salt, g, dry;Acid, %", ";1,5;2,5", "Z;2;2"),
+    ("Batch;Salt (low, mid, high)", ", north;1", "Z;2"),
+    ("Batch,Salt;g", ";a,1", "Z,2"),
+  )
+  rows = List.filled_by(25, i => "V{i}{usual}").join("\n")
+  expect parse("{headings}\n{rows}\n{odd}") == parse("{headings}\n{odd}\n{rows}")
+}
+
+// A table that no separator suits is refused by the likeliest.
+expect parse("Batch;Salt;Acid\nA;1,5;2\nB;1\n") fails Problem.wrong_cell_count(3, 2, 3)
