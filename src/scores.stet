@@ -46,6 +46,13 @@ pub type Tasting {
 pub fn Tasting.new(qualities: [Text], rows: [Batch]) -> Tasting {
   claim every row in rows { result.batches.has(row) == row.is_scored() }
 
+  // No row is lost, repeated or changed.
+  claim is_permutation(result.batches, rows.filter(row => row.is_scored()))
+  claim is_permutation(
+    result.unscored,
+    rows.filter(row => not row.is_scored()).map(row => row.name),
+  )
+
   in_order = in_standard_order(rows)
   Tasting {
     qualities: copy qualities,
@@ -56,6 +63,9 @@ pub fn Tasting.new(qualities: [Text], rows: [Batch]) -> Tasting {
 
 // Returns one quality's scores, with an entry for each batch.
 pub fn Tasting.column(self, quality: Size) -> List<Score?> {
+  claim result.size == @batches.size
+  claim every i, batch in @batches { result[i] == batch.scores[quality] }
+
   @batches.map(batch => batch.scores[quality])
 }
 

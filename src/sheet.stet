@@ -120,6 +120,10 @@ fn check_batch_names(rows: [Row]) {
 }
 
 fn read_score(row: Row, column: Int, quality: Str, separator: csv.Separator) -> Score? {
+  // An empty cell is never refused or read as a score, and only a blank is read as none.
+  claim if row.cells[column].is_empty() { succeeds and result is none }
+  claim if succeeds { (result is none) == is_blank(row.cells[column]) }
+
   cell = row.cells[column]
   if is_blank(cell) { return none }
   score = parse_score(cell, separator) else fail Problem.not_a_score(row.line, quality, cell)

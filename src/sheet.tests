@@ -71,3 +71,42 @@ test "the separator doesn't depend on which rows come first" {
 
 // A table that no separator suits is refused by the likeliest.
 expect parse("Batch;Salt;Acid\nA;1,5;2\nB;1\n") fails Problem.wrong_cell_count(3, 2, 3)
+
+type Cell = blank(BlankMark) | hundredths(i16)
+type BlankMark = Int where 0 <= it <= 5
+
+fn Cell.written(self, separator: Str) -> Text {
+  match self {
+    :blank(mark) => ["", " ", "-", "?", "NA", "n/a"][mark]
+    :hundredths(number) => {
+      size = Int(number).abs()
+      point = if separator == ";" { "," } else { "." }
+      "{if number < 0 { "-" } else { "" }}{size / 100}{point}{(size % 100).zero_pad(2)}"
+    }
+  }
+}
+
+fn Cell.score(self) -> Score? {
+  if self is :hundredths(number) { Score.units(Int(number) * 10_000_000) } else { none }
+}
+
+test "every score and blank is read into its own place" (rows: List<(Cell, Cell)>) {
+  separator = each(",", ";", "\t")
+  var lines: List<Text> = [
+    ["Batch", "Salt", "Acid"].join(separator),
+    ["Z", "0", "0"].join(separator),
+  ]
+  for i, (salt, acid) in rows {
+    lines.push(["B{i}", salt.written(separator), acid.written(separator)].join(separator))
+  }
+
+  tasting = parse(lines.join("\n")).tasting
+  expect tasting.batches.size + tasting.unscored.size == rows.size + 1
+  for i, (salt, acid) in rows {
+    if salt is :blank(_) and acid is :blank(_) {
+      expect tasting.unscored.has("B{i}")
+    } else {
+      expect tasting.batches.has(Batch { name: "B{i}", scores: [salt.score(), acid.score()] })
+    }
+  }
+}

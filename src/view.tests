@@ -212,3 +212,9 @@ test "the lists match the tree at every cut, on a screen that makes both of them
     app.move_line(1)
   }
 }
+
+test "a blank is shown as one, and a join with nothing to compare has no height" {
+  screen = table_after("Batch,Salt,Acid\nA,0,\nB,,0\n", "")
+  expect screen.contains("joined without shared scores") and screen.contains("\n  ? ")
+  expect screen.contains("B  Salt blank  Acid 0")
+}
