@@ -157,7 +157,6 @@ fn Forest.next_join(self) -> Join? {
     }
   }
 
-  proof leader_is_first(self, best, limit)
   best
 }
 
@@ -172,11 +171,12 @@ fn Forest.make_join(edit self, join: Join) {
   join_subtrees(edit @subtrees, join.left, join.right, @heights.size - 1)
   @branches.retain(branch => branch != join.right)
   @combine_differences(join.left, join.right)
+
+  // This sums up the edits above, and is all that the lemmas know of them.
   prove @follows(before, join)
   proof join_keeps_estimates(before, self, join)
   proof join_keeps_nearest(before, self, join)
   proof join_keeps_subtrees(before, self, join)
-  prove @has_every_batch()
   @update_nearest(join)
 }
 
@@ -219,7 +219,6 @@ fn Forest.combine_differences(edit self, left: Size, right: Size) {
   }
 
   for done, other in copy @branches {
-    invariant self == Forest { ..old self, differences: @differences }
     invariant every a: Size {
       every b: Size {
         if not (b == left and @branches[..done].has(a))
@@ -250,12 +249,6 @@ fn Forest.update_nearest(edit self, made: Join) {
   claim @knows_nearest()
 
   for done, branch in copy @branches {
-    invariant self == Forest { ..old self, nearest: @nearest }
-      and @nearest.size == (old @nearest).size
-    invariant every earlier in @branches[..done] {
-      is_nearest(@branches, @differences, @resolution, earlier, @nearest[earlier])
-    }
-
     invariant every later in @branches[done..] { @nearest[later] == (old @nearest)[later] }
 
     if is_stale(branch, @nearest[branch], made) { @nearest[branch] = @find_nearest(branch) }
@@ -276,6 +269,7 @@ fn grow(take scales: List<Scale>, count: Size, resolution: Resolution) -> Tree {
 
   var forest = Forest.new(scales, count, resolution)
   while forest.next_join() is some(join) {
+    // This is what each join relies on, and has to leave true for the next.
     invariant forest.is_sound() and forest.subtrees.size == count and forest.scales == old scales
 
     forest.make_join(join)

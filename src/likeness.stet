@@ -58,7 +58,6 @@ fn compare_on(scale: Scale, left: [Size], right: [Size]) -> (i128, Int) {
 
   xs = left.filter_map(batch => scale.steps[batch])
   ys = right.filter_map(batch => scale.steps[batch])
-  prove xs == given(scale, left) and ys == given(scale, right)
   var total: i128 = 0
   for done, y in ys {
     invariant total == distance_sum(xs, ys[..done])

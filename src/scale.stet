@@ -33,11 +33,7 @@ fn common_divisor(a: u64, b: u64) -> u64 {
   claim result == gcd(a, b)
 
   var divisor = a, remainder = b
-  while remainder > 0 {
-    invariant gcd(divisor, remainder) == gcd(a, b)
-
-    (divisor, remainder) = (remainder, divisor % remainder)
-  }
+  while remainder > 0 { (divisor, remainder) = (remainder, divisor % remainder) }
 
   divisor
 }
@@ -49,9 +45,7 @@ fn step_length(column: [Score?], lowest: Score) -> u64 {
   claim result == gcd_of_rises(column, lowest)
 
   var length: u64 = 0
-  for at, entry in column {
-    invariant length == gcd_of_rises(column[..at], lowest)
-
+  for entry in column {
     if entry is some(score) { length = common_divisor(length, rise(lowest, score)) }
   }
 

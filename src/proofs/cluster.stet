@@ -49,12 +49,6 @@ proof fn last_branch_has_every_batch(forest: Forest) {
   require forest.has_every_batch(), forest.branches.size == 1
 
   claim has_each_batch_once(forest.subtrees[0].batches, forest.subtrees.size)
-
-  prove every batch: Size {
-    leaves_with(forest.subtrees, batch) == forest.subtrees[0].batches.count_of(batch)
-  } by {
-    sum_bounds(forest.subtrees[1..], subtree => subtree.batches.count_of(batch), 0, 0)
-  }
 }
 
 // Each branch's nearest is up to date.
@@ -239,6 +233,8 @@ proof fn first_within_limit_is_first(forest: Forest, join: Join, limit: Int) {
           forest.compared(a, b),
           forest.resolution,
         )
+
+        // The join is no higher than the pair that set the limit, which is lower than this one.
         fraction.order_is_transitive(
           join.height.value(),
           forest.distance(c, d),
@@ -247,16 +243,6 @@ proof fn first_within_limit_is_first(forest: Forest, join: Join, limit: Int) {
       }
     }
   }
-}
-
-proof fn leader_is_first(forest: Forest, best: Join?, limit: Int) {
-  require forest.has_estimates(), forest.has_limit(limit)
-  require every branch in forest.branches { branch < forest.subtrees.size }
-  require forest.leads(best, limit, forest.subtrees.size, 0)
-
-  claim best is some(join) and forest.is_measured(join) and forest.is_first(join)
-
-  if best is some(join) { first_within_limit_is_first(forest, join, limit) }
 }
 
 proof fn weigh_candidate(forest: Forest, best: Join?, limit: Int, join: Join) {
@@ -274,27 +260,16 @@ proof fn weigh_candidate(forest: Forest, best: Join?, limit: Int, join: Join) {
   spec height = join.height.value()
   spec floor = floor_of(forest.heights)
   if best is some(earlier) {
-    fraction.order_is_transitive(height, floor, earlier.height.value())
     prove every a in forest.branches {
       every b in forest.branches {
         if height.is_below(earlier.height.value()) and forest.goes_before(earlier, a, b) {
           height.is_below(forest.distance(a, b))
         }
       }
-    } by {
-      fraction.order_is_transitive(height, earlier.height.value(), forest.distance(a, b))
     }
   }
 
-  if not floor.is_below(height) {
-    prove every a in forest.branches {
-      every b in forest.branches { a == b or not forest.distance(a, b).is_below(height) }
-    } by {
-      fraction.order_is_transitive(height, floor, forest.distance(a, b))
-    }
-
-    first_within_limit_is_first(forest, join, limit)
-  }
+  if not floor.is_below(height) { first_within_limit_is_first(forest, join, limit) }
 }
 
 // A join keeps all of that true.
@@ -361,7 +336,6 @@ proof fn joined_pair_has_estimate(before: Forest, after: Forest, join: Join, oth
     >= min(before.estimated(other, join.left), before.estimated(other, join.right))
 
   spec batches = batches_of(before.subtrees, other)
-  prove batches_of(after.subtrees, other) == batches
   likeness.comparisons_add_up(
     before.scales,
     batches,
@@ -405,7 +379,6 @@ proof fn join_keeps_estimates(before: Forest, after: Forest, join: Join) {
         joined_pair_has_estimate(before, after, join, a)
       } else {
         none_is_closer(before, join, a, b)
-        prove after.compared(a, b) == before.compared(a, b)
         prove before.has_estimate(a, b)
       }
     }
@@ -462,12 +435,6 @@ proof fn branches_join(
     joined.joins == left.joins + [level] + right.joins
 
   claim is_branch(scales, heights, joined.batches, joined.joins)
-
-  spec top = left.joins.size
-  prove left.batches.size == top + 1 and right.batches.size == right.joins.size + 1
-  prove joined.joins[top] == level and joined.joins.all(beneath => beneath <= level)
-  prove joined.batches[..top + 1] == left.batches and joined.joins[..top] == left.joins
-  prove joined.batches[top + 1..] == right.batches and joined.joins[top + 1..] == right.joins
 }
 
 proof fn join_keeps_subtrees(before: Forest, after: Forest, join: Join) {

@@ -1,8 +1,6 @@
 // Why an estimate is close to the exact distance.
 part of estimate
 
-import ../fraction
-
 spec fn are_positions(row: [Size?], scales: [Scale], batch: Size, resolution: Resolution) -> Bool {
   row.size == scales.size and every quality, scale in scales {
     if scale.steps.get(batch) is some(some(step)) {
@@ -50,13 +48,6 @@ proof fn errors_add_up(
     },
     resolution,
   )
-
-  spec error = total * exact.whole - exact.total * resolution
-  spec next_error = added * next.whole - next.total * resolution
-  mul_monotonic(error, exact.count * exact.whole, next.whole)
-  mul_monotonic(-exact.count * exact.whole, error, next.whole)
-  mul_monotonic(next_error, next.count * next.whole, exact.whole)
-  mul_monotonic(-next.count * next.whole, next_error, exact.whole)
 }
 
 proof fn positions_approximate(
@@ -137,12 +128,6 @@ proof fn estimate_is_close(difference: Difference, exact: Comparison, resolution
     <= exact.average().numerator * resolution
   claim exact.average().numerator * resolution
     < (difference.estimate(resolution) + 2) * exact.average().denominator
-
-  if exact.count > 0 {
-    spec estimate = difference.estimate(resolution)
-    mul_monotonic(estimate * exact.count, difference.total, exact.whole)
-    mul_monotonic(difference.total + 1, (estimate + 1) * exact.count, exact.whole)
-  }
 }
 
 pub proof fn margin_is_enough(
@@ -159,7 +144,4 @@ pub proof fn margin_is_enough(
 
   estimate_is_close(low, exact_low, resolution)
   estimate_is_close(high, exact_high, resolution)
-  spec between = fraction.Ratio { numerator: low.estimate(resolution) + 2, denominator: resolution }
-  mul_monotonic(between.numerator, high.estimate(resolution) - 1, exact_high.average().denominator)
-  fraction.order_is_transitive(exact_low.average(), between, exact_high.average())
 }

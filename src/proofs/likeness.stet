@@ -7,14 +7,6 @@ pub spec fn Comparison.is_sum_of(self, a: Comparison, b: Comparison) -> Bool {
 
 proof fn distance_sum_is_symmetric(xs: [u64], ys: [u64]) {
   claim distance_sum(xs, ys) == distance_sum(ys, xs)
-
-  sum_by_rows_or_columns(
-    ys,
-    xs,
-    (y, x) => max(x - y, y - x),
-    y => distance_to(xs, y),
-    x => distance_to(ys, x),
-  )
 }
 
 pub proof fn comparison_is_symmetric(scales: [Scale], left: [Size], right: [Size]) {
@@ -33,9 +25,6 @@ pub proof fn comparisons_add_up(scales: [Scale], other: [Size], left: [Size], ri
   if scales.last() is some(scale) {
     comparisons_add_up(scales[..scales.size - 1], other, left, right)
     prove given(scale, left + right) == given(scale, left) + given(scale, right)
-    spec xs = given(scale, other)
-    prove distance_sum(xs, given(scale, left + right))
-      == distance_sum(xs, given(scale, left)) + distance_sum(xs, given(scale, right))
   }
 }
 

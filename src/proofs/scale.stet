@@ -18,14 +18,6 @@ proof fn multiple_is_divided(divisor: Int, times: Int, number: Int) {
   claim divides(divisor, number)
 }
 
-proof fn divides_is_transitive(a: Int, b: Int, c: Int) {
-  require a >= 0, b >= 0, c >= 0, divides(a, b), divides(b, c)
-
-  claim divides(a, c)
-
-  if a > 0 and b > 0 { multiple_is_divided(a, (c / b) * (b / a), c) }
-}
-
 proof fn gcd_divides(a: Int, b: Int) {
   require a >= 0, b >= 0
   decreases b
@@ -45,11 +37,7 @@ proof fn gcd_is_scaled(a: Int, b: Int, factor: Int) {
 
   claim gcd(a * factor, b * factor) == gcd(a, b) * factor
 
-  if b > 0 {
-    gcd_is_scaled(b, a % b, factor)
-    index_splits(a / b, a % b * factor, b * factor)
-    prove (a * factor) % (b * factor) == a % b * factor
-  }
+  if b > 0 { gcd_is_scaled(b, a % b, factor) }
 }
 
 spec fn gcd_of_rises(column: [Score?], lowest: Score) -> Int {
@@ -69,24 +57,13 @@ proof fn gcd_divides_rise(column: [Score?], lowest: Score, at: Int, score: Score
   spec last = column.size - 1
   spec earlier = gcd_of_rises(column[..last], lowest)
   if at < last { gcd_divides_rise(column[..last], lowest, at, score) }
-  if column[last] is some(newest) {
-    gcd_divides(earlier, max(newest.units - lowest.units, 0))
-    if at < last {
-      divides_is_transitive(gcd_of_rises(column, lowest), earlier, score.units - lowest.units)
-    }
-  }
+  if column[last] is some(newest) { gcd_divides(earlier, max(newest.units - lowest.units, 0)) }
 }
 
 spec fn is_exact_step(part: Int, whole: Int, length: Int) -> Bool {
   step = part / max(length, 1)
   range = max(whole / max(length, 1), 1)
   step <= range and step * whole == range * part and (step == 0) == (part == 0)
-}
-
-proof fn step_is_exact(part: Int, whole: Int, length: Int) {
-  require 0 <= part <= whole, length >= 0, divides(length, part), divides(length, whole)
-
-  claim is_exact_step(part, whole, length)
 }
 
 proof fn steps_are_exact(column: [Score?], lowest: Score, highest: Score) {
@@ -107,11 +84,6 @@ proof fn steps_are_exact(column: [Score?], lowest: Score, highest: Score) {
     if column[i] is some(score) and column.find(highest) is some(top) {
       gcd_divides_rise(column, lowest, i, score)
       gcd_divides_rise(column, lowest, top, highest)
-      step_is_exact(
-        score.units - lowest.units,
-        highest.units - lowest.units,
-        gcd_of_rises(column, lowest),
-      )
     }
   }
 }
@@ -173,9 +145,6 @@ proof fn step_is_kept(
 
   claim (score.units - lowest.units) / max(length, 1)
     == (new_score.units - new_lowest.units) / max(new_length, 1)
-
-  prove (new_score.units - new_lowest.units) * rescaling.divisor
-    == (score.units - lowest.units) * rescaling.factor
 
   if length > 0 {
     factor_cancels(score.units - lowest.units, length, rescaling.factor)

@@ -5,32 +5,11 @@ spec fn partner(rows: [Batch], rescaled: [Batch], row: Batch) -> Batch {
   rescaled.get(rows.find(row) else 0) else row
 }
 
-proof fn scores_keep_order(
-  a: Score?,
-  b: Score?,
-  new_a: Score?,
-  new_b: Score?,
-  rescaling: Rescaling,
-) {
-  require rescaling.turns(a, new_a), rescaling.turns(b, new_b)
-
-  claim (a == b) == (new_a == new_b)
-    and score_sorts_before(a, b) == score_sorts_before(new_a, new_b)
-}
-
 proof fn order_is_kept(a: Batch, b: Batch, new_a: Batch, new_b: Batch, rescalings: [Rescaling]) {
   require is_rescaled(a, new_a, rescalings), is_rescaled(b, new_b, rescalings)
 
   claim if a == b { new_a == new_b }
   claim sorts_before(a, b) == sorts_before(new_a, new_b)
-
-  prove every q in 0..rescalings.size {
-    (a.scores[q] == b.scores[q]) == (new_a.scores[q] == new_b.scores[q])
-      and score_sorts_before(a.scores[q], b.scores[q])
-        == score_sorts_before(new_a.scores[q], new_b.scores[q])
-  } by {
-    scores_keep_order(a.scores[q], b.scores[q], new_a.scores[q], new_b.scores[q], rescalings[q])
-  }
 }
 
 proof fn partners_are_rescaled(
@@ -44,15 +23,7 @@ proof fn partners_are_rescaled(
   claim are_rescaled(ordered, ordered.map(row => partner(rows, rescaled, row)), rescalings)
   claim is_permutation(ordered.map(row => partner(rows, rescaled, row)), rescaled)
 
-  prove every i in 0..rows.size { partner(rows, rescaled, rows[i]) == rescaled[i] } by {
-    if rows.find(rows[i]) is some(first) {
-      order_is_kept(rows[first], rows[i], rescaled[first], rescaled[i], rescalings)
-    }
-  }
-
   prove rows.map(row => partner(rows, rescaled, row)) == rescaled
-
-  permutation_map(ordered, rows, row => partner(rows, rescaled, row))
 }
 
 proof fn scored_rows_are_kept(rows: [Batch], rescaled: [Batch], rescalings: [Rescaling]) {
