@@ -1,5 +1,6 @@
 // Estimates how far apart branches are. An estimate is quick to compare and to keep up as branches
 // join, but it's rounded, so it can only rule out a join that's clearly not the closest.
+import parallel
 import ./likeness { Comparison, comparison, incomparable_ranges }
 import ./scale { Scale }
 
@@ -95,6 +96,26 @@ fn difference(a: [Size?], b: [Size?]) -> Difference {
   Difference { total, count }
 }
 
+fn later_differences(
+  scales: [Scale],
+  rows: [Positions],
+  a: Size,
+  resolution: Resolution,
+) -> List<Difference> {
+  proved require every batch, row in rows { are_positions(row, scales, batch, resolution) }
+
+  claim result.size == rows.size - a - 1
+  claim every at, entry in result {
+    entry.approximates(comparison(scales, [a], [a + 1 + at]), resolution)
+  }
+
+  List.filled_by(rows.size - a - 1, at => {
+    b = a + 1 + at
+    proof positions_approximate(scales, a, b, rows[a], rows[b], resolution, scales.size)
+    difference(rows[a], rows[b])
+  })
+}
+
 // Returns a row for each batch, with its difference from each later one.
 pub fn all_differences(
   scales: [Scale],
@@ -109,9 +130,5 @@ pub fn all_differences(
   }
 
   rows = List.filled_by(count, batch => positions(scales, batch, resolution))
-  List.filled_by(count, a => List.filled_by(count - a - 1, at => {
-    b = a + 1 + at
-    proof positions_approximate(scales, a, b, rows[a], rows[b], resolution, scales.size)
-    difference(rows[a], rows[b])
-  }))
+  parallel.filled_by(count, batch => later_differences(scales, rows, batch, resolution))
 }
