@@ -25,11 +25,13 @@
 - A table is refused if it has no headings, a row of the wrong length, an unnamed batch or quality,
   or two of either whose names differ only in case.
 - Where two joins are equally close, the batches with the lower scores, read from the first column
-  on, join first. Names decide only between batches that scored exactly alike.
+  on, join first. A branch goes by its lowest batch, and for this alone a blank comes before any
+  score. Names decide only between batches that scored exactly alike.
 - Joins at exactly the same height cross the line together, so one key can join several groups.
+  Joins that differ at all cross separately, even if they show the same percentage.
 - Branches with no scored quality in common join at the very top, at a height that's shown as `?`.
 - A quality on which all batches agree counts as agreement.
-- The line starts in the widest gap between two joins' heights.
+- The line starts in the widest gap between two joins' heights, or the lowest of equally wide ones.
 - On a short screen, nearby joins on the same side of the line share a row.
 - Groups are numbered from left to right, on the screen and in the saved file.
 - The saved file has the columns Batch, Group and What sets the group apart, with the table's

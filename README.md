@@ -58,34 +58,45 @@ and its first column names the batches. Each quality can have its own scale, and
 
 Each quality is stretched to run from 0%, its lowest score, to 100%, its highest. Two branches are
 as far apart as the average gap between their scores, leaving out every comparison with a blank, and
-the closest two are joined first. That's average linkage on Gower's distance. The figures beside the
-tree are those gaps. The rows keep their order, but aren't to scale.
+the closest two are joined first. That's average linkage on Gower's distance, worked out in exact
+fractions. The figures beside the tree are those gaps, rounded. The rows keep their order, but
+aren't to scale.
 
 ▲ and ▼ mark a quality in which the group's average is at least 15% of the range above or below that
 of the other batches. ◆ marks one in which the group sits between the others, that far from them all.
 
 ## What's proved, and what's tested
 
+The proofs start from the rows as they were read, and end at the groups as lists of leaves. They
+cover every table, but not a run that crashes or never finishes.
+
 Proved:
+- Each scored batch is at exactly one leaf, and no key changes the tree.
+- Each join is of the two closest branches, and its height is their exact average gap. No join is
+  lower than one beneath it, and joins at the same height cross the line together.
+- Of joins that tie, the first is the one whose batches come first in the program's standard order.
 - The groups are exactly the tree's branches below the line, and each leaf is in just one. On a
   screen of any height, each join is given a row on the correct side of the line.
-- Rows in any order become the same list of batches, which is all that the tree is built from.
-- Multiplying a quality's scores by a positive whole number, or adding a constant, leaves each of
-  them at the same place in its range. The gap between two batches counts all qualities alike.
-- A blank has no place in the range and doesn't stretch it, and the gap between two batches counts
-  only the qualities that both were scored on.
+- Rows in any order give the same tree, with the same batch at each leaf, and so the same groups
+  wherever the line is.
+- So does multiplying each quality's scores by any positive number and adding a constant, as long as
+  the new scores fit in nine decimal places. Each score counts by its exact share of its range.
+- A cell that's empty when it's read as a score becomes a blank. A blank has no place in the range
+  and doesn't stretch it, and a gap counts only the pairs of scores that were both given.
 - The only things that the program does to files are reading one and saving under a name that's free.
 
 Only tested:
-- Reading the table, including that an empty cell is read as a blank.
-- Putting those steps together and building the tree, with each scored batch at one leaf. It's
-  compared with a plain model, and with the same table shuffled and rescaled.
-- That the picture and the saved file show those groups. One test follows the drawn strokes down
-  from the line, and another reads the file back.
-- The list of groups, what sets each apart, the colors and the keys.
+- Reading the table: finding its separator, cells and columns, and reading numbers and marks like `NA`.
+- That the standard order puts lower scores first. Whole trees are compared with two plain models
+  that round nothing, one of them through the built program.
+- That the picture, the lists beside it and the saved file show those groups. Tests follow the drawn
+  strokes down from the line, compare the lists with them, and read the file back.
+- The percentages, where the line starts, what sets each group apart, the colors and the keys.
 
 Indexes and arithmetic that the compiler couldn't prove safe are checked at run time.
 
 Memory grows with the square of the number of batches. With 12 qualities, 3,000 batches open in 0.3
 seconds and 80 MB, and 10,000 in 4 seconds and 800 MB. Saving with every batch in a group of its own
-takes 1 second and 20 seconds at those sizes.
+takes 1 second and 20 seconds at those sizes. Opening is far slower if every quality has an outlier
+that dwarfs the other gaps, since more joins then have to be compared exactly. A row of 999999s costs
+nothing, but a row of 9 billions makes 3,000 batches take 15 seconds, or longer if they're very alike.
