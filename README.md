@@ -71,7 +71,8 @@ The proofs start from the rows as they were read, and end at the groups as lists
 cover every table, but not a run that crashes or never finishes.
 
 Proved:
-- Each scored batch is at exactly one leaf, and no key changes the tree.
+- Each scored batch is at exactly one leaf. Whatever keys are pressed, the tree is the one that the
+  scores give.
 - Each join is of the two closest branches, and its height is their exact average gap. No join is
   lower than one beneath it, and joins at the same height cross the line together.
 - Of joins that tie, the first is the one whose batches come first in the program's standard order.
