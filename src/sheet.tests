@@ -110,3 +110,13 @@ test "every score and blank is read into its own place" (rows: List<(Cell, Cell)
     }
   }
 }
+
+test "decimal commas aren't taken for separators, though they line up" {
+  text = "Batch, vat;Salt, %\nA, north;1,9\nB, south;2,0\n"
+  expect parse(text).tasting.qualities == ["Salt, %"]
+  expect scores_of(text, "A, north") == [1.9]
+}
+
+test "a short row is refused, though the table lines up at its commas" {
+  expect parse("Batch;Taster;Salt, %\nA;Jo;1,9\nB;2,0\n") fails Problem.wrong_cell_count(3, 2, 3)
+}
