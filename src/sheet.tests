@@ -120,3 +120,55 @@ test "decimal commas aren't taken for separators, though they line up" {
 test "a short row is refused, though the table lines up at its commas" {
   expect parse("Batch;Taster;Salt, %\nA;Jo;1,9\nB;2,0\n") fails Problem.wrong_cell_count(3, 2, 3)
 }
+
+// What a name or a heading may end in.
+table Ending | words: Str {
+  plain      | ""
+  comma      | ", north"
+  two_commas | ", low, high"
+  semicolon  | "; dry"
+  tab        | "\tvat"
+  bar        | "|top"
+}
+
+// Like a spreadsheet, this quotes only the cells that hold its own separator.
+fn table_of(rows: [List<Text>], separator: Str) -> Text {
+  rows
+    .map(row => row.map(cell => if cell.contains(separator) { "\"{cell}\"" } else { cell }))
+    .map(row => row.join(separator))
+    .join("\n")
+}
+
+type Scores = List<i16> where 1 <= it.size <= 30
+
+// The endings are those of the first heading, the last heading and every batch's name.
+fn punctuated_rows(scores: Scores, endings: [Ending; 3], separator: Str) -> List<List<Text>> {
+  var rows: List<List<Text>> = [["Batch{endings[0].words}", "Taster", "Salt{endings[1].words}"]]
+  for i, score in scores {
+    rows.push(["B{i}{endings[2].words}", "Jo", Cell.hundredths(score).written(separator)])
+  }
+
+  rows
+}
+
+test "a table is split where it was written, whatever punctuation its words have" (scores: Scores) {
+  separator = each(",", ";", "\t")
+  rows = punctuated_rows(scores, [each(Ending.all), each(Ending.all), each(Ending.all)], separator)
+  tasting = parse(table_of(rows, separator)).tasting
+  expect tasting.qualities == [rows[0][2]]
+  for i, score in scores {
+    expect tasting.batches.has(Batch {
+      name: rows[i + 1][0],
+      scores: [Cell.hundredths(score).score()],
+    })
+  }
+}
+
+test "a short row is refused, whatever punctuation its table has" (scores: Scores, choice: u8) {
+  separator = each(",", ";", "\t")
+  var rows =
+    punctuated_rows(scores, [each(Ending.all), each(Ending.all), each(Ending.all)], separator)
+  short = 1 + Int(choice) % scores.size
+  _ = rows[short].remove(1)
+  expect parse(table_of(rows, separator)) fails Problem.wrong_cell_count(_, 2, 3)
+}
