@@ -61,36 +61,44 @@ fn parse_score(cell: Str, separator: csv.Separator) -> Score? {
   Score.from_float(try number.to_float(), :half_even)  // It has an exponent, or too many places.
 }
 
-// Returns the rows that aren't empty, with their cells trimmed. They all have the same length.
+// Returns the rows that aren't empty, with their cells trimmed.
 fn read_rows(text: Str, separator: csv.Separator) -> List<Row> {
   leniency = csv.Leniency { allow_lone_cr: true, trim_around_quotes: true }
   repaired = csv.repair(text, separator, leniency)
   var reader = csv.reader(repaired, separator), rows = List<Row>()
   while (reader.next() catch error { fail Problem.not_csv(error) }) {
     cells: List<Text> = reader.row.map(cell => copy unicode.trim(cell))
-    if cells.all(cell => cell.is_empty()) { continue }
-
-    // A short row isn't padded with blanks, since there's no telling which score is missing.
-    if rows.first() is some(first) and first.cells.size != cells.size {
-      fail Problem.wrong_cell_count(reader.line, cells.size, first.cells.size)
-    }
-
-    rows.push(Row { line: reader.line, cells })
+    if cells.any(cell => not cell.is_empty()) { rows.push(Row { line: reader.line, cells }) }
   }
 
   rows
 }
 
-fn lines_up(text: Str, separator: csv.Separator) -> Bool {
-  rows = read_rows(text, separator) catch _ { return false }
-  rows.all(row => row.cells.size > 1)
+// Returns how many digits a table has in its scores, with either decimal mark, if it's split there.
+fn score_digits(text: Str, separator: csv.Separator) -> Int {
+  rows = read_rows(text, separator) catch _ { return 0 }
+  header = rows.first() else return 0
+  if header.cells.size == 1 { return 0 }
+  numbers = rows[1..].flat_map(row => row.cells[1..].filter(cell => is_number(cell, ';')))
+  numbers.sum(number => number.bytes.count(byte => byte.is_digit()))
 }
 
-// The guess looks only at the first rows, so by itself it would make their order matter.
+// A wrong separator can give rows of equal length too, but it cuts scores up or runs them together.
+// Every row has a say, so their order doesn't matter.
 fn separator_of(text: Str) -> csv.Separator {
-  guess = csv.guess_separator(text)
-  candidates: [csv.Separator; 5] = [guess, ';', '\t', ',', '|']
-  candidates.first_where(separator => lines_up(text, separator)) else guess
+  // A tie goes to the earlier, since a tab may be padding after a comma.
+  candidates: [csv.Separator; 4] = [';', ',', '\t', '|']
+  best = candidates.max_by(separator => score_digits(text, separator)) else panic("there are four")
+
+  // A table with no scores will be refused, and the guess only chooses the reason.
+  if score_digits(text, best) > 0 { best } else { csv.guess_separator(text) }
+}
+
+// A short row isn't padded with blanks, since there's no telling which score is missing.
+fn check_row_lengths(rows: [Row], expected: Size) {
+  if rows.first_where(row => row.cells.size != expected) is some(row) {
+    fail Problem.wrong_cell_count(row.line, row.cells.size, expected)
+  }
 }
 
 fn check_headings(headings: [Text], score_columns: [Int], separator: csv.Separator) {
@@ -139,6 +147,7 @@ pub fn parse(text: Str) -> Sheet {
   // A heading may be wrapped.
   headings: List<Text> = header.cells.map(cell => cell.lines().join(" "))
   rows = all_rows[1..]
+  check_row_lengths(rows, headings.size)
 
   var score_columns = List<Int>(), ignored_columns = List<Text>()
   for column in 1..headings.size {

@@ -121,6 +121,12 @@ test "a short row is refused, though the table lines up at its commas" {
   expect parse("Batch;Taster;Salt, %\nA;Jo;1,9\nB;2,0\n") fails Problem.wrong_cell_count(3, 2, 3)
 }
 
+test "tabs that only line the cells up aren't separators" {
+  separator = each(",", ";")
+  text = "Batch,\tSalt,\tAcid\nA,\t1,\t2\n".replace(",", separator)
+  expect scores_of(text, "A") == [1, 2]
+}
+
 // What a name or a heading may end in.
 table Ending | words: Str {
   plain      | ""
