@@ -178,3 +178,7 @@ test "a short row is refused, whatever punctuation its table has" (scores: Score
   _ = rows[short].remove(1)
   expect parse(table_of(rows, separator)) fails Problem.wrong_cell_count(_, 2, 3)
 }
+
+test "a point for thousands isn't read as a decimal point beside decimal commas" {
+  expect parse("Batch;Salt;Grams\nA;1,5;980\nB;1,5;1.010\n") fails Problem(_)
+}
