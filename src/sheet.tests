@@ -182,3 +182,23 @@ test "a short row is refused, whatever punctuation its table has" (scores: Score
 test "a point for thousands isn't read as a decimal point beside decimal commas" {
   expect parse("Batch;Salt;Grams\nA;1,5;980\nB;1,5;1.010\n") fails Problem(_)
 }
+
+type Thousands = Int where 1000 <= it <= 999_999
+
+test "a number with a mark for thousands is refused, and other mixed marks are read" (
+  number: Thousands,
+) {
+  (decimal, other) = each((",", "."), (".", ","))
+  sign = each("", "-")
+  before = "Batch;Salt;Grams\nA;1{decimal}5;1\nB;2;"
+  grouped = sign + number.with_commas().replace(",", other)
+  expect parse(before + grouped) fails Problem(_)
+
+  for cell in [grouped + "0", "0{other}{number % 1000}", "{number}{other}125", "1{other}25"] {
+    expect scores_of(before + cell, "B")[1] == Score.read(cell.replace(",", "."))
+  }
+
+  // With just one mark in the table, it's the decimal one.
+  expect scores_of(before.replace(decimal, other) + grouped, "B")[1]
+    == Score.read(grouped.replace(",", "."))
+}
