@@ -20,7 +20,9 @@
 - `-`, `?`, `NA` and `n/a` are blanks too. Any other word among a quality's scores is refused, with
   its line.
 - A column with no numbers in it is left out, and named on the screen if it has a heading.
-- A decimal comma is read only in a file that's separated by semicolons.
+- A decimal comma is read only in a file that's separated by semicolons. If its scores have both
+  points and commas, one that may be in thousands, such as `1.200`, is refused.
+- The separator is the one that leaves the most digits in scores, of those that the first row has.
 - Scores are kept to nine decimal places, and one beyond about 9.2 billion either way is refused.
 - A table is refused if it has no headings, a row of the wrong length, an unnamed batch or quality,
   or two of either whose names differ only in case.

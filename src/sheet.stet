@@ -23,6 +23,7 @@ pub type Problem =
   | unnamed_batch(line: Int)
   | repeated_batch(line: Int, name: Text)
   | not_a_score(line: Int, quality: Text, cell: Text)
+  | unclear_mark(line: Int, cell: Text)
 
 Problem is Shown {
   fn text(self) -> LogLine {
@@ -38,6 +39,8 @@ Problem is Shown {
       :repeated_batch(line, name) => "line {line}: there's already a batch called {name}"
       :not_a_score(line, quality, cell) =>
         "line {line}: {cell} under {quality} has to be blank or a number within 9 billion of 0"
+      :unclear_mark(line, cell) =>
+        "line {line}: {cell} may be in thousands, as the scores have both points and commas"
     }
   }
 }
@@ -127,6 +130,25 @@ fn check_batch_names(rows: [Row]) {
   }
 }
 
+// 1.200 may stand for 1200, but 0.200, 1.20 and 1000.200 can't.
+fn may_be_thousands(cell: Str) -> Bool {
+  (whole, some(rest)) =
+    cell.trim_chars(ascii_set("+-")).replace(",", ".").cut('.') else return false
+  1 <= whole.size <= 3
+    and not whole.starts_with("0")
+    and rest.size == 3
+    and rest.parse_digits(10) is not none
+}
+
+// If the scores have both points and commas, either may be a mark for thousands.
+fn check_decimal_marks(rows: [Row], score_columns: [Int]) {
+  cells = rows.flat_map(row => score_columns.map(column => (row.line, row.cells[column][..])))
+  has_both = [".", ","].all(mark => cells.any(((_, cell)) => cell.contains(mark)))
+  if has_both and cells.first_where(((_, cell)) => may_be_thousands(cell)) is some((line, cell)) {
+    fail Problem.unclear_mark(line, cell)
+  }
+}
+
 fn read_score(row: Row, column: Int, quality: Str, separator: csv.Separator) -> Score? {
   // An empty cell is never refused or read as a score, and only a blank is read as none.
   claim if row.cells[column].is_empty() { succeeds and result is none }
@@ -165,6 +187,7 @@ pub fn parse(text: Str) -> Sheet {
     scores: score_columns.map(column => read_score(row, column, headings[column], separator)),
   })
 
+  check_decimal_marks(rows, score_columns)
   qualities = score_columns.map(column => headings[column])
   Sheet { tasting: Tasting.new(qualities, batches), ignored_columns, separator }
 }

@@ -180,7 +180,7 @@ test "a short row is refused, whatever punctuation its table has" (scores: Score
 }
 
 test "a point for thousands isn't read as a decimal point beside decimal commas" {
-  expect parse("Batch;Salt;Grams\nA;1,5;980\nB;1,5;1.010\n") fails Problem(_)
+  expect parse("Batch;Salt;Grams\nA;1,5;980\nB;1,5;1.010\n") fails Problem.unclear_mark(3, "1.010")
 }
 
 type Thousands = Int where 1000 <= it <= 999_999
@@ -192,7 +192,7 @@ test "a number with a mark for thousands is refused, and other mixed marks are r
   sign = each("", "-")
   before = "Batch;Salt;Grams\nA;1{decimal}5;1\nB;2;"
   grouped = sign + number.with_commas().replace(",", other)
-  expect parse(before + grouped) fails Problem(_)
+  expect parse(before + grouped) fails Problem.unclear_mark(3, _)
 
   for cell in [grouped + "0", "0{other}{number % 1000}", "{number}{other}125", "1{other}25"] {
     expect scores_of(before + cell, "B")[1] == Score.read(cell.replace(",", "."))
