@@ -59,6 +59,11 @@ test "what has no scores is named" {
   expect screen.contains("2 left out for having no scores: batch B, column Notes")
 }
 
+test "batches that weren't tasted don't hide a quality that's left out" {
+  untasted = List.filled_by(4, i => "Vat 10{i},,").join("\n")
+  expect table_after("Batch,Salt,Moisture\nA,1,38%\n{untasted}", "").contains("Moisture")
+}
+
 type Cells = Int where 1 <= it <= 60
 
 test "any keys work on a screen of any size" (
