@@ -64,6 +64,23 @@ test "batches that weren't tasted don't hide a quality that's left out" {
   expect table_after("Batch,Salt,Moisture\nA,1,38%\n{untasted}", "").contains("Moisture")
 }
 
+type FewColumns = Int where 1 <= it <= 8
+type ManyBatches = Int where 1 <= it <= 200
+
+test "what's left out is counted, and each kind has room for its names" (
+  columns: FewColumns,
+  batches: ManyBatches,
+) {
+  headings = List.filled_by(columns, i => "Remark-{i}")
+  names = List.filled_by(batches, i => "Vat-{i.zero_pad(3)}")
+  rows = ["A,1"] + names.map(name => "{name},")
+  text = "Batch,Salt,{headings.join(",")}\n" + rows.map(row => row + ",".repeat(columns)).join("\n")
+  screen = table_after(text, "")
+  for name in headings + names.first_items(10) { expect screen.contains(name) }
+  expect screen.contains("{columns.with_noun("column", "columns")} left out")
+  expect screen.contains("{batch_count(batches)} left out") and screen.contains("q quit")
+}
+
 type Cells = Int where 1 <= it <= 60
 
 test "any keys work on a screen of any size" (
