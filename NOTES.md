@@ -19,7 +19,8 @@
 ## Other rules
 - `-`, `?`, `NA` and `n/a` are blanks too. Any other word among a quality's scores is refused, with
   its line.
-- A column with no numbers in it is left out, and named on the screen if it has a heading.
+- A column with no plain numbers in it is left out. The screen counts those that have a heading and
+  names as many as fit in two lines, and does the same for batches with no scores.
 - A decimal comma is read only in a file that's separated by semicolons. If its scores have both
   points and commas, one that may be in thousands, such as `1.200`, is refused.
 - The separator is the one that leaves the most digits in scores, of those that the first row has.

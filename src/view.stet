@@ -34,7 +34,7 @@ pub fn show(edit app: App) {
   }))
 
   batch_line(app)
-  left_out_line(app)
+  left_out_lines(app)
   if app.notice is some(notice) { notice_line(notice) } else { help_line() }
 }
 
@@ -100,12 +100,22 @@ fn batch_line(app: App) {
   ui.styled_text(runs, wraps: false)
 }
 
-fn left_out_line(app: App) {
-  columns = app.sheet.ignored_columns.map(name => "column {name}")
-  left_out = app.sheet.tasting.unscored.map(name => "batch {name}") + columns
-  if left_out.is_empty() { return }
-  message = "{left_out.size} left out for having no scores: {left_out.join(", ")}"
-  ui.label(message, style: Style { color: :yellow })
+// Columns and batches have lines of their own, so that a long list of one can't hide the other.
+fn left_out_lines(app: App) {
+  columns = app.sheet.ignored_columns
+  batches = app.sheet.tasting.unscored
+  warning(
+    "{columns.size.with_noun("column", "columns")} left out for having no plain numbers",
+    columns,
+  )
+  warning("{batch_count(batches.size)} left out for having no scores", batches)
+}
+
+fn warning(reason: Str, names: [Text]) {
+  if names.is_empty() { return }
+  ui.column(height: :at_most(2), () => {
+    ui.text("{reason}: {names.join(", ")}", style: Style { color: :yellow })
+  })
 }
 
 fn notice_line(notice: Notice) {

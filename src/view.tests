@@ -56,7 +56,8 @@ test "a group that's too long for its panel scrolls to the cursor" {
 
 test "what has no scores is named" {
   screen = table_after("Batch,Salt,Notes\nA,1,fine\nB,,\n", "")
-  expect screen.contains("2 left out for having no scores: batch B, column Notes")
+  expect screen.contains("1 column left out for having no plain numbers: Notes")
+  expect screen.contains("1 batch left out for having no scores: B")
 }
 
 test "batches that weren't tasted don't hide a quality that's left out" {
