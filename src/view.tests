@@ -111,6 +111,11 @@ test "a narrow screen still says how many groups there are" {
   expect frame_after(edit app, "", (40, 14)).text().contains("16 batches in 5 groups")
 }
 
+test "a short screen still lists the chosen group" {
+  var app = App.new("sample", sample.load())
+  expect frame_after(edit app, "l", (80, 12)).text().contains("│2 (3)  ▲Salt")
+}
+
 // Returns the number of colors in the row of the tree that has the batches' first letters.
 fn name_colors_after(keys: Str) -> Int {
   var app = App.new("sample", sample.load())
