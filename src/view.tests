@@ -218,7 +218,7 @@ fn expect_lists_to_match_tree(edit app: App, rows: Int) {
   }
 }
 
-type ScreenRows = Int where 14 <= it <= 30
+type ScreenRows = Int where 12 <= it <= 30
 
 test "the groups and batches that are listed are the branches drawn below the line" (
   panel: tastings.Panel,
