@@ -11,10 +11,10 @@ const muted = Style { dim: true }
 
 pub fn batch_count(count: Int) -> Text { count.with_noun("batch", "batches") }
 
-pub fn group_list(app: App, colors: [Color]) {
+pub fn group_list(app: App, colors: [Color], height: Size) {
   groups = app.groups()
   selected = app.selected()
-  ui.panel("Group {selected + 1} of {groups.size}", height: :percent(33), () => {
+  ui.panel("Group {selected + 1} of {groups.size}", height: :fixed(height), () => {
     ui.canvas((edit frame) => {
       first = first_shown(groups.size, selected, frame.rows)
       for index in first..min(first + frame.rows, groups.size) {

@@ -9,6 +9,7 @@ import ./saving
 import ./tree
 
 const panel_width = 34
+const min_list_height = 3  // Its border and the chosen group.
 const long_step = 10
 
 const key_help: List<(Text, Text)> = [
@@ -25,10 +26,10 @@ pub fn show(edit app: App) {
   handle_keys(edit app)
   colors = palette.group_colors(app.tree.value, app.groups())
   heading(app)
-  ui.with_size((columns, _) => ui.row(height: :fill, () => {
+  ui.with_size((columns, rows) => ui.row(height: :fill, () => {
     ui.canvas((edit frame) => drawing.draw(edit frame, app, colors))
     ui.column(width: :fixed(min(panel_width, columns / 2)), () => {
-      panels.group_list(app, colors)
+      panels.group_list(app, colors, max(rows * 33 / 100, min_list_height))
       panels.group_details(app, colors[app.selected()])
     })
   }))
