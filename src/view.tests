@@ -116,6 +116,21 @@ test "a short screen still lists the chosen group" {
   expect frame_after(edit app, "l", (80, 12)).text().contains("│2 (3)  ▲Salt")
 }
 
+test "long names that differ at the end can be told apart beside the tree" {
+  screen = table_after(
+    """
+      Batch,Texture in the mouth: firm,Texture in the mouth: creamy
+      Farmhouse Cheddar from the second of November vat 1,1,5
+      Farmhouse Cheddar from the second of November vat 2,2,5
+      Z,9,1
+      """,
+    "",
+  )
+  expect screen.contains("vat 2│")
+    and screen.contains("firm   1.5")
+    and screen.contains("creamy   5.0")
+}
+
 // Returns the number of colors in the row of the tree that has the batches' first letters.
 fn name_colors_after(keys: Str) -> Int {
   var app = App.new("sample", sample.load())
