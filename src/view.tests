@@ -131,6 +131,27 @@ test "long names that differ at the end can be told apart beside the tree" {
     and screen.contains("creamy   5.0")
 }
 
+type NameSize = Int where 0 <= it <= 70
+type ScreenColumns = Int where 80 <= it <= 200
+
+test "a name beside the tree keeps both ends, and is whole if half the screen holds it" (
+  batch_size: NameSize,
+  quality_size: NameSize,
+  columns: ScreenColumns,
+) {
+  letter = each("x", "酪")
+  batch = "Vat{letter.repeat(batch_size)}123"
+  quality = "Rind{letter.repeat(quality_size)}end"
+  var app = App.new("table", sheet.parse("Batch,{quality}\nA,1\n{batch},2\nZ,9"))
+  lines = frame_after(edit app, "", (columns, 24)).text().lines()
+  batch_row =
+    lines.first_where(line => line.contains("Vat") and line.contains("123")) else panic("no batch")
+  quality_row = lines.first_where(line => line.contains("▼ Rind")) else panic("no quality")
+  expect quality_row.contains("end ") and quality_row.ends_with("1.5   9.0│")
+  if tui.display_width(batch) + 2 <= columns / 2 { expect batch_row.contains(batch) }
+  if tui.display_width(quality) + 16 <= columns / 2 { expect quality_row.contains(quality) }
+}
+
 // Returns the number of colors in the row of the tree that has the batches' first letters.
 fn name_colors_after(keys: Str) -> Int {
   var app = App.new("sample", sample.load())
