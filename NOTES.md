@@ -36,6 +36,8 @@
 - A quality on which all batches agree counts as agreement.
 - The line starts in the widest gap between two joins' heights, or the lowest of equally wide ones.
 - On a short screen, nearby joins on the same side of the line share a row.
+- The boxes beside the tree widen for long names, up to half the screen. A name that's still too
+  long loses its middle.
 - Groups are numbered from left to right, on the screen and in the saved file.
 - The saved file has the columns Batch, Group and What sets the group apart, with the table's
   separator. A name that a spreadsheet would run as a formula gets a `'` in front.

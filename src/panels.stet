@@ -11,6 +11,28 @@ const muted = Style { dim: true }
 
 pub fn batch_count(count: Int) -> Text { count.with_noun("batch", "batches") }
 
+// Returns how wide the boxes have to be to show every name whole.
+pub fn wanted_width(app: App) -> Int {
+  tasting = app.sheet.tasting
+  batches = tasting.batches.map(batch => tui.display_width(batch.name))
+  qualities = tasting.qualities.map(quality => tui.display_width("▲ {quality}{averages("", "")}"))
+  longest = (batches + qualities).max() else panic("there's a batch")
+  longest + 2  // The border takes a column on each side.
+}
+
+// A long name loses its middle, since names tend to differ at one end.
+fn shortened(name: Str, columns: Size) -> Text {
+  if tui.display_width(name) <= columns { return name }
+  var ending = ""
+  for letter in reverse unicode.graphemes(name).list() {
+    longer = "{letter}{ending}"
+    if tui.display_width(longer) > (columns - 1) / 2 { break }
+    ending = longer
+  }
+
+  tui.truncate(name, columns - tui.display_width(ending)) + ending
+}
+
 pub fn group_list(app: App, colors: [Color], height: Size) {
   groups = app.groups()
   selected = app.selected()
@@ -62,7 +84,7 @@ fn batch_names(app: App, group: Branch, color: Color, columns: Size, max_rows: S
   ui.canvas(height: :fixed(name_rows), (edit frame) => {
     for i in first..end {
       style = Style { color, reverse: group.start + i == app.cursor }
-      name = tui.truncate(names[i], columns)
+      name = shortened(names[i], columns)
       frame.put(i % per_row * (longest + 2), (i - first) / per_row, name, style)
     }
   })
@@ -101,7 +123,10 @@ fn draw_contrasts(edit frame: Frame, contrasts: [Contrast]) {
   }
 }
 
+fn averages(group: Str, rest: Str) -> Text { " {group.pad_start(5)} {rest.pad_start(5)}" }
+
 fn table_row(name: Str, group: Str, rest: Str, columns: Size) -> Text {
-  numbers = " {group.pad_start(5)} {rest.pad_start(5)}"
-  unicode.fit(name, max(columns - numbers.size, 0)) + numbers
+  numbers = averages(group, rest)
+  room = max(columns - numbers.size, 0)
+  unicode.fit(shortened(name, room), room) + numbers
 }

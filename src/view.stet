@@ -8,7 +8,7 @@ import ./panels { batch_count }
 import ./saving
 import ./tree
 
-const panel_width = 34
+const panel_width = 34     // It's wider for long names, up to half the screen.
 const min_list_height = 3  // Its border and the chosen group.
 const long_step = 10
 
@@ -28,7 +28,8 @@ pub fn show(edit app: App) {
   heading(app)
   ui.with_size((columns, rows) => ui.row(height: :fill, () => {
     ui.canvas((edit frame) => drawing.draw(edit frame, app, colors))
-    ui.column(width: :fixed(min(panel_width, columns / 2)), () => {
+    width = min(max(panel_width, panels.wanted_width(app)), columns / 2)
+    ui.column(width: :fixed(width), () => {
       panels.group_list(app, colors, max(rows * 33 / 100, min_list_height))
       panels.group_details(app, colors[app.selected()])
     })
