@@ -41,14 +41,24 @@ pub fn App.new(title: Str, take sheet: Sheet) -> App {
 }
 
 // The tree, the list and the saved file all take their groups from here.
-pub fn App.groups(self) -> List<Branch> { @tree.groups(@cut) }
+pub fn App.groups(self) -> List<Branch> {
+  // They're the branches below the line where it is now.
+  claim @tree.has_groups(result, @cut)
+
+  @tree.groups(@cut)
+}
 
 // Returns the index of the group that the cursor is in.
 pub fn App.selected(self) -> Size {
   @groups().find_where(group => group.has(@cursor)) else panic("every leaf is in a group")
 }
 
-pub fn App.batch_at(self, leaf: Size) -> read Batch { @sheet.tasting.batches[@tree.batches[leaf]] }
+pub fn App.batch_at(self, leaf: Size) -> read Batch {
+  // It's the batch that the tree was built with at that leaf.
+  claim result == @sheet.tasting.batches[cluster.build_tree(@sheet.tasting).batches[leaf]]
+
+  @sheet.tasting.batches[@tree.batches[leaf]]
+}
 
 pub fn App.contrasts(self, group: Branch) -> List<Contrast> {
   rest = @tree.batches[..group.start] + @tree.batches[group.end..]

@@ -104,3 +104,17 @@ pub proof fn agreement_is_no_distance(scales: [Scale], a: Size, b: Size) {
     scale => scale.steps.get(a) is some(some(_)) and scale.steps.get(b) is some(some(_))
   )
 }
+
+// Having no scores in common never passes for being alike.
+pub proof fn nothing_shared_is_furthest(
+  scales: [Scale],
+  left: [Size],
+  right: [Size],
+  unshared: Comparison,
+) {
+  require comparison(scales, left, right).count > 0, unshared.count == 0
+
+  claim comparison(scales, left, right).average().is_below(unshared.average())
+
+  gaps_are_within_range(scales, left, right)
+}

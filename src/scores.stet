@@ -44,7 +44,10 @@ pub type Tasting {
 }
 
 pub fn Tasting.new(qualities: [Text], rows: [Batch]) -> Tasting {
-  claim every row in rows { result.batches.has(row) == row.is_scored() }
+  // One score is enough to keep a batch in, however many blanks it has.
+  claim every row in rows {
+    result.batches.has(row) == any quality in 0..row.scores.size { row.scores[quality] is not none }
+  }
 
   // No row is lost, repeated or changed.
   claim is_permutation(result.batches, rows.filter(row => row.is_scored()))

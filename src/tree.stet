@@ -58,21 +58,26 @@ spec fn Tree.hang_together(self, left: Int, right: Int, cut: Int) -> Bool {
   }
 }
 
-// Returns the branches that hang below the line, from left to right.
-pub fn Tree.groups(self, cut: Size) -> List<Branch> {
-  // No group is empty, and each leaf is in exactly one.
-  claim result.size > 0 and result[0].start == 0 and result[result.size - 1].end == @batches.size
-  claim every group in result { group.start < group.end <= @batches.size }
-  claim every i in 1..result.size { result[i - 1].end == result[i].start }
-
-  // A leaf's group has the leaves that hang together with it, and no others.
-  claim every group in result {
-    every leaf in group.start..group.end {
-      every other in 0..@batches.size {
-        group.has(other) == @hang_together(min(leaf, other), max(leaf, other), cut)
+// No group is empty, and each leaf is in exactly one. A leaf's group has the leaves that hang
+// together with it, and no others.
+pub spec fn Tree.has_groups(self, groups: [Branch], cut: Size) -> Bool {
+  groups.size > 0
+    and groups[0].start == 0
+    and groups[groups.size - 1].end == @batches.size
+    and (every group in groups { group.start < group.end <= @batches.size })
+    and (every i in 1..groups.size { groups[i - 1].end == groups[i].start })
+    and every group in groups {
+      every leaf in group.start..group.end {
+        every other in 0..@batches.size {
+          group.has(other) == @hang_together(min(leaf, other), max(leaf, other), cut)
+        }
       }
     }
-  }
+}
+
+// Returns the branches that hang below the line, from left to right.
+pub fn Tree.groups(self, cut: Size) -> List<Branch> {
+  claim @has_groups(result, cut)
 
   var groups = List<Branch>(), start: Size = 0
   for leaf, level in @joins {

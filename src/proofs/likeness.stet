@@ -39,3 +39,24 @@ pub proof fn sum_is_no_closer(sum: Comparison, a: Comparison, b: Comparison, flo
 
   claim not sum.average().is_below(floor)
 }
+
+proof fn distance_sum_is_bounded(xs: [u64], ys: [u64], range: Int) {
+  require xs.all(x => x <= range), ys.all(y => y <= range)
+
+  claim distance_sum(xs, ys) <= xs.size * ys.size * range
+
+  if ys.last() is some(y) {
+    distance_sum_is_bounded(xs, ys[..ys.size - 1], range)
+    prove distance_to(xs, y) <= xs.size * range
+  }
+}
+
+proof fn gaps_are_within_range(scales: [Scale], left: [Size], right: [Size]) {
+  claim comparison(scales, left, right).total
+    <= comparison(scales, left, right).whole * comparison(scales, left, right).count
+
+  if scales.last() is some(scale) {
+    gaps_are_within_range(scales[..scales.size - 1], left, right)
+    distance_sum_is_bounded(given(scale, left), given(scale, right), scale.range)
+  }
+}
