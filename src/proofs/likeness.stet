@@ -45,10 +45,7 @@ proof fn distance_sum_is_bounded(xs: [u64], ys: [u64], range: Int) {
 
   claim distance_sum(xs, ys) <= xs.size * ys.size * range
 
-  if ys.last() is some(y) {
-    distance_sum_is_bounded(xs, ys[..ys.size - 1], range)
-    prove distance_to(xs, y) <= xs.size * range
-  }
+  if ys.last() is some(y) { distance_sum_is_bounded(xs, ys[..ys.size - 1], range) }
 }
 
 proof fn gaps_are_within_range(scales: [Scale], left: [Size], right: [Size]) {
