@@ -1,12 +1,24 @@
 # Notes
 
 ## Open questions
+- **Should a batch with blanks be judged only on the scores that it has?** It is, and that can still
+  make it look like an outcast. Say that four batches have Salt 1, 2, 4 and 5, and 0 for each of three
+  faults. A fifth with Salt 3 and the faults left blank joins last, since the others' agreement on the
+  faults shrinks their gaps and not its own. It would also join a faulty batch with Salt 3 at 0%.
+  The alternatives are to estimate the missing scores, or to set aside a batch that has too few.
 - **Where does a batch with no scores at all belong?** Anywhere in the tree would be a guess, and on
   a branch of its own it would look like an outcast. It's kept out of the tree, named on the screen,
   and saved with no group.
 - **Is a quality's scale the one on the tasting form, or the one that was used?** The table doesn't
   give the form's, so it's the range from the lowest score given to the highest. A quality on which
-  the batches barely differ therefore counts as much as any other.
+  the batches barely differ therefore counts as much as any other, and one mistyped 99 flattens the
+  rest of its quality.
+- **Which ways of writing a score should be read?** Only plain numbers are. A column that's all like
+  `38%` or `7/10`, or like `5,1` without semicolons, is left out with a warning, and might better be
+  read or refused. Any column of numbers counts, even vat numbers. `1.200` is 1.2 in a table with no
+  decimal commas. A quality that's scored in less than billionths is rounded away.
+- **Does anyone grade many thousands of batches at once?** It's assumed not, so there's no limit,
+  and no sign of progress while a table opens or saves. README.md has the times.
 
 ## Rules that must always hold
 1. The groups that I see listed, and the ones that I save, are exactly the branches hanging below

@@ -60,7 +60,8 @@ Each quality is stretched to run from 0%, its lowest score, to 100%, its highest
 as far apart as the average gap between their scores, leaving out every comparison with a blank, and
 the closest two are joined first. That's average linkage on Gower's distance, worked out in exact
 fractions. The figures beside the tree are those gaps, rounded. The rows keep their order, but
-aren't to scale.
+aren't to scale. A batch with blanks is placed by the scores that it has, so one with few can land in
+an odd place. NOTES.md has an example.
 
 ▲ and ▼ mark a quality in which the group's average is at least 15% of the range above or below that
 of the other batches. ◆ marks one in which the group sits between the others, that far from them all.
@@ -71,10 +72,11 @@ The proofs start from the rows as they were read, and end at the groups as lists
 cover every table, but not a run that crashes or never finishes.
 
 Proved:
-- Each scored batch is at exactly one leaf. Whatever keys are pressed, the tree is the one that the
-  scores give.
+- Each batch with at least one score is at exactly one leaf. Whatever keys are pressed, the tree is
+  the one that the scores give.
 - Each join is of the two closest branches, and its height is their exact average gap. No join is
-  lower than one beneath it, and joins at the same height cross the line together.
+  lower than one beneath it, and joins at the same height cross the line together. Branches with
+  no scored quality in common are further apart than any that have one.
 - Of joins that tie, the first is the one whose batches come first in the program's standard order.
 - The groups are exactly the tree's branches below the line, and each leaf is in just one. On a
   screen of any height, each join is given a row on the correct side of the line.
@@ -100,4 +102,5 @@ Memory grows with the square of the number of batches. With 12 qualities, 3,000 
 seconds and 80 MB, and 10,000 in 4 seconds and 800 MB. Saving with every batch in a group of its own
 takes 1 second and 20 seconds at those sizes. Opening is far slower if every quality has an outlier
 that dwarfs the other gaps, since more joins then have to be compared exactly. A row of 999999s costs
-nothing, but a row of 9 billions makes 3,000 batches take 15 seconds, or longer if they're very alike.
+nothing, but a row of 9 billions makes 3,000 batches take 15 seconds, or over a minute if they're very
+alike.

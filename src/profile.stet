@@ -51,7 +51,7 @@ fn average_score(tasting: Tasting, batches: [Size], quality: Size) -> F64? {
   given.sum(score => F64(score.units)) / 1e9 / F64(given.size)
 }
 
-// Returns enough places to tell a twentieth of the quality's range, or to show its only score.
+// Returns enough places to tell a twentieth of the quality's range, or of its only score.
 fn places_for(tasting: Tasting, quality: Size) -> Int {
   (lowest, highest) = extremes(tasting.column(quality)) else panic("every quality has a score")
   range = if lowest == highest { F64(lowest.units) } else { F64(highest.units) - F64(lowest.units) }
