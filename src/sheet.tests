@@ -127,6 +127,12 @@ test "tabs that only line the cells up aren't separators" {
   expect scores_of(text, "A") == [1, 2]
 }
 
+test "a long number in a remark doesn't outweigh the scores" {
+  (separator, other) = each((";", ","), ("\t", ","), (",", ";"))
+  text = "Batch/Salt/Made (day{other} year)\nA/5/3 Nov{other} 2026\n".replace("/", separator)
+  expect scores_of(text, "A") == [5]
+}
+
 // What a name or a heading may end in.
 table Ending | words: Str {
   plain      | ""
