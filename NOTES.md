@@ -2,10 +2,11 @@
 
 ## Open questions
 - **Should a batch with blanks be judged only on the scores that it has?** It is, and that can still
-  make it look like an outcast. Say that four batches have Salt 1, 2, 4 and 5, and 0 for each of three
-  faults. A fifth with Salt 3 and the faults left blank joins last, since the others' agreement on the
-  faults shrinks their gaps and not its own. It would also join a faulty batch with Salt 3 at 0%.
-  The alternatives are to estimate the missing scores, or to set aside a batch that has too few.
+  make it look like an outcast. Say that four batches have Salt 1, 2, 4 and 5, and 0 for each of
+  three faults. A fifth with Salt 3 and the faults left blank joins last, since the others'
+  agreement on the faults shrinks their gaps and not its own. It would also join a faulty batch with
+  Salt 3 at 0%. The alternatives are to estimate the missing scores, or to set aside a batch that
+  has too few.
 - **Where does a batch with no scores at all belong?** Anywhere in the tree would be a guess, and on
   a branch of its own it would look like an outcast. It's kept out of the tree, named on the screen,
   and saved with no group.
@@ -35,7 +36,7 @@
   names as many as fit in two lines, and does the same for batches with no scores.
 - A decimal comma is read only in a file that's separated by semicolons. If its scores have both
   points and commas, one that may be in thousands, such as `1.200`, is refused.
-- The separator is the one that leaves the most digits in scores, of those that the first row has.
+- The separator is the one that gives the most scores, of those that the first row has.
 - Scores are kept to nine decimal places, and one beyond about 9.2 billion either way is refused.
 - A table is refused if it has no headings, a row of the wrong length, an unnamed batch or quality,
   or two of either whose names differ only in case.

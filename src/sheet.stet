@@ -77,13 +77,15 @@ fn read_rows(text: Str, separator: csv.Separator) -> List<Row> {
   rows
 }
 
-// Returns how many digits a table has in its scores, with either decimal mark, if it's split there.
-fn score_digits(text: Str, separator: csv.Separator) -> Int {
-  rows = read_rows(text, separator) catch _ { return 0 }
-  header = rows.first() else return 0
-  if header.cells.size == 1 { return 0 }
+// Returns how many scores a table has if it's split there, and how many headings. One with a
+// decimal comma counts twice, since splitting at that comma would leave a number too.
+fn fit_of(text: Str, separator: csv.Separator) -> (Int, Int) {
+  rows = read_rows(text, separator) catch _ { return (0, 0) }
+  header = rows.first() else return (0, 0)
+  if header.cells.size == 1 { return (0, 0) }
   numbers = rows[1..].flat_map(row => row.cells[1..].filter(cell => is_number(cell, ';')))
-  numbers.sum(number => number.bytes.count(byte => byte.is_digit()))
+  count = numbers.sum(number => if number.trim_suffix(",").contains(",") { 2 } else { 1 })
+  (count, header.cells.size)
 }
 
 // A wrong separator can give rows of equal length too, but it cuts scores up or runs them together.
@@ -91,10 +93,11 @@ fn score_digits(text: Str, separator: csv.Separator) -> Int {
 fn separator_of(text: Str) -> csv.Separator {
   // A tie goes to the earlier, since a tab may be padding after a comma.
   candidates: [csv.Separator; 4] = [';', ',', '\t', '|']
-  best = candidates.max_by(separator => score_digits(text, separator)) else panic("there are four")
+  best = candidates.max_by(separator => fit_of(text, separator)) else panic("there are four")
 
   // A table with no scores will be refused, and the guess only chooses the reason.
-  if score_digits(text, best) > 0 { best } else { csv.guess_separator(text) }
+  (count, _) = fit_of(text, best)
+  if count > 0 { best } else { csv.guess_separator(text) }
 }
 
 // A short row isn't padded with blanks, since there's no telling which score is missing.
