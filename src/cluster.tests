@@ -118,3 +118,22 @@ test "a branch keeps its place in a tie when a join gives it scores to compare" 
   expect every_grouping(sheet.parse(text).tasting)[1..3]
     == [["A", "B D", "C", "E"], ["A B D", "C", "E"]]
 }
+
+fn opening_groups(text: Str) -> List<Text> {
+  tasting = sheet.parse(text).tasting
+  tree = build_tree(tasting)
+  groups_at(tasting, tree, tree.clearest_cut())
+}
+
+const faults_left_blank = """
+  Batch,Salt,Bitter,Mould,Rancid
+  A,1,0,0,0
+  B,2,0,0,0
+  C,4,0,0,0
+  D,5,0,0,0
+  E,3,,,
+  """
+
+test "a batch in the middle isn't an outcast for having its faults left blank" {
+  expect opening_groups(faults_left_blank) == ["A B E", "C D"]
+}
