@@ -18,10 +18,10 @@ fn every_grouping(tasting: Tasting) -> List<List<Text>> {
   List.filled_by(tree.highest_cut() + 1, cut => groups_at(tasting, tree, cut))
 }
 
-fn expect_tree_to_match_model(rows: [model.Row]) {
+fn expect_tree_to_match_model(rows: [model.Row], measure: model.Measure = :usual_gaps) {
   tasting = sheet_of(rows.map(row => row.csv()))?.tasting else return
   tree = build_tree(tasting)
-  cuts = model.cuts(rows)
+  cuts = model.cuts(rows, measure)
   expect every_grouping(tasting) == cuts.map(cut => cut.groups)
   expect tree.heights.map(height => Int(height)) == cuts[1..].map(cut => cut.shown_height)
 
@@ -51,6 +51,17 @@ test "so does every cut of a table of any marks" (panel: FinePanel) {
     marks = [salt, acid, firmness].map(entry => entry.map(mark => Int(mark)))
     model.Row { name: "B{i}", marks }
   }))
+}
+
+test "a table with no blanks is grouped by its plain average gaps" (
+  panel: Panel,
+  ladders: (Ladder, Ladder, Ladder),
+) {
+  filled: Panel = panel.map(((salt, acid, firmness)) => {
+    (some(salt else 0), some(acid else 0), some(firmness else 0))
+  })
+
+  expect_tree_to_match_model(model.rows_of(filled, ladders), :plain_average)
 }
 
 test "shuffling the rows changes nothing" (panel: Panel, seed: u32) {

@@ -33,31 +33,49 @@ pub fn rows_of(panel: Panel, ladders: (Ladder, Ladder, Ladder)) -> List<Row> {
 // A group is its batches' sorted names. The height is that of the highest join below the line.
 pub data Cut { groups: List<Text>, shown_height: Int }
 
-// The average gap is `total / count`, in a unit that every quality's range is a whole number of.
-type Gap { total: i128, count: Int }
+// A gap of `top / bottom`, in a unit that every quality's range is a whole number of. The bottom is
+// 0 if there was nothing to compare.
+type Gap { top: i128, bottom: Int }
 
 fn Gap.is_less(self, other: Gap) -> Bool {
-  if @count == 0 or other.count == 0 { return @count > 0 }
-  @total * other.count < other.total * @count
+  if @bottom == 0 or other.bottom == 0 { return @bottom > 0 }
+  @top * other.bottom < other.top * @bottom
 }
 
-fn range_of(rows: [Row], quality: Int) -> Int {
-  given = rows.filter_map(row => row.marks[quality]).sorted()
-  if given.is_empty() { 1 } else { max(given[given.size - 1] - given[0], 1) }
+type Quality { column: Int, range: Int, usual_gap: Int }
+
+// Returns none for a column of blanks, which isn't a quality.
+fn quality_in(rows: [Row], column: Int) -> Quality? {
+  given = rows.filter_map(row => row.marks[column])
+  range = max((try given.max()) - (try given.min()), 1)
+  var gaps = List<Int>()
+  for i, x in given {
+    for y in given[i + 1..] { gaps.push((x - y).abs()) }
+  }
+
+  var usual_gap = 1
+  while usual_gap * range * gaps.size < gaps.sum() * 100 { usual_gap += 1 }
+  Quality { column, range, usual_gap }
 }
 
-fn gap_between(a: [Row], b: [Row], ranges: [Int], whole: i128) -> Gap {
-  var gap = Gap { total: 0, count: 0 }
-  for quality, range in ranges {
-    for x in a.filter_map(row => row.marks[quality]) {
-      for y in b.filter_map(row => row.marks[quality]) {
-        gap.total += whole / range * (x - y).abs()
-        gap.count += 1
+// A table with no blanks has to come out the same by both.
+pub type Measure = usual_gaps | plain_average
+
+fn gap_between(a: [Row], b: [Row], qualities: [Quality], whole: i128, measure: Measure) -> Gap {
+  var gaps: i128 = 0, usual_gaps = 0, count = 0
+  for quality in qualities {
+    for x in a.filter_map(row => row.marks[quality.column]) {
+      for y in b.filter_map(row => row.marks[quality.column]) {
+        gaps += whole / quality.range * (x - y).abs()
+        usual_gaps += quality.usual_gap
+        count += 1
       }
     }
   }
 
-  gap
+  if measure is :plain_average { return Gap { top: gaps, bottom: count } }
+  bottom = usual_gaps * qualities.size
+  Gap { top: min(gaps * qualities.sum(quality => quality.usual_gap), whole * bottom), bottom }
 }
 
 fn names_in(groups: [List<Row>]) -> List<Text> {
@@ -65,10 +83,12 @@ fn names_in(groups: [List<Row>]) -> List<Text> {
 }
 
 // Returns each place that the line can be, from the bottom up.
-pub fn cuts(rows: [Row]) -> List<Cut> {
-  ranges = List.filled_by(rows[0].marks.size, quality => range_of(rows, quality))
+pub fn cuts(rows: [Row], measure: Measure = :usual_gaps) -> List<Cut> {
+  qualities = List
+    .filled_by(rows[0].marks.size, column => quality_in(rows, column))
+    .filter_map(quality => quality)
   var whole: i128 = 1
-  for range in ranges { whole *= range }
+  for quality in qualities { whole *= quality.range }
 
   // Ties go to the lower scores, with a blank below any score, and then to the earlier name.
   var groups: List<List<Row>> = rows
@@ -78,10 +98,10 @@ pub fn cuts(rows: [Row]) -> List<Cut> {
 
   var all: List<Cut> = [Cut { groups: names_in(groups), shown_height: 0 }], last: Gap? = none
   while groups.size > 1 {
-    var closest = gap_between(groups[0], groups[1], ranges, whole), left = 0, right = 1
+    var closest = gap_between(groups[0], groups[1], qualities, whole, measure), left = 0, right = 1
     for a in 0..groups.size {
       for b in a + 1..groups.size {
-        gap = gap_between(groups[a], groups[b], ranges, whole)
+        gap = gap_between(groups[a], groups[b], qualities, whole, measure)
         if gap.is_less(closest) { (closest, left, right) = (gap, a, b) }
       }
     }
@@ -89,10 +109,10 @@ pub fn cuts(rows: [Row]) -> List<Cut> {
     absorbed = groups.remove(right)
     groups[left].extend(absorbed)
     if last is some(before) and not before.is_less(closest) { _ = all.pop() }
-    shown_height = if closest.count == 0 {
+    shown_height = if closest.bottom == 0 {
       3_603_601
     } else {
-      Int(closest.total * 3_603_600 / (whole * closest.count))
+      Int(closest.top * 3_603_600 / (whole * closest.bottom))
     }
 
     all.push(Cut { groups: names_in(groups), shown_height })

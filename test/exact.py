@@ -5,6 +5,7 @@ The tables have a dozen qualities scored to nine places, whose ranges have a com
 some 400 bits. That's beyond the model in src/model.tests.
 """
 import itertools
+import math
 import random
 from fractions import Fraction
 
@@ -29,19 +30,26 @@ def make_rows(rng):
     return rows
 
 
+def usual_gap(column):
+    gaps = [abs(x - y) for x, y in itertools.combinations(column, 2)]
+    return max(math.ceil(sum(gaps) / len(gaps) / (max(column) - min(column)) * 100), 1)
+
+
 def every_grouping(rows):
     scores = {name: [Fraction(cell) if cell else None for cell in cells] for name, *cells in rows}
     columns = [[score for score in column if score is not None] for column in zip(*scores.values())]
     ranges = [max(column) - min(column) for column in columns]
+    usual_gaps = [usual_gap(column) for column in columns]
 
     def distance(pair):
-        gaps = [
-            abs(x - y) / whole
+        compared = [
+            (abs(x - y) / whole, usual)
             for a, b in itertools.product(*pair)
-            for x, y, whole in zip(scores[a], scores[b], ranges)
+            for x, y, whole, usual in zip(scores[a], scores[b], ranges, usual_gaps)
             if x is not None and y is not None
         ]
-        return sum(gaps) / len(gaps)
+        gaps, usuals = zip(*compared)
+        return min(sum(gaps) / sum(usuals) * Fraction(sum(usual_gaps), QUALITIES), 1)
 
     in_order = sorted(scores, key=lambda name: [-1 if x is None else x for x in scores[name]])
     groups = [[name] for name in in_order]
