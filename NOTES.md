@@ -1,12 +1,6 @@
 # Notes
 
 ## Open questions
-- **Should a batch with blanks be judged only on the scores that it has?** It is, and that can still
-  make it look like an outcast. Say that four batches have Salt 1, 2, 4 and 5, and 0 for each of
-  three faults. A fifth with Salt 3 and the faults left blank joins last, since the others'
-  agreement on the faults shrinks their gaps and not its own. It would also join a faulty batch with
-  Salt 3 at 0%. The alternatives are to estimate the missing scores, or to set aside a batch that
-  has too few.
 - **Where does a batch with no scores at all belong?** Anywhere in the tree would be a guess, and on
   a branch of its own it would look like an outcast. It's kept out of the tree, named on the screen,
   and saved with no group.
@@ -28,6 +22,8 @@
 3. No quality counts for more because it was scored on a bigger scale.
 4. A score that I left blank is never taken for a zero.
 5. Saving never replaces or changes a file that I already have.
+6. In a table with no blanks, two branches are as far apart as the plain average of their gaps.
+7. No score is estimated, and no batch that has a score is set aside.
 
 ## Other rules
 - `-`, `?`, `NA` and `n/a` are blanks too. Any other word among a quality's scores is refused, with
@@ -45,6 +41,7 @@
   score. Names decide only between batches that scored exactly alike.
 - Joins at exactly the same height cross the line together, so one key can join several groups.
   Joins that differ at all cross separately, even if they show the same percentage.
+- Joins that would be more than 100% apart all tie at 100%.
 - Branches with no scored quality in common join at the very top, at a height that's shown as `?`.
 - A quality on which all batches agree counts as agreement.
 - The line starts in the widest gap between two joins' heights, or the lowest of equally wide ones.

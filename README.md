@@ -56,12 +56,22 @@ and its first column names the batches. Each quality can have its own scale, and
 
 ## How it groups
 
-Each quality is stretched to run from 0%, its lowest score, to 100%, its highest. Two branches are
-as far apart as the average gap between their scores, leaving out every comparison with a blank, and
-the closest two are joined first. That's average linkage on Gower's distance, worked out in exact
-fractions. The figures beside the tree are those gaps, rounded. The rows keep their order, but
-aren't to scale. A batch with blanks is placed by the scores that it has, so one with few can land in
-an odd place. NOTES.md has an example.
+Each quality is stretched to run from 0%, its lowest score, to 100%, its highest. Its *usual gap* is
+the average gap over every pair of batches that both have a score for it. That's rounded up to a
+whole percent, and is at least 1%, which is also what it is with only one score.
+
+Two branches are compared on every pair of their scores, leaving out each comparison with a blank.
+The gaps are added up, divided by the sum of the usual gaps of those same comparisons, and multiplied
+by the average of all the qualities' usual gaps. That's how far apart the branches are, or 100% if it
+comes to more, and the closest two are joined first. So a batch isn't pushed away for lacking the
+scores that nearly all the others agree on, such as faults. With no blanks, the usual gaps cancel out
+and leave the average gap, which is average linkage on Gower's distance.
+
+Only the usual gaps are rounded, and the rest is worked out in exact fractions. The figures beside
+the tree are those distances, to the nearest percent. The rows keep their order, but aren't to scale.
+
+No score is estimated, so a batch with few scores can still land oddly. One that was scored only on
+Salt joins any batch with the same Salt at 0%, even a faulty one.
 
 ▲ and ▼ mark a quality in which the group's average is at least 15% of the range above or below that
 of the other batches. ◆ marks one in which the group sits between the others, that far from them all.

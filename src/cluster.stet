@@ -1,8 +1,7 @@
 // Builds the tree, by joining the two most alike branches until only one is left.
 //
-// Two branches differ by the average distance over every pair of scores that can be compared
-// between them. With no blanks, that's average linkage (UPGMA) on Gower's distance. With blanks, a
-// batch has a say in proportion to the scores that it has.
+// Two branches are compared on every pair of scores that they both have, as likeness.stet says.
+// With no blanks, that's average linkage (UPGMA) on Gower's distance.
 //
 // Estimates narrow the search for each join, and exact fractions decide it.
 import ./estimate { Difference, Resolution, margin }
@@ -312,5 +311,7 @@ pub fn build_tree(tasting: Tasting) -> Tree {
   claim is_branch(scales_of(tasting), result.exact_heights, result.batches, result.joins)
 
   count = tasting.batches.size
-  grow(scales_of(tasting), count, estimate.finest_resolution(count, tasting.qualities.size))
+  scales = scales_of(tasting)
+  resolution = estimate.finest_resolution(scales, count)
+  grow(scales, count, resolution)
 }

@@ -1,4 +1,5 @@
 import random
+import ./drawing
 import ./model { Ladder }
 import ./sample
 import ./sheet
@@ -26,7 +27,8 @@ fn expect_tree_to_match_model(rows: [model.Row], measure: model.Measure = :usual
   expect tree.heights.map(height => Int(height)) == cuts[1..].map(cut => cut.shown_height)
 
   // Rougher estimates leave more joins to be decided exactly, and change nothing else.
-  for resolution in [1, 7, 100] {
+  for multiple in [1, 7, 100] {
+    resolution = multiple * tasting.qualities.size
     expect grow(scales_of(tasting), tasting.batches.size, resolution) == tree
   }
 }
@@ -145,6 +147,56 @@ const faults_left_blank = """
   E,3,,,
   """
 
+// Returns each height that has a join, as the screen shows it, and the groups just above it.
+fn joins_of(text: Str) -> List<Text> {
+  tasting = sheet.parse(text).tasting
+  tree = build_tree(tasting)
+  List.filled_by(tree.heights.size, level => {
+    "{drawing.height_text(tree.heights[level])} {groups_at(tasting, tree, level + 1).join(", ")}"
+  })
+}
+
+fn usual_gaps(text: Str) -> List<Int> {
+  scales_of(sheet.parse(text).tasting).map(scale => Int(scale.usual_gap))
+}
+
 test "a batch in the middle isn't an outcast for having its faults left blank" {
   expect opening_groups(faults_left_blank) == ["A B E", "C D"]
+  expect usual_gaps(faults_left_blank) == [50, 1, 1, 1]
+  expect joins_of(faults_left_blank) == ["6% A B, C D, E", "10% A B E, C D", "16% A B C D E"]
+}
+
+test "a batch with one score can still join a faulty one" {
+  text = faults_left_blank + "\nF,3,5,4,5"
+  expect usual_gaps(text) == [44, 40, 40, 40]
+  expect joins_of(text)
+    == ["0% A, B, C, D, E F", "6% A B, C D, E F", "19% A B C D, E F", "74% A B C D E F"]
+}
+
+test "a batch with half of its scores opens with its kind" {
+  text = "Batch,Salt,Acidity,Bitter,Mould\nA,2,2,0,0\nB,3,3,0,0\nC,7,7,0,0\nD,8,8,0,0\n"
+    + "E,4,5,,\nF,8,7,0,3"
+  expect usual_gaps(text) == [54, 49, 1, 40]
+  expect joins_of(text)
+    == ["8% A B, C D, E, F", "23% A B E, C D, F", "29% A B E, C D F", "46% A B C D E F"]
+  expect opening_groups(text) == ["A B E", "C D F"]
+}
+
+const beyond_the_range = "Batch,Salt,Acidity,Mould\nA,1,1,0\nB,1,1,0\nC,9,9,0\nD,9,9,0\nE,,,4"
+
+test "branches that would be more than 100% apart join at 100%" {
+  expect usual_gaps(beyond_the_range) == [67, 67, 40]
+  expect joins_of(beyond_the_range) == ["0% A B, C D, E", "67% A B C D, E", "100% A B C D E"]
+}
+
+test "joins at 100% tie, however far beyond it they would be" {
+  // E would be 140% away, and F 112%.
+  text = "Batch,Salt,Acid,Mould,Rind\nA,1,1,0,0\nB,1,1,0,0\nC,9,9,0,0\nD,9,9,0,\nE,,,4,\nF,,,,4"
+  expect joins_of(text).last_items(2) == ["56% A B C D, E, F", "100% A B C D E F"]
+}
+
+test "pairs with nothing in common join above those that are 100% apart" {
+  text =
+    "Batch,Salt,Acidity,Aroma,Notes\nA,1,,,mild\nB,3,,,sharp\nC,,2,5,dry\nD,,6,1,wet\nG,,,,lost"
+  expect joins_of(text) == ["100% A B, C D", "? A B C D"]
 }

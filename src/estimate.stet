@@ -1,21 +1,33 @@
 // Estimates how far apart branches are. An estimate is quick to compare and to keep up as branches
 // join, but it's rounded, so it can only rule out a join that's clearly not the closest.
 import parallel
-import ./likeness { Comparison, comparison, incomparable_ranges }
+import ./gaps
+import ./likeness { Comparison, added_gaps, comparison, incomparable_ranges, usual_gap_sum }
 import ./scale { Scale }
 
 part proofs/estimate
 
-// The number of parts that an estimate divides each quality's range into.
+// The number of parts that a range is divided into.
 pub type Resolution = Size where it > 0
 
 // Of two estimates that are more than this far apart, the lower is of the closer join.
 pub const margin = 2
 
+// Positions are finer than estimates by the average usual gap, which saves multiplying each
+// estimate by it. The resolution is a multiple of the number of qualities, so that this rounds
+// nothing.
+fn position_resolution(scales: [Scale], resolution: Resolution) -> Resolution {
+  require resolution % scales.size == 0
+
+  claim result * scales.size == resolution * scales.sum(scale => scale.usual_gap)
+
+  resolution / scales.size * usual_gap_sum(scales)
+}
+
 // Returns the finest resolution at which the sum over every pair of scores fits in an Int.
-pub fn finest_resolution(batch_count: Size, quality_count: Size) -> Resolution {
-  most_pairs = max(batch_count * batch_count / 4 * quality_count, 1)
-  min(Int.max_value() / most_pairs, Size.largest())
+pub fn finest_resolution(scales: [Scale], batch_count: Size) -> Resolution {
+  most_pairs = max(batch_count * batch_count / 4 * scales.size, 1)
+  min(Int.max_value() / most_pairs, Size.largest()) / usual_gap_sum(scales) * scales.size
 }
 
 // The part of each quality's range that a batch is in, or none for a blank.
@@ -30,39 +42,43 @@ fn positions(scales: [Scale], batch: Size, resolution: Resolution) -> Positions 
   scales.map(scale => scale.steps[batch].map(step => Size(i128(step) * resolution / scale.range)))
 }
 
-// The sum of the differences between some pairs of positions, and the number of those pairs.
-pub data Difference { total: Int = 0, count: Int = 0 }
+// The sum of the differences between some pairs of positions, and the sum of their usual gaps.
+pub data Difference { total: Int = 0, weight: Int = 0 }
 
 pub spec fn Difference.is_sum_of(self, a: Difference, b: Difference) -> Bool {
-  @total == a.total + b.total and @count == a.count + b.count
+  @total == a.total + b.total and @weight == a.weight + b.weight
 }
 
 pub fn Difference.plus(self, other: Difference) -> Difference {
-  Difference { total: @total + other.total, count: @count + other.count }
+  Difference { total: @total + other.total, weight: @weight + other.weight }
 }
 
 pub spec fn Difference.estimate(self, resolution: Resolution) -> Int {
-  if @count == 0 { incomparable_ranges * resolution } else { @total / @count }
+  if @weight == 0 { incomparable_ranges * resolution } else { min(@total / @weight, resolution) }
 }
 
 pub fn Difference.average(self, resolution: Resolution) -> Int {
   claim result == @estimate(resolution)
 
-  if @count == 0 { incomparable_ranges * resolution } else { @total / @count }
+  if @weight == 0 { incomparable_ranges * resolution } else { min(@total / @weight, resolution) }
 }
 
-// Rounding moves each distance by at most one part of the range.
+// Rounding moves each distance by at most one part, and each adds at least 1 to the weight.
 pub spec fn Difference.approximates(self, exact: Comparison, resolution: Resolution) -> Bool {
   error = @total * exact.whole - exact.total * resolution
   @total >= 0
-    and @count == exact.count
+    and @weight == exact.weight
     and exact.whole > 0
-    and -@count * exact.whole <= error <= @count * exact.whole
+    and -@weight * exact.whole <= error <= @weight * exact.whole
 }
 
-spec fn shared_qualities(a: [Size?], b: [Size?], end: Int) -> [Int] {
-  range_list(0, end)
-    .filter(quality => a.get(quality) is some(some(_)) and b.get(quality) is some(some(_)))
+spec fn weight_in(scales: [Scale], a: [Size?], b: [Size?], quality: Int) -> Int {
+  scale = scales.get(quality) else return 0
+  if a.get(quality) is some(some(_)) and b.get(quality) is some(some(_)) {
+    scale.usual_gap
+  } else {
+    0
+  }
 }
 
 spec fn distance_in(a: [Size?], b: [Size?], quality: Int) -> Int {
@@ -73,11 +89,11 @@ spec fn distance_in(a: [Size?], b: [Size?], quality: Int) -> Int {
   }
 }
 
-fn difference(a: [Size?], b: [Size?]) -> Difference {
-  require a.size == b.size
+fn difference(scales: [Scale], a: [Size?], b: [Size?]) -> Difference {
+  require a.size == b.size == scales.size
 
-  // Only the qualities that both batches were scored on count, and they all count alike.
-  claim result.count == shared_qualities(a, b, a.size).size
+  // Only the qualities that both batches were scored on count, and their gaps all count alike.
+  claim result.weight == range_list(0, a.size).sum(quality => weight_in(scales, a, b, quality))
   claim result.total == range_list(0, a.size).sum(quality => distance_in(a, b, quality))
 
   // Blanks can't make two batches look different.
@@ -85,34 +101,34 @@ fn difference(a: [Size?], b: [Size?]) -> Difference {
     result.total == 0
   }
 
-  var total = 0, count = 0
+  var total = 0, weight = 0
   for quality in 0..a.size {
     if a[quality] is some(x) and b[quality] is some(y) {
       total += (x - y).abs()
-      count += 1
+      weight += scales[quality].usual_gap
     }
   }
 
-  Difference { total, count }
+  Difference { total, weight }
 }
 
 fn later_differences(
   scales: [Scale],
   rows: [Positions],
   a: Size,
-  resolution: Resolution,
+  finer: Resolution,
 ) -> List<Difference> {
-  proved require every batch, row in rows { are_positions(row, scales, batch, resolution) }
+  proved require every batch, row in rows { are_positions(row, scales, batch, finer) }
 
   claim result.size == rows.size - a - 1
   claim every at, entry in result {
-    entry.approximates(comparison(scales, [a], [a + 1 + at]), resolution)
+    entry.approximates(added_gaps(scales, [a], [a + 1 + at]), finer)
   }
 
   List.filled_by(rows.size - a - 1, at => {
     b = a + 1 + at
-    proof positions_approximate(scales, a, b, rows[a], rows[b], resolution, scales.size)
-    difference(rows[a], rows[b])
+    proof positions_approximate(scales, a, b, rows[a], rows[b], finer, scales.size)
+    difference(scales, rows[a], rows[b])
   })
 }
 
@@ -129,6 +145,7 @@ pub fn all_differences(
     }
   }
 
-  rows = List.filled_by(count, batch => positions(scales, batch, resolution))
-  parallel.filled_by(count, batch => later_differences(scales, rows, batch, resolution))
+  finer = position_resolution(scales, resolution)
+  rows = List.filled_by(count, batch => positions(scales, batch, finer))
+  parallel.filled_by(count, batch => later_differences(scales, rows, batch, finer))
 }

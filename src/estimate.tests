@@ -21,5 +21,12 @@ test "the widest range of scores fits" {
   expect percents("Batch,Salt\nA,-9e9\nB,0\nC,9e9\n") == [[0], [50], [100]]
 }
 
-expect difference([10, none, 5], [4, 100, 7]).average(100) == 4
-expect difference([10, none], [none, 100]).average(100) > 100
+// Returns the estimate of how far apart the first two batches are, in six-hundredths of a range.
+fn first_estimate(text: Str) -> Int {
+  tasting = sheet.parse(text).tasting
+  all_differences(scale.scales_of(tasting), tasting.batches.size, 600)[0][0].average(600)
+}
+
+// The usual gaps are 67, 100 and 67, so it's (25 + 50) ÷ 134 × 78 = 43.7%.
+expect first_estimate("Batch,Salt,Acid,Rind\nA,0,,0\nB,1,1,2\nC,4,2,4\n") == 261
+expect first_estimate("Batch,Salt,Acid\nA,1,\nB,,1\n") > 600

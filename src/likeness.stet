@@ -1,6 +1,10 @@
 // Measures how far apart batches are, with every quality on the same footing.
+//
+// Gaps are measured against the usual gaps of the qualities that they're in. Otherwise a batch
+// would look far from the rest just for lacking the scores that nearly all of them agree on.
 import big { Integer }
 import ./fraction { Fraction, Ratio }
+import ./gaps { distance_sum, distance_to }
 import ./scale { Scale }
 
 part proofs/likeness
@@ -20,35 +24,52 @@ pub spec fn given(scale: Scale, batches: [Size]) -> [u64] {
   batches.filter_map(batch => scale.steps.get(batch) else none)
 }
 
-pub spec fn distance_to(xs: [u64], y: u64) -> Int { xs.sum(x => max(x - y, y - x)) }
+// A gap of `total / whole` ranges, which is to be divided by `weight`. That's the sum of the usual
+// gaps of the pairs of scores that were compared, so it's 0 only if there were none.
+pub spec data Comparison { total: Int, whole: Int, weight: Int }
 
-pub spec fn distance_sum(xs: [u64], ys: [u64]) -> Int { ys.sum(y => distance_to(xs, y)) }
+// Adds up the gaps, and the usual gaps, of every pair of scores that two branches can be compared
+// on.
+pub spec fn added_gaps(scales: [Scale], left: [Size], right: [Size]) -> Comparison {
+  claim result.is_valid()
 
-// Over every pair of scores that can be compared between two branches, the distances add up to
-// `total / whole` ranges, and there are `count` of them.
-pub spec data Comparison { total: Int, whole: Int, count: Int }
-
-pub spec fn comparison(scales: [Scale], left: [Size], right: [Size]) -> Comparison {
-  claim result.total >= 0 and result.whole > 0 and result.count >= 0
-  claim result.count > 0 or result.total == 0
-
-  scale = scales.last() else return Comparison { total: 0, whole: 1, count: 0 }
-  earlier = comparison(scales[..scales.size - 1], left, right)
+  scale = scales.last() else return Comparison { total: 0, whole: 1, weight: 0 }
+  earlier = added_gaps(scales[..scales.size - 1], left, right)
   xs = given(scale, left)
   ys = given(scale, right)
   Comparison {
     total: earlier.total * scale.range + distance_sum(xs, ys) * earlier.whole,
     whole: earlier.whole * scale.range,
-    count: earlier.count + xs.size * ys.size,
+    weight: earlier.weight + xs.size * ys.size * scale.usual_gap,
   }
 }
 
+pub fn usual_gap_sum(scales: [Scale]) -> Int {
+  claim result == scales.sum(scale => scale.usual_gap)
+
+  scales.sum(scale => Int(scale.usual_gap))
+}
+
+// Multiplies the gaps by the average of all the qualities' usual gaps.
+pub spec fn comparison(scales: [Scale], left: [Size], right: [Size]) -> Comparison {
+  claim result.is_valid()
+
+  added = added_gaps(scales, left, right)
+  Comparison {
+    total: added.total * scales.sum(scale => scale.usual_gap),
+    whole: added.whole * max(scales.size, 1),
+    weight: added.weight,
+  }
+}
+
+// How far apart the branches are. If they can be compared at all, that's at most one range.
 pub spec fn Comparison.average(self) -> Ratio {
-  if @count == 0 {
+  if @weight == 0 {
     return Ratio { numerator: incomparable_ranges, denominator: 1 }
   }
 
-  Ratio { numerator: @total, denominator: @whole * @count }
+  if @total > @whole * @weight { return Ratio { numerator: 1, denominator: 1 } }
+  Ratio { numerator: @total, denominator: @whole * @weight }
 }
 
 // Returns the sum of the distances between the two sides' steps, and the number of those distances.
@@ -72,24 +93,30 @@ fn compare_on(scale: Scale, left: [Size], right: [Size]) -> (i128, Int) {
   (total, xs.size * ys.size)
 }
 
-// Returns the exact average distance between two branches' scores, each as a share of its range.
+// Returns exactly how far apart two branches are, as a share of a range.
 pub fn average_distance(scales: [Scale], left: [Size], right: [Size]) -> Fraction {
   claim result.value() == comparison(scales, left, right).average()
 
-  var total = Integer.from_int(0), whole = Integer.from_int(1), count = 0
+  var total = Integer.from_int(0), whole = Integer.from_int(1), weight = 0
   for done, scale in scales {
-    invariant comparison(scales[..done], left, right)
-      == Comparison { total: total.value(), whole: whole.value(), count }
+    invariant added_gaps(scales[..done], left, right)
+      == Comparison { total: total.value(), whole: whole.value(), weight }
 
     (steps, pairs) = compare_on(scale, left, right)
     range = Integer.from_i128(scale.range)
     total = total.mul(range).add(Integer.from_i128(steps).mul(whole))
     whole = whole.mul(range)
-    count += pairs
+    weight += pairs * scale.usual_gap
   }
 
-  if count == 0 { return Fraction.whole(incomparable_ranges) }
-  Fraction(total, whole.mul_int(count))
+  if weight == 0 { return Fraction.whole(incomparable_ranges) }
+  numerator = total.mul_int(usual_gap_sum(scales))
+  denominator = whole.mul_int(scales.size).mul_int(weight)
+  if numerator.compare(denominator) > 0 {
+    Fraction.whole(1)
+  } else {
+    Fraction(numerator, denominator)
+  }
 }
 
 // Blanks can't make two batches look different, and don't count as agreement either.
@@ -100,9 +127,10 @@ pub proof fn agreement_is_no_distance(scales: [Scale], a: Size, b: Size) {
     scale.steps[a] is none or scale.steps[b] is none or scale.steps[a] == scale.steps[b]
   }
 
-  claim comparison(scales, [a], [b]).count == scales.count(
-    scale => scale.steps.get(a) is some(some(_)) and scale.steps.get(b) is some(some(_))
-  )
+  claim comparison(scales, [a], [b]).weight
+    == scales
+      .filter(scale => scale.steps.get(a) is some(some(_)) and scale.steps.get(b) is some(some(_)))
+      .sum(scale => scale.usual_gap)
 }
 
 // Having no scores in common never passes for being alike.
@@ -112,9 +140,7 @@ pub proof fn nothing_shared_is_furthest(
   right: [Size],
   unshared: Comparison,
 ) {
-  require comparison(scales, left, right).count > 0, unshared.count == 0
+  require comparison(scales, left, right).weight > 0, unshared.weight == 0
 
   claim comparison(scales, left, right).average().is_below(unshared.average())
-
-  gaps_are_within_range(scales, left, right)
 }

@@ -1,4 +1,5 @@
 // Puts each quality on a scale of its own, which keeps no trace of the one that it was scored on.
+import ./gaps { UsualGap, is_usual_gap }
 import ./scores { Rescaling, Score, Tasting, are_rescaled }
 
 part proofs/scale
@@ -10,10 +11,23 @@ pub type Scale {
   pub readonly steps: List<u64?>,
   // The highest score's step, or 1 if all the scores agree.
   pub readonly range: u64,
+  pub readonly usual_gap: UsualGap,
 }
   claim @range > 0 and every entry in @steps {
     if entry is some(step) { step <= @range }
   }
+  // Blanks have no part in the usual gap.
+  claim is_usual_gap(@usual_gap, @steps.filter_map(entry => entry), @range)
+
+fn Scale.new(take steps: List<u64?>, range: u64) -> Scale {
+  proved require range > 0,
+    every entry in steps {
+      if entry is some(step) { step <= range }
+    }
+
+  usual_gap = gaps.usual_gap(steps.filter_map(entry => entry), range)
+  Scale { steps, range, usual_gap }
+}
 
 // A column is one quality's scores, with an entry for each batch.
 pub fn extremes(column: [Score?]) -> (Score, Score)? {
@@ -70,13 +84,13 @@ pub spec fn Scale.stands_for(self, column: [Score?]) -> Bool {
 pub fn Scale.of(column: [Score?]) -> Scale {
   claim result.stands_for(column)
 
-  (lowest, highest) = extremes(column) else return Scale { steps: column.map(_ => none), range: 1 }
+  (lowest, highest) = extremes(column) else return Scale(column.map(_ => none), 1)
   length = max(step_length(column, lowest), 1)
   proof steps_are_exact(column, lowest, highest)
-  Scale {
-    steps: column.map(entry => entry.map(score => rise(lowest, score) / length)),
-    range: max(rise(lowest, highest) / length, 1),
-  }
+  Scale(
+    column.map(entry => entry.map(score => rise(lowest, score) / length)),
+    max(rise(lowest, highest) / length, 1),
+  )
 }
 
 // Returns a scale for each of the tasting's qualities.

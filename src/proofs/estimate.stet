@@ -13,7 +13,7 @@ spec fn are_positions(row: [Size?], scales: [Scale], batch: Size, resolution: Re
 
 spec fn is_close(total: Int, exact: Comparison, resolution: Resolution) -> Bool {
   error = total * exact.whole - exact.total * resolution
-  total >= 0 and -exact.count * exact.whole <= error <= exact.count * exact.whole
+  total >= 0 and -exact.weight * exact.whole <= error <= exact.weight * exact.whole
 }
 
 proof fn rounded_distance_is_close(x: Int, y: Int, range: Int, resolution: Resolution) {
@@ -24,7 +24,7 @@ proof fn rounded_distance_is_close(x: Int, y: Int, range: Int, resolution: Resol
       x * resolution / range - y * resolution / range,
       y * resolution / range - x * resolution / range,
     ),
-    Comparison { total: max(x - y, y - x), whole: range, count: 1 },
+    Comparison { total: max(x - y, y - x), whole: range, weight: 1 },
     resolution,
   )
 }
@@ -44,7 +44,7 @@ proof fn errors_add_up(
     Comparison {
       total: exact.total * next.whole + next.total * exact.whole,
       whole: exact.whole * next.whole,
-      count: exact.count + next.count,
+      weight: exact.weight + next.weight,
     },
     resolution,
   )
@@ -62,10 +62,11 @@ proof fn positions_approximate(
   require 0 <= end <= scales.size
   require are_positions(row_a, scales, a, resolution), are_positions(row_b, scales, b, resolution)
 
-  claim shared_qualities(row_a, row_b, end).size == comparison(scales[..end], [a], [b]).count
+  claim range_list(0, end).sum(quality => weight_in(scales, row_a, row_b, quality))
+    == added_gaps(scales[..end], [a], [b]).weight
   claim is_close(
     range_list(0, end).sum(quality => distance_in(row_a, row_b, quality)),
-    comparison(scales[..end], [a], [b]),
+    added_gaps(scales[..end], [a], [b]),
     resolution,
   )
 
@@ -75,23 +76,24 @@ proof fn positions_approximate(
     spec xs = likeness.given(scale, [a])
     spec ys = likeness.given(scale, [b])
     spec next = Comparison {
-      total: likeness.distance_sum(xs, ys),
+      total: gaps.distance_sum(xs, ys),
       whole: scale.range,
-      count: xs.size * ys.size,
+      weight: xs.size * ys.size * scale.usual_gap,
     }
 
     if scale.steps.get(a) is some(some(x)) and scale.steps.get(b) is some(some(y)) {
       prove xs == [x] and ys == [y]
-      prove next == Comparison { total: max(x - y, y - x), whole: scale.range, count: 1 }
+      prove next
+        == Comparison { total: max(x - y, y - x), whole: scale.range, weight: scale.usual_gap }
       rounded_distance_is_close(x, y, scale.range, resolution)
     } else {
       prove xs.is_empty() or ys.is_empty()
-      prove next == Comparison { total: 0, whole: scale.range, count: 0 }
+      prove next == Comparison { total: 0, whole: scale.range, weight: 0 }
     }
 
     errors_add_up(
       range_list(0, end - 1).sum(quality => distance_in(row_a, row_b, quality)),
-      comparison(scales[..end - 1], [a], [b]),
+      added_gaps(scales[..end - 1], [a], [b]),
       distance_in(row_a, row_b, end - 1),
       next,
       resolution,
@@ -114,9 +116,9 @@ pub proof fn sum_approximates(
   claim sum.approximates(exact_sum, resolution)
   claim sum.estimate(resolution) >= min(a.estimate(resolution), b.estimate(resolution))
 
-  if a.count > 0 and b.count > 0 {
+  if a.weight > 0 and b.weight > 0 {
     spec least = min(a.estimate(resolution), b.estimate(resolution))
-    prove least * a.count <= a.total and least * b.count <= b.total
+    prove least * a.weight <= a.total and least * b.weight <= b.total
   }
 }
 

@@ -2,7 +2,7 @@
 part of likeness
 
 pub spec fn Comparison.is_sum_of(self, a: Comparison, b: Comparison) -> Bool {
-  @total == a.total + b.total and @count == a.count + b.count and @whole == a.whole == b.whole
+  @total == a.total + b.total and @weight == a.weight + b.weight and @whole == a.whole == b.whole
 }
 
 proof fn distance_sum_is_symmetric(xs: [u64], ys: [u64]) {
@@ -29,7 +29,7 @@ pub proof fn comparisons_add_up(scales: [Scale], other: [Size], left: [Size], ri
 }
 
 pub spec fn Comparison.is_valid(self) -> Bool {
-  @total >= 0 and @whole > 0 and @count >= 0 and (@count > 0 or @total == 0)
+  @total >= 0 and @whole > 0 and @weight >= 0 and (@weight > 0 or @total == 0)
 }
 
 // A joined branch is no closer to another than the closer of its two parts is.
@@ -38,22 +38,4 @@ pub proof fn sum_is_no_closer(sum: Comparison, a: Comparison, b: Comparison, flo
   require not a.average().is_below(floor), not b.average().is_below(floor)
 
   claim not sum.average().is_below(floor)
-}
-
-proof fn distance_sum_is_bounded(xs: [u64], ys: [u64], range: Int) {
-  require xs.all(x => x <= range), ys.all(y => y <= range)
-
-  claim distance_sum(xs, ys) <= xs.size * ys.size * range
-
-  if ys.last() is some(y) { distance_sum_is_bounded(xs, ys[..ys.size - 1], range) }
-}
-
-proof fn gaps_are_within_range(scales: [Scale], left: [Size], right: [Size]) {
-  claim comparison(scales, left, right).total
-    <= comparison(scales, left, right).whole * comparison(scales, left, right).count
-
-  if scales.last() is some(scale) {
-    gaps_are_within_range(scales[..scales.size - 1], left, right)
-    distance_sum_is_bounded(given(scale, left), given(scale, right), scale.range)
-  }
 }
