@@ -17,7 +17,7 @@ pub const margin = 2
 // estimate by it. The resolution is a multiple of the number of qualities, so that this rounds
 // nothing.
 fn position_resolution(scales: [Scale], resolution: Resolution) -> Resolution {
-  require resolution % scales.size == 0
+  require not scales.is_empty(), resolution % scales.size == 0
 
   claim result * scales.size == resolution * scales.sum(scale => scale.usual_gap)
 
@@ -147,5 +147,16 @@ pub fn all_differences(
 
   finer = position_resolution(scales, resolution)
   rows = List.filled_by(count, batch => positions(scales, batch, finer))
-  parallel.filled_by(count, batch => later_differences(scales, rows, batch, finer))
+  parallel.filled_by(count, batch => {
+    row = later_differences(scales, rows, batch, finer)
+    prove every at, entry in row {
+      entry.approximates(comparison(scales, [batch], [batch + 1 + at]), resolution)
+    } by {
+      spec added = added_gaps(scales, [batch], [batch + 1 + at])
+      spec usual_gaps = scales.sum(scale => scale.usual_gap)
+      finer_positions_multiply(entry, added, usual_gaps, scales.size, finer, resolution)
+    }
+
+    row
+  })
 }

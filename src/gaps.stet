@@ -27,8 +27,12 @@ fn sum_gaps(steps: [u64]) -> i128 {
   claim result == pairwise_sum(steps)
 
   rising = steps.sorted()
+  proof order_is_ignored(steps, rising)
   var total: i128 = 0, below: i128 = 0
   for done, step in rising {
+    invariant total == pairwise_sum(rising[..done]) and below == rising[..done].sum()
+
+    proof distance_from_above(rising[..done], step)
     total += i128(step) * done - below
     below += step
   }

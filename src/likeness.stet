@@ -54,12 +54,11 @@ pub fn usual_gap_sum(scales: [Scale]) -> Int {
 pub spec fn comparison(scales: [Scale], left: [Size], right: [Size]) -> Comparison {
   claim result.is_valid()
 
-  added = added_gaps(scales, left, right)
-  Comparison {
-    total: added.total * scales.sum(scale => scale.usual_gap),
-    whole: added.whole * max(scales.size, 1),
-    weight: added.weight,
-  }
+  added_gaps(scales, left, right).times(scales.sum(scale => scale.usual_gap), max(scales.size, 1))
+}
+
+pub spec fn Comparison.times(self, numerator: Int, denominator: Int) -> Comparison {
+  Comparison { total: @total * numerator, whole: @whole * denominator, weight: @weight }
 }
 
 // How far apart the branches are. If they can be compared at all, that's at most one range.
@@ -131,6 +130,9 @@ pub proof fn agreement_is_no_distance(scales: [Scale], a: Size, b: Size) {
     == scales
       .filter(scale => scale.steps.get(a) is some(some(_)) and scale.steps.get(b) is some(some(_)))
       .sum(scale => scale.usual_gap)
+
+  agreement_adds_no_gap(scales, a, b)
+  prove scales.sum(scale => scale.usual_gap) >= scales.size
 }
 
 // Having no scores in common never passes for being alike.
@@ -143,4 +145,43 @@ pub proof fn nothing_shared_is_furthest(
   require comparison(scales, left, right).weight > 0, unshared.weight == 0
 
   claim comparison(scales, left, right).average().is_below(unshared.average())
+}
+
+// With no blanks, the usual gaps cancel out and leave the plain average over every pair of scores.
+pub proof fn no_blanks_give_plain_average(scales: [Scale], left: [Size], right: [Size]) {
+  require not scales.is_empty(), not left.is_empty(), not right.is_empty()
+  require every scale in scales { is_scored_for(scale, left) and is_scored_for(scale, right) }
+
+  claim comparison(scales, left, right).average().equals(Ratio {
+    numerator: added_gaps(scales, left, right).total,
+    denominator: added_gaps(scales, left, right).whole * left.size * right.size * scales.size,
+  })
+
+  every_pair_is_compared(scales, left, right)
+  spec usual_gaps = scales.sum(scale => scale.usual_gap)
+  prove usual_gaps >= scales.size
+  usual_gaps_cancel(
+    added_gaps(scales, left, right),
+    usual_gaps,
+    scales.size,
+    left.size * right.size,
+  )
+}
+
+// Blanks can't push apart two batches that are no more than the usual gap apart in each quality
+// that they share. They're at most the average usual gap apart, whichever of their scores are
+// missing.
+pub proof fn usual_gaps_make_no_outcast(scales: [Scale], a: Size, b: Size) {
+  require comparison(scales, [a], [b]).weight > 0
+  require every scale in scales { is_within_usual_gap(scale, a, b) }
+
+  claim not Ratio {
+    numerator: scales.sum(scale => scale.usual_gap),
+    denominator: 100 * scales.size,
+  }.is_below(comparison(scales, [a], [b]).average())
+
+  usual_gaps_add_up(scales, a, b)
+  spec usual_gaps = scales.sum(scale => scale.usual_gap)
+  prove usual_gaps >= scales.size > 0
+  usual_gaps_average(added_gaps(scales, [a], [b]), usual_gaps, scales.size)
 }

@@ -98,7 +98,9 @@ pub fn scales_of(tasting: Tasting) -> List<Scale> {
   claim result.size == tasting.qualities.size
   claim every quality, scale in result { scale.stands_for(tasting.column(quality)) }
   claim every quality, scale in result {
-    tasting.column(quality) returns _ and scale == Scale.of(tasting.column(quality))
+    tasting.column(quality) returns _
+      and Scale.of(tasting.column(quality)) returns _
+      and scale == Scale.of(tasting.column(quality))
   }
 
   List.filled_by(tasting.qualities.size, quality => Scale.of(tasting.column(quality)))
@@ -108,6 +110,7 @@ pub fn scales_of(tasting: Tasting) -> List<Scale> {
 pub proof fn scale_is_forgotten(before: [Score?], after: [Score?], rescaling: Rescaling) {
   require before.size == after.size
   require every i in 0..before.size { rescaling.turns(before[i], after[i]) }
+  require Scale.of(before) returns _, Scale.of(after) returns _
 
   claim Scale.of(before) == Scale.of(after)
 
@@ -145,7 +148,7 @@ pub proof fn every_scale_is_forgotten(before: Tasting, after: Tasting, rescaling
   } by {
     spec column = before.batches.map(batch => batch.scores.get(quality) else none)
     spec rescaled = after.batches.map(batch => batch.scores.get(quality) else none)
-    scale_is_forgotten(column, rescaled, rescalings[quality])
     prove before.column(quality) == column and after.column(quality) == rescaled
+    scale_is_forgotten(column, rescaled, rescalings[quality])
   }
 }

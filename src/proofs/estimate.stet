@@ -101,6 +101,25 @@ proof fn positions_approximate(
   }
 }
 
+proof fn finer_positions_multiply(
+  difference: Difference,
+  added: Comparison,
+  usual_gaps: Int,
+  qualities: Int,
+  finer: Resolution,
+  resolution: Resolution,
+) {
+  require qualities > 0, finer * qualities == resolution * usual_gaps
+  require difference.approximates(added, finer)
+
+  claim difference.approximates(added.times(usual_gaps, qualities), resolution)
+
+  spec error = difference.total * added.whole - added.total * finer
+  spec most = difference.weight * added.whole
+  prove added.total * usual_gaps * resolution == added.total * finer * qualities
+  prove -most * qualities <= error * qualities <= most * qualities
+}
+
 pub proof fn sum_approximates(
   sum: Difference,
   a: Difference,
