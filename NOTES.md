@@ -30,6 +30,9 @@
   its line.
 - A column with no plain numbers in it is left out. The screen counts those that have a heading and
   names as many as fit in two lines, and does the same for batches with no scores.
+- The warning about batches with fewer than half of their scores has two lines of its own, and gives
+  way to those two on a very short screen. It lists them by name. Columns that are left out don't
+  count toward the half.
 - A decimal comma is read only in a file that's separated by semicolons. If its scores have both
   points and commas, one that may be in thousands, such as `1.200`, is refused.
 - The separator is the one that gives the most scores, of those that the first row has.

@@ -71,7 +71,8 @@ Only the usual gaps are rounded, and the rest is worked out in exact fractions. 
 the tree are those distances, to the nearest percent. The rows keep their order, but aren't to scale.
 
 No score is estimated, so a batch with few scores can still land oddly. One that was scored only on
-Salt joins any batch with the same Salt at 0%, even a faulty one.
+Salt joins any batch with the same Salt at 0%, even a faulty one. The screen counts and names the batches
+that were placed on fewer than half of their scores.
 
 ▲ and ▼ mark a quality in which the group's average is at least 15% of the range above or below that
 of the other batches. ◆ marks one in which the group sits between the others, that far from them all.

@@ -72,6 +72,15 @@ pub fn Tasting.column(self, quality: Size) -> List<Score?> {
   @batches.map(batch => batch.scores[quality])
 }
 
+// Returns the names of the batches in the tree that have scores for fewer than half of the
+// qualities.
+pub fn Tasting.thinly_scored(self) -> List<Text> {
+  @batches
+    .filter(batch => batch.scores.count(score => score is not none) * 2 < @qualities.size)
+    .map(batch => batch.name)
+    .sorted()
+}
+
 pub proof fn row_order_is_forgotten(qualities: [Text], rows: [Batch], shuffled: [Batch]) {
   require is_permutation(rows, shuffled)
 

@@ -24,8 +24,21 @@ const key_help: List<(Text, Text)> = [
 // This runs again after every key, so it changes the state only inside a handler.
 pub fn show(edit app: App) {
   handle_keys(edit app)
-  colors = palette.group_colors(app.tree.value, app.groups())
   heading(app)
+
+  // On a short screen, these get only the rows that the lines below them leave.
+  ui.column(height: :fill, () => {
+    tree_and_panels(app)
+    batch_line(app)
+    thinly_scored_lines(app)
+  })
+
+  left_out_lines(app)
+  if app.notice is some(notice) { notice_line(notice) } else { help_line() }
+}
+
+fn tree_and_panels(app: App) {
+  colors = palette.group_colors(app.tree.value, app.groups())
   ui.with_size((columns, rows) => ui.row(height: :fill, () => {
     ui.canvas((edit frame) => drawing.draw(edit frame, app, colors))
     width = min(max(panel_width, panels.wanted_width(app)), columns / 2)
@@ -34,10 +47,6 @@ pub fn show(edit app: App) {
       panels.group_details(app, colors[app.selected()])
     })
   }))
-
-  batch_line(app)
-  left_out_lines(app)
-  if app.notice is some(notice) { notice_line(notice) } else { help_line() }
 }
 
 fn is_either_pressed(key: Key, letter: Char) -> Bool {
@@ -100,6 +109,12 @@ fn batch_line(app: App) {
   }
 
   ui.styled_text(runs, wraps: false)
+}
+
+fn thinly_scored_lines(app: App) {
+  batches = app.sheet.tasting.thinly_scored()
+  whose = if batches.size == 1 { "its" } else { "their" }
+  warning("{batch_count(batches.size)} placed on fewer than half of {whose} scores", batches)
 }
 
 // Columns and batches have lines of their own, so that a long list of one can't hide the other.

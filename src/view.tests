@@ -82,6 +82,64 @@ test "what's left out is counted, and each kind has room for its names" (
   expect screen.contains("{batch_count(batches)} left out") and screen.contains("q quit")
 }
 
+test "a batch is named if it has fewer than half of its scores, and not if it has just half" {
+  faults = "Batch,Salt,Bitter,Mould,Rancid\nA,1,0,0,0\nB,2,0,0,0\nC,4,0,0,0\nD,5,0,0,0\nE,3,,,"
+  for text in [faults, faults + "\nF,3,5,4,5"] {
+    expect table_after(text, "").contains("\n1 batch placed on fewer than half of its scores: E")
+  }
+
+  half = "Batch,Salt,Acidity,Bitter,Mould\nA,2,2,0,0\nB,3,3,0,0\nC,7,7,0,0\nD,8,8,0,0\n"
+    + "E,4,5,,\nF,8,7,0,3"
+  expect not table_after(half, "").contains("placed on")
+}
+
+test "all three warnings show at once" {
+  text =
+    "Batch,Salt,Acidity,Aroma,Notes\nA,1,,,mild\nB,3,,,sharp\nC,,2,5,dry\nD,,6,1,wet\nG,,,,lost"
+  expect table_after(text, "").lines().last_items(4)[..3].map(line => line.trim_end()) == [
+    "2 batches placed on fewer than half of their scores: A, B",
+    "1 column left out for having no plain numbers: Notes",
+    "1 batch left out for having no scores: G",
+  ]
+}
+
+test "the batches that are named are those with one score of three" (panel: tastings.Panel) {
+  // Z keeps all three columns in the table.
+  screen =
+    table_after("Batch,Salt,Acid,Firmness\nZ,1,1,1\n" + tastings.csv_rows(panel).join("\n"), "")
+  var thin = List<Text>()
+  for i, (salt, acid, firmness) in panel {
+    if [salt, acid, firmness].count(mark => mark is none) == 2 { thin.push("B{i}") }
+  }
+
+  expect screen.contains("placed on") == not thin.is_empty()
+  if thin.is_empty() { return }
+  words = screen.words().list().join(" ")
+  expect words.contains(" {batch_count(thin.size)} placed on")
+  expect words.contains(" scores: {thin.sorted().join(", ")} ")
+}
+
+test "thinly scored batches hide no other warning, however short the screen is" (
+  batches: ManyBatches,
+) {
+  rows = each(2, 3, 4, 5, 6, 7, 8, 9, 12, 24)
+  others = "Batch,Salt,Acid,Rind,Notes\nA,1,1,1,mild\n"
+    + List.filled_by(batches, i => "Lost-{i},,,,\n").join("")
+  [without, with_thin] = ["2,2,2,", "2,,,"].map(scores => {
+    thin = List.filled_by(batches, i => "Vat-{i},{scores}\n").join("")
+    var app = App.new("table", sheet.parse(others + thin))
+    frame_after(edit app, "", (80, rows)).text()
+  }) else panic("there are two")
+
+  for line in without.lines().filter(line => line.contains("left out") or line.contains("Lost-")) {
+    expect with_thin.contains(line)
+  }
+
+  if rows >= 9 {
+    expect with_thin.contains("{batch_count(batches)} placed on") and with_thin.contains("q quit")
+  }
+}
+
 type Cells = Int where 1 <= it <= 60
 
 test "any keys work on a screen of any size" (
