@@ -52,6 +52,8 @@
 - The boxes beside the tree widen for long names, up to half the screen. A name that's still too
   long loses its middle.
 - Groups are numbered from left to right, on the screen and in the saved file.
-- The saved file has the columns Batch, Group and What sets the group apart, with the table's
-  separator. A name that a spreadsheet would run as a formula gets a `'` in front.
+- The saved file has the columns Batch, Group, What sets the group apart and Left blank, with the
+  table's separator. A name that a spreadsheet would run as a formula gets a `'` in front.
+- Left blank lists the qualities that a batch has no score for, in the table's order and joined by
+  `, `. A column that's left out, even for being all blank, isn't a quality and isn't listed.
 - It exits with 1 if it can't use the table or the terminal, 2 for a wrong option and 130 at Ctrl-C.

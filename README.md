@@ -44,7 +44,8 @@ V04  Salt 8  Acidity 5  Firmness 36  Creaminess 7  Nuttiness 3  Aroma 5
 | `s` | Save the grouping in the working folder, as `sample-groups-1.csv` or the next free number |
 | `q` | Quit |
 
-A tree that's wider than the screen scrolls as you move.
+A tree that's wider than the screen scrolls as you move. The saved file gives each batch's group,
+what sets that group apart, and the qualities that the batch was left blank on.
 
 The table is a CSV file in UTF-8, with commas, semicolons or tabs. Its first row names the qualities
 and its first column names the batches. Each quality can have its own scale, and scores can be blank.

@@ -61,14 +61,15 @@ test "it says why it can't start" with scenarios {
 }
 
 const two_groups = """
-  Batch,Group,What sets the group apart\r
-  A,1,"lower Firmness, lower Salt"\r
-  B,1,"lower Firmness, lower Salt"\r
-  D,2,"higher Firmness, higher Salt"\r
-  C,2,"higher Firmness, higher Salt"\r\n
+  Batch,Group,What sets the group apart,Left blank\r
+  A,1,"lower Firmness, lower Salt",\r
+  B,1,"lower Firmness, lower Salt",\r
+  D,2,"higher Firmness, higher Salt",Firmness\r
+  C,2,"higher Firmness, higher Salt",\r\n
   """
 
-const one_group = "Batch,Group,What sets the group apart\r\nA,1,\r\nB,1,\r\nD,1,\r\nC,1,\r\n"
+const one_group =
+  "Batch,Group,What sets the group apart,Left blank\r\nA,1,,\r\nB,1,,\r\nD,1,,Firmness\r\nC,1,,\r\n"
 
 test "each save goes to a new file, and leaves the others alone" with scenarios {
   on_machine(() => {

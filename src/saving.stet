@@ -2,6 +2,7 @@
 import csv
 import io
 import ./app { App }
+import ./scores { Batch }
 import ./tree { Branch }
 
 fn description(app: App, group: Branch) -> Text {
@@ -9,18 +10,31 @@ fn description(app: App, group: Branch) -> Text {
   distinct.map(contrast => "{contrast.standing.word} {contrast.quality}").join(", ")
 }
 
+fn left_blank(qualities: [Text], batch: Batch) -> Text {
+  var blank = List<Text>()
+  for quality, name in qualities {
+    if batch.scores[quality] is none { blank.push(name) }
+  }
+
+  blank.join(", ")
+}
+
 // Returns a row for each batch, in the order of the tree and with the group numbers on the screen.
 fn grouping_csv(app: App) -> Text {
+  qualities = app.sheet.tasting.qualities
   var writer = csv.Writer.for_people(app.sheet.separator)
-  writer.write_row(["Batch", "Group", "What sets the group apart"])
+  writer.write_row(["Batch", "Group", "What sets the group apart", "Left blank"])
   for index, group in app.groups() {
     apart = description(app, group)
     for leaf in group.start..group.end {
-      writer.write_row([app.batch_at(leaf).name, "{index + 1}", apart])
+      batch = app.batch_at(leaf)
+      writer.write_row([batch.name, "{index + 1}", apart, left_blank(qualities, batch)])
     }
   }
 
-  for name in app.sheet.tasting.unscored { writer.write_row([name, "", "not scored"]) }
+  for name in app.sheet.tasting.unscored {
+    writer.write_row([name, "", "not scored", qualities.join(", ")])
+  }
 
   // Without a byte-order mark, Excel garbles letters that aren't ASCII.
   text = writer.take_text()

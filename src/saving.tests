@@ -18,15 +18,41 @@ test "each batch is saved once, in the group that the line puts it in" (panel: P
 
 test "a batch with no scores is saved with no group" {
   expect saved_text("Batch,Salt\nA,1\nB,\n")
-    == "Batch,Group,What sets the group apart\r\nA,1,\r\nB,,not scored\r\n"
+    == "Batch,Group,What sets the group apart,Left blank\r\nA,1,,\r\nB,,not scored,Salt\r\n"
+}
+
+test "each batch is saved with the qualities that it has no score for" (panel: Panel) {
+  // Z keeps all three columns in the table.
+  app = App.new("", sheet_of(csv_rows(panel) + ["Z,1,1,1"]) else panic("Z has scores"))
+  saved = Map.of(csv.rows(grouping_csv(app), ','), row => (row[0], row[3]))
+  for i, (salt, acid, firmness) in panel {
+    cells = [("Salt", salt), ("Acid", acid), ("Firmness", firmness)]
+    expect saved["B{i}"] == cells.filter(cell => cell.1 is none).map(cell => cell.0).join(", ")
+  }
+}
+
+test "the faults that were left blank are listed, and a full row lists nothing" {
+  text = "Batch,Salt,Bitter,Mould,Rancid\nA,1,0,0,0\nB,2,0,0,0\nC,4,0,0,0\nD,5,0,0,0\nE,3,,,"
+  expect csv.rows(saved_text(text), ',').map(row => "{row[0]} {row[1]}: {row[3]}")
+    == ["Batch Group: Left blank", "A 1: ", "B 1: ", "E 1: Bitter, Mould, Rancid", "C 2: ", "D 2: "]
+}
+
+test "a column that's left out isn't listed as blank" {
+  text =
+    "Batch,Salt,Acidity,Aroma,Notes\nA,1,,,mild\nB,3,,,sharp\nC,,2,5,dry\nD,,6,1,wet\nG,,,,lost"
+  expect saved_text(text).ends_with("\r\nG,,not scored,\"Salt, Acidity, Aroma\"\r\n")
 }
 
 test "the file suits the spreadsheet that the table came from" {
   expect saved_text("Batch;Salt\nComté;1,5\n")
-    == "\u{feff}Batch;Group;What sets the group apart\r\nComté;1;\r\n"
+    == "\u{feff}Batch;Group;What sets the group apart;Left blank\r\nComté;1;;\r\n"
 }
 
 test "a name can't break its row or run as a formula" {
   rows = csv.rows(saved_text("Batch,Salt\n\"Vat 1, \"\"top\"\"\",1\n=1+1,2\n"), ',')
   expect rows[1][0] == `Vat 1, "top"` and rows[2][0] == "'=1+1"
+}
+
+test "nor can a quality that was left blank" {
+  expect csv.rows(saved_text("Batch,=1+1,Salt\nA,1,1\nB,,2\n"), ',')[1][3] == "'=1+1"
 }
