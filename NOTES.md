@@ -28,14 +28,18 @@
 ## Other rules
 - `-`, `?`, `NA` and `n/a` are blanks too. Any other word among a quality's scores is refused, with
   its line.
-- A column with no plain numbers in it is left out. The screen counts those that have a heading and
-  names as many as fit in two lines, and does the same for batches with no scores.
+- A column is read as percentages if every cell that isn't blank is one. The space before `%` may be
+  a non-breaking one. A column that also has a plain number is refused at its first percentage.
+- Any other column with no plain numbers in it is left out, even one of percentages and words. The
+  screen counts those that have a heading and names as many as fit in two lines, and does the same
+  for batches with no scores.
 - The warning about batches with fewer than half of their scores has two lines of its own, and gives
   way to those two on a very short screen. It lists them by name. Columns that are left out don't
   count toward the half.
 - A decimal comma is read only in a file that's separated by semicolons. If its scores have both
   points and commas, one that may be in thousands, such as `1.200`, is refused.
 - The separator is the one that gives the most scores, of those that the first row has.
+  Percentages count as scores.
 - Scores are kept to nine decimal places, and one beyond about 9.2 billion either way is refused.
 - A table is refused if it has no headings, a row of the wrong length, an unnamed batch or quality,
   or two of either whose names differ only in case.

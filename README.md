@@ -49,6 +49,7 @@ what sets that group apart, and the qualities that the batch was left blank on.
 
 The table is a CSV file in UTF-8, with commas, semicolons or tabs. Its first row names the qualities
 and its first column names the batches. Each quality can have its own scale, and scores can be blank.
+A column can be all percentages, such as `38%` or `38 %`, but can't mix them with plain numbers.
 
     Batch,Salt,Acidity,Firmness
     V01,3,3,28

@@ -49,9 +49,13 @@ test "it says why it can't start" with scenarios {
   on_machine(() => {
     write_file("twice.csv", "Batch,Salt\nA,1\nA,2\n")
     write_file("book.xlsx", [u8(0x50), 0x4b, 0xff])
+    write_file("mixed.csv", "Batch,Salt,Moisture\nA,1,36%\nB,2,0.41\nC,4,37%")
     expect run_command("june.csv") == refusal(`"june.csv": no such file or folder`)
     expect run_command("twice.csv")
       == refusal("can't use the table: line 3: there's already a batch called A")
+    expect run_command("mixed.csv") == refusal(
+      `can't use the table: line 2: "36%" under Moisture has to be blank or a number within 9 billion of 0`
+    )
     expect run_command("book.xlsx") == refusal("can't read the table. Save it as CSV, in UTF-8")
 
     without_terminal = run_command("may.csv")

@@ -6,6 +6,9 @@ import ./scores { Batch, Score, Tasting }
 // What graders and their programs write where there's no score.
 const blank_marks: List<Text> = ["", "-", "?", "na", "n/a"]
 
+// What follows the number in a percentage. Spreadsheets often make the space a non-breaking one.
+const percent_signs: List<Text> = [" %", "\u{a0}%", "\u{202f}%", "%"]
+
 pub data Sheet {
   tasting: Tasting,
   // The headings of the columns that hold no scores, such as the taster's notes.
@@ -58,6 +61,20 @@ fn is_number(cell: Str, separator: csv.Separator) -> Bool {
   with_decimal_point(cell, separator).to_float() is not none
 }
 
+fn without_percent_sign(cell: Str) -> Str {
+  sign = percent_signs.first_where(sign => cell.ends_with(sign)) else return cell
+  cell.trim_suffix(sign)
+}
+
+fn is_percentage(cell: Str, separator: csv.Separator) -> Bool {
+  cell.ends_with("%") and is_number(without_percent_sign(cell), separator)
+}
+
+fn has_only_percentages(rows: [Row], column: Int, separator: csv.Separator) -> Bool {
+  given = rows.map(row => row.cells[column][..]).filter(cell => not is_blank(cell))
+  not given.is_empty() and given.all(cell => is_percentage(cell, separator))
+}
+
 fn parse_score(cell: Str, separator: csv.Separator) -> Score? {
   number = with_decimal_point(cell, separator)
   if Score.read(number) is some(exact) { return exact }
@@ -83,7 +100,8 @@ fn fit_of(text: Str, separator: csv.Separator) -> (Int, Int) {
   rows = read_rows(text, separator) catch _ { return (0, 0) }
   header = rows.first() else return (0, 0)
   if header.cells.size == 1 { return (0, 0) }
-  numbers = rows[1..].flat_map(row => row.cells[1..].filter(cell => is_number(cell, ';')))
+  cells = rows[1..].flat_map(row => row.cells[1..].map(cell => without_percent_sign(cell)))
+  numbers = cells.filter(cell => is_number(cell, ';'))
   count = numbers.sum(number => if number.trim_suffix(",").contains(",") { 2 } else { 1 })
   (count, header.cells.size)
 }
@@ -107,14 +125,23 @@ fn check_row_lengths(rows: [Row], expected: Size) {
   }
 }
 
-fn check_headings(headings: [Text], score_columns: [Int], separator: csv.Separator) {
+fn check_headings(
+  headings: [Text],
+  score_columns: [Int],
+  percent_columns: [Int],
+  separator: csv.Separator,
+) {
   if score_columns.is_empty() { fail Problem.no_scores }
 
   // A table with no headings would otherwise lose its first batch.
-  titles = score_columns.map(column => headings[column])
-  if titles.all(title => is_number(title, separator) or is_blank(title)) {
-    fail Problem.no_headings
-  }
+  are_all_scores = score_columns.all(column => {
+    title = headings[column]
+    is_number(title, separator)
+      or is_blank(title)
+      or percent_columns.has(column) and is_percentage(title, separator)
+  })
+
+  if are_all_scores { fail Problem.no_headings }
 
   var seen = Set<Text>()
   for column in score_columns {
@@ -171,11 +198,17 @@ pub fn parse(text: Str) -> Sheet {
 
   // A heading may be wrapped.
   headings: List<Text> = header.cells.map(cell => cell.lines().join(" "))
-  rows = all_rows[1..]
+  var rows = copy all_rows[1..]
   check_row_lengths(rows, headings.size)
 
-  var score_columns = List<Int>(), ignored_columns = List<Text>()
+  var score_columns = List<Int>(), percent_columns = List<Int>(), ignored_columns = List<Text>()
   for column in 1..headings.size {
+    // Percentages lose their signs here, and are then read and checked like any other numbers.
+    if has_only_percentages(rows, column, separator) {
+      percent_columns.push(column)
+      for edit row in rows { row.cells[column] = without_percent_sign(row.cells[column]) }
+    }
+
     if rows.any(row => is_number(row.cells[column], separator)) {
       score_columns.push(column)
     } else if not headings[column].is_empty() {
@@ -183,7 +216,7 @@ pub fn parse(text: Str) -> Sheet {
     }
   }
 
-  check_headings(headings, score_columns, separator)
+  check_headings(headings, score_columns, percent_columns, separator)
   check_batch_names(rows)
   batches = rows.map(row => Batch {
     name: row.cells[0],

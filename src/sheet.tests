@@ -75,13 +75,13 @@ expect parse("Batch;Salt;Acid\nA;1,5;2\nB;1\n") fails Problem.wrong_cell_count(3
 type Cell = blank(BlankMark) | hundredths(i16)
 type BlankMark = Int where 0 <= it <= 5
 
-fn Cell.written(self, separator: Str) -> Text {
+fn Cell.written(self, separator: Str, sign: Str = "") -> Text {
   match self {
     :blank(mark) => ["", " ", "-", "?", "NA", "n/a"][mark]
     :hundredths(number) => {
       size = Int(number).abs()
       point = if separator == ";" { "," } else { "." }
-      "{if number < 0 { "-" } else { "" }}{size / 100}{point}{(size % 100).zero_pad(2)}"
+      "{if number < 0 { "-" } else { "" }}{size / 100}{point}{(size % 100).zero_pad(2)}{sign}"
     }
   }
 }
@@ -92,12 +92,13 @@ fn Cell.score(self) -> Score? {
 
 test "every score and blank is read into its own place" (rows: List<(Cell, Cell)>) {
   separator = each(",", ";", "\t")
+  sign = each("", "%", " %", "\u{a0}%", "\u{202f}%")
   var lines: List<Text> = [
     ["Batch", "Salt", "Acid"].join(separator),
-    ["Z", "0", "0"].join(separator),
+    ["Z", "0", "0{sign}"].join(separator),
   ]
   for i, (salt, acid) in rows {
-    lines.push(["B{i}", salt.written(separator), acid.written(separator)].join(separator))
+    lines.push(["B{i}", salt.written(separator), acid.written(separator, sign)].join(separator))
   }
 
   tasting = parse(lines.join("\n")).tasting
@@ -155,9 +156,10 @@ type Scores = List<i16> where 1 <= it.size <= 30
 
 // The endings are those of the first heading, the last heading and every batch's name.
 fn punctuated_rows(scores: Scores, endings: [Ending; 3], separator: Str) -> List<List<Text>> {
+  sign = each("", "%")
   var rows: List<List<Text>> = [["Batch{endings[0].words}", "Taster", "Salt{endings[1].words}"]]
   for i, score in scores {
-    rows.push(["B{i}{endings[2].words}", "Jo", Cell.hundredths(score).written(separator)])
+    rows.push(["B{i}{endings[2].words}", "Jo", Cell.hundredths(score).written(separator, sign)])
   }
 
   rows
@@ -208,3 +210,32 @@ test "a number with a mark for thousands is refused, and other mixed marks are r
   expect scores_of(before.replace(decimal, other) + grouped, "B")[1]
     == Score.read(grouped.replace(",", "."))
 }
+
+test "a column of percentages is the same quality as its plain numbers" {
+  text = each(
+    "Batch,Salt,Moisture\nA,1,36%\nB,2,41 %\nC,4,37%",
+    "Batch;Salt;Moisture\nA;1;36,0%\nB;2;41,0%\nC;4;37,0%",
+  )
+  expect parse(text).tasting == parse("Batch,Salt,Moisture\nA,1,36\nB,2,41\nC,4,37").tasting
+  expect parse(text).ignored_columns.is_empty()
+}
+
+test "a column with anything else among its percentages is left out" {
+  other = each("damp", "41  %", "41%%", "%", "-%", "%41", `"41,5%"`, "7/10")
+  sheet = parse("Batch,Salt,Moisture\nA,1,36%\nB,2,{other}")
+  expect sheet.tasting.qualities == ["Salt"] and sheet.ignored_columns == ["Moisture"]
+}
+
+expect parse("Batch,Fat\nA,36%\nB,0.41\n") fails Problem.not_a_score(2, "Fat", "36%")
+expect parse("Batch,Fat\nA,0.41\nB,36%\n") fails Problem.not_a_score(3, "Fat", "36%")
+expect parse("Batch,Fat\nA,36%\nB,1e10%\n") fails Problem.not_a_score(3, "Fat", "1e10")
+expect parse("Batch;Salt;Yield\nA;1,5;1.010%\n") fails Problem.unclear_mark(2, "1.010")
+
+test "a percentage is a heading over plain numbers, and a score over percentages" {
+  expect parse("Batch,10%,20%\nA,1,2\n").tasting.qualities == ["10%", "20%"]
+  expect parse("Batch,Salt,20%\nA,1,2%\n").tasting.qualities == ["Salt", "20%"]
+  expect parse("A,1,36%\nB,2,41%\n") fails Problem.no_headings
+  expect parse("A,36%\nB,41%\n") fails Problem.no_headings
+}
+
+expect parse("Batch,%\nA,36%\n").tasting.qualities == ["%"]

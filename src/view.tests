@@ -62,7 +62,14 @@ test "what has no scores is named" {
 
 test "batches that weren't tasted don't hide a quality that's left out" {
   untasted = List.filled_by(4, i => "Vat 10{i},,").join("\n")
-  expect table_after("Batch,Salt,Moisture\nA,1,38%\n{untasted}", "").contains("Moisture")
+  expect table_after("Batch,Salt,Rind\nA,1,7/10\n{untasted}", "").contains("numbers: Rind")
+}
+
+test "percentages are grouped and shown like any other scores" {
+  screen = table_after("Batch,Salt,Moisture\nA,1,36%\nB,2,41 %\nC,4,37%", "")
+  expect screen == table_after("Batch,Salt,Moisture\nA,1,36\nB,2,41\nC,4,37", "")
+  expect screen.contains("A  Salt 1  Moisture 36") and screen.contains("│A  C  ")
+  expect screen.contains("\n60% ") and screen.contains("\n70% ") and not screen.contains("left out")
 }
 
 type FewColumns = Int where 1 <= it <= 8
