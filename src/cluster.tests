@@ -66,6 +66,20 @@ test "a table with no blanks is grouped by its plain average gaps" (
   expect_tree_to_match_model(model.rows_of(filled, ladders), :plain_average)
 }
 
+type Crowd = Int where 1 <= it <= 150
+
+test "the estimates fit when every gap is between the last two branches, and is a whole range" (
+  low: Crowd,
+  high: Crowd,
+) {
+  rows = List.filled_by(low + high, i => if i < low { "B{i},0,0,0" } else { "B{i},9,9,9" })
+  tasting = sheet_of(rows)?.tasting else panic("it has scores")
+  resolution = estimate.finest_resolution(scales_of(tasting), rows.size)
+  differences = estimate.all_differences(scales_of(tasting), rows.size, resolution)
+  expect differences.sum(row => row.sum(entry => i128(entry.total))) <= Int.max_value()
+  expect build_tree(tasting).heights.last() == likeness.full_range
+}
+
 test "shuffling the rows changes nothing" (panel: Panel, seed: u32) {
   var rows = csv_rows(panel), rng = random.new(seed)
   tasting = sheet_of(rows)?.tasting else return

@@ -26,8 +26,12 @@ fn position_resolution(scales: [Scale], resolution: Resolution) -> Resolution {
 
 // Returns the finest resolution at which the sum over every pair of scores fits in an Int.
 pub fn finest_resolution(scales: [Scale], batch_count: Size) -> Resolution {
-  most_pairs = max(batch_count * batch_count / 4 * scales.size, 1)
-  min(Int.max_value() / most_pairs, Size.largest()) / usual_gap_sum(scales) * scales.size
+  // The usual gaps say how many ranges that sum can come to, and rounding adds a part for each
+  // pair.
+  usual_gaps = usual_gap_sum(scales)
+  most_ranges = (batch_count * batch_count * usual_gaps).ceil_div(2 * 100)
+  most_pairs = batch_count * batch_count / 4 * scales.size
+  min((Int.max_value() - most_pairs) / most_ranges, Size.largest()) / usual_gaps * scales.size
 }
 
 // The part of each quality's range that a batch is in, or none for a blank.
