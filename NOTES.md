@@ -1,19 +1,9 @@
 # Notes
 
 ## Open questions
-- **Where does a batch with no scores at all belong?** Anywhere in the tree would be a guess, and on
-  a branch of its own it would look like an outcast. It's kept out of the tree, named on the screen,
-  and saved with no group.
-- **Is a quality's scale the one on the tasting form, or the one that was used?** The table doesn't
-  give the form's, so it's the range from the lowest score given to the highest. A quality on which
-  the batches barely differ therefore counts as much as any other, and one mistyped 99 flattens the
-  rest of its quality.
-- **Which ways of writing a score should be read?** Only plain numbers are. A column that's all like
-  `38%` or `7/10`, or like `5,1` without semicolons, is left out with a warning, and might better be
-  read or refused. Any column of numbers counts, even vat numbers. `1.200` is 1.2 in a table with no
-  decimal commas. A quality that's scored in less than billionths is rounded away.
-- **Does anyone grade many thousands of batches at once?** It's assumed not, so there's no limit,
-  and no sign of progress while a table opens or saves. README.md has the times.
+- **Should a column of percentages with a word in it be refused?** A word among plain numbers is
+  refused with its line. Among percentages, a slip such as `4l%` leaves the whole column out, with the
+  warning. That's kept so that one `50%` in a column of remarks doesn't refuse a table.
 
 ## Rules that must always hold
 1. The groups that I see listed, and the ones that I save, are exactly the branches hanging below
@@ -40,7 +30,7 @@
   points and commas, one that may be in thousands, such as `1.200`, is refused.
 - The separator is the one that gives the most scores, of those that the first row has.
   Percentages count as scores.
-- Scores are kept to nine decimal places, and one beyond about 9.2 billion either way is refused.
+- A score beyond about 9.2 billion either way is refused.
 - A table is refused if it has no headings, a row of the wrong length, an unnamed batch or quality,
   or two of either whose names differ only in case.
 - Where two joins are equally close, the batches with the lower scores, read from the first column

@@ -11,8 +11,8 @@ and what sets each group apart.
 41%            ┌──┴───┐  │          │         │3 (1)  ▲Acidity ▼Firmness ▼Salt…│
 36%         ┌──┴──┐   │  │          │         │4 (4)  ▲Nuttiness ▲Firmness ▼Ac…│
 cut╌╌╌╌╌╌╌╌╌┼╌╌╌╌╌╂╌╌╌┼╌╌┼╌╌╌╌╌╌╌╌╌╌┼╌╌╌╌╌╌╌╌ ╰────────────────────────────────╯
-14%         │     ┃   │ ┌┴─┐        │         ╭ 3 batches ─────────────────────╮
-14%         │     ┃   │ │  │      ┌─┴─┐       │V04  V12  V08                   │
+14%         │     ┃   │  │        ┌─┴─┐       ╭ 3 batches ─────────────────────╮
+14%         │     ┃   │ ┌┴─┐      │   │       │V04  V12  V08                   │
 14%       ┌─┴─┐   ┃   │ │  │      │   │       │                                │
 12%       │   │   ┃   │ │  │     ┌┴─┐ │       │Sets it apart        group  rest│
 11%       │   │   ┃   │ │ ┌┴─┐   │  │ │       │▲ Salt                 8.3   4.5│
@@ -87,9 +87,13 @@ cover every table, but not a run that crashes or never finishes.
 Proved:
 - Each batch with at least one score is at exactly one leaf. Whatever keys are pressed, the tree is
   the one that the scores give.
-- Each join is of the two closest branches, and its height is their exact average gap. No join is
-  lower than one beneath it, and joins at the same height cross the line together. Branches with
-  no scored quality in common are further apart than any that have one.
+- Each quality's usual gap is as defined above. Each join is of the two closest branches by that
+  measure, and its height is exactly how far apart they are. No join is lower than one beneath it,
+  and joins at the same height cross the line together. Branches with no scored quality in common
+  are further apart than any that have one.
+- Two branches with no blanks are as far apart as the plain average of their gaps.
+- Two batches that share some qualities, and are within the usual gap on each, are no further apart
+  than the average usual gap, whichever of their scores are blank.
 - Of joins that tie, the first is the one whose batches come first in the program's standard order.
 - The groups are exactly the tree's branches below the line, and each leaf is in just one. On a
   screen of any height, each join is given a row on the correct side of the line.
@@ -102,18 +106,35 @@ Proved:
 - The only things that the program does to files are reading one and saving under a name that's free.
 
 Only tested:
-- Reading the table: finding its separator, cells and columns, and reading numbers and marks like `NA`.
+- Reading the table: finding its separator, cells and columns, and reading numbers, percentages
+  and marks like `NA`.
+- That a good batch seldom opens alone for having its faults left blank: in at most 8 of 500 drawn
+  tastings.
 - That the standard order puts lower scores first. Whole trees are compared with two plain models
   that round nothing, one of them through the built program.
 - That the picture, the lists beside it and the saved file show those groups. Tests follow the drawn
   strokes down from the line, compare the lists with them, and read the file back.
-- The percentages, where the line starts, what sets each group apart, the colors and the keys.
+- The figures beside the tree, where the line starts, what sets each group apart, the warnings, the
+  saved list of blanks, the colors and the keys.
 
 Indexes and arithmetic that the compiler couldn't prove safe are checked at run time.
 
-Memory grows with the square of the number of batches. With 12 qualities, 3,000 batches open in 0.3
-seconds and 80 MB, and 10,000 in 4 seconds and 800 MB. Saving with every batch in a group of its own
-takes 1 second and 20 seconds at those sizes. Opening is far slower if every quality has an outlier
-that dwarfs the other gaps, since more joins then have to be compared exactly. A row of 999999s costs
-nothing, but a row of 9 billions makes 3,000 batches take 15 seconds, or over a minute if they're very
-alike.
+## Limits
+
+- A batch with no scores stays out of the tree. It's named on the screen, and saved with no group.
+- A quality's scale is the range of the scores given, not the one on the tasting form. So a quality
+  on which the batches barely differ is stretched like any other, and one mistyped 99 flattens the
+  rest of its quality. Any column of numbers counts, even vat numbers.
+- A column of `7/10`, or of `5,1` in a table without semicolons, is left out with a warning.
+- `1.200` is 1.2 in a table with no decimal commas.
+- Scores have nine decimal places, so a quality that's scored in less than billionths is rounded away.
+- A table whose only quality is called `Na` is refused, and one whose file name is about 250 bytes
+  long can't be saved. Each fails with a message.
+- There's no limit on a table's size, and no sign of progress while it opens or saves.
+
+Memory grows with the square of the number of batches. With 12 qualities and a tenth of the scores
+blank, 3,000 batches open in 0.4 seconds and 80 MB, and 10,000 in 4 seconds and 800 MB. Saving with
+every batch in a group of its own takes 1 second and 20 seconds at those sizes. Opening is slower if
+most qualities have an outlier that dwarfs the other gaps, since more joins then have to be compared
+exactly. A row of 999999s costs nothing, but a row of 9 billions can make 3,000 batches take a few
+seconds, or over a minute if they're very alike.
