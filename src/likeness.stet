@@ -159,7 +159,6 @@ pub proof fn no_blanks_give_plain_average(scales: [Scale], left: [Size], right: 
 
   every_pair_is_compared(scales, left, right)
   spec usual_gaps = scales.sum(scale => scale.usual_gap)
-  prove usual_gaps >= scales.size
   usual_gaps_cancel(
     added_gaps(scales, left, right),
     usual_gaps,
@@ -182,6 +181,5 @@ pub proof fn usual_gaps_make_no_outcast(scales: [Scale], a: Size, b: Size) {
 
   usual_gaps_add_up(scales, a, b)
   spec usual_gaps = scales.sum(scale => scale.usual_gap)
-  prove usual_gaps >= scales.size > 0
   usual_gaps_average(added_gaps(scales, [a], [b]), usual_gaps, scales.size)
 }

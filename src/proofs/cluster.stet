@@ -221,7 +221,6 @@ proof fn first_within_limit_is_first(forest: Forest, join: Join, limit: Int) {
       if c < d and forest.estimated(c, d) + margin == limit { forest.is_first(join) }
     }
   } by {
-    prove forest.goes_before(join, c, d)
     prove every a in forest.branches {
       every b in forest.branches { a >= b or forest.goes_before(join, a, b) }
     } by {
@@ -324,7 +323,6 @@ proof fn none_is_closer(forest: Forest, join: Join, a: Size, b: Size) {
     batches_of(forest.subtrees, a),
     batches_of(forest.subtrees, b),
   )
-  prove forest.goes_before(join, min(a, b), max(a, b))
 }
 
 proof fn joined_pair_has_estimate(before: Forest, after: Forest, join: Join, other: Size) {
@@ -459,8 +457,6 @@ proof fn join_keeps_subtrees(before: Forest, after: Forest, join: Join) {
       before.subtrees[branch].joins,
     )
   }
-
-  prove before.has_estimate(join.left, join.right)
 
   branches_join(
     after.scales,

@@ -113,11 +113,6 @@ proof fn finer_positions_multiply(
   require difference.approximates(added, finer)
 
   claim difference.approximates(added.times(usual_gaps, qualities), resolution)
-
-  spec error = difference.total * added.whole - added.total * finer
-  spec most = difference.weight * added.whole
-  prove added.total * usual_gaps * resolution == added.total * finer * qualities
-  prove -most * qualities <= error * qualities <= most * qualities
 }
 
 pub proof fn sum_approximates(

@@ -49,7 +49,6 @@ pub proof fn sum_is_no_closer(sum: Comparison, a: Comparison, b: Comparison, flo
   claim not sum.average().is_below(floor)
 
   if sum.weight > 0 {
-    prove floor.numerator <= floor.denominator
     prove floor.numerator * a.whole * a.weight <= a.total * floor.denominator
     prove floor.numerator * b.whole * b.weight <= b.total * floor.denominator
   }
