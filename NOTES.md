@@ -29,7 +29,7 @@
 - A decimal comma is read only in a file that's separated by semicolons. If its scores have both
   points and commas, one that may be in thousands, such as `1.200`, is refused.
 - The separator is the one that gives the most scores, of those that the first row has.
-  Percentages count as scores.
+  A percentage counts as a score if it has a heading above it.
 - A score beyond about 9.2 billion either way is refused.
 - A table is refused if it has no headings, a row of the wrong length, an unnamed batch or quality,
   or two of either whose names differ only in case.

@@ -94,14 +94,25 @@ fn read_rows(text: Str, separator: csv.Separator) -> List<Row> {
   rows
 }
 
+// A percentage past the last heading is likelier to be cut out of a remark than to be a score.
+fn numbers_in(row: Row, heading_count: Size) -> List<Str> {
+  var numbers = List<Str>()
+  for column in 1..row.cells.size {
+    cell = row.cells[column][..]
+    number = if column < heading_count { without_percent_sign(cell) } else { cell }
+    if is_number(number, ';') { numbers.push(number) }
+  }
+
+  numbers
+}
+
 // Returns how many scores a table has if it's split there, and how many headings. One with a
 // decimal comma counts twice, since splitting at that comma would leave a number too.
 fn fit_of(text: Str, separator: csv.Separator) -> (Int, Int) {
   rows = read_rows(text, separator) catch _ { return (0, 0) }
   header = rows.first() else return (0, 0)
   if header.cells.size == 1 { return (0, 0) }
-  cells = rows[1..].flat_map(row => row.cells[1..].map(cell => without_percent_sign(cell)))
-  numbers = cells.filter(cell => is_number(cell, ';'))
+  numbers = rows[1..].flat_map(row => numbers_in(row, header.cells.size))
   count = numbers.sum(number => if number.trim_suffix(",").contains(",") { 2 } else { 1 })
   (count, header.cells.size)
 }

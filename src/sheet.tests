@@ -239,3 +239,8 @@ test "a percentage is a heading over plain numbers, and a score over percentages
 }
 
 expect parse("Batch,%\nA,36%\n").tasting.qualities == ["%"]
+
+test "a percentage that ends a remark doesn't outweigh the scores" {
+  text = "Batch;Salt;Notes (fat, rind)\nA;5;soft, 30,5%\n"
+  expect scores_of(text, "A") == [5]
+}
