@@ -49,7 +49,8 @@ what sets that group apart, and the qualities that the batch was left blank on.
 
 The table is a CSV file in UTF-8, with commas, semicolons or tabs. Its first row names the qualities
 and its first column names the batches. Each quality can have its own scale, and scores can be blank.
-A column can be all percentages, such as `38%` or `38 %`, but can't mix them with plain numbers.
+A column can be all percentages, such as `38%` or `38 %`, but can't mix them with plain numbers. If
+more than half of its cells that aren't blank are percentages, the first that isn't one is refused.
 
     Batch,Salt,Acidity,Firmness
     V01,3,3,28
@@ -126,6 +127,8 @@ Indexes and arithmetic that the compiler couldn't prove safe are checked at run 
   on which the batches barely differ is stretched like any other, and one mistyped 99 flattens the
   rest of its quality. Any column of numbers counts, even vat numbers.
 - A column of `7/10`, or of `5,1` in a table without semicolons, is left out with a warning.
+- The separator is a guess, which goes by how many scores each would give. A table can be split
+  wrongly if its headings have another separator in them, and its remarks are full of numbers.
 - `1.200` is 1.2 in a table with no decimal commas.
 - Scores have nine decimal places, so a quality that's scored in less than billionths is rounded away.
 - A table whose only quality is called `Na` is refused, and one whose file name is about 250 bytes

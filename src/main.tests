@@ -54,7 +54,7 @@ test "it says why it can't start" with scenarios {
     expect run_command("twice.csv")
       == refusal("can't use the table: line 3: there's already a batch called A")
     expect run_command("mixed.csv") == refusal(
-      `can't use the table: line 2: "36%" under Moisture has to be blank or a number within 9 billion of 0`
+      `can't use the table: line 3: 0.41 under Moisture has to be blank or a percentage, like most of its column`
     )
     expect run_command("book.xlsx") == refusal("can't read the table. Save it as CSV, in UTF-8")
 

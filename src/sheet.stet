@@ -26,6 +26,7 @@ pub type Problem =
   | unnamed_batch(line: Int)
   | repeated_batch(line: Int, name: Text)
   | not_a_score(line: Int, quality: Text, cell: Text)
+  | not_a_percentage(line: Int, quality: Text, cell: Text)
   | unclear_mark(line: Int, cell: Text)
 
 Problem is Shown {
@@ -42,6 +43,7 @@ Problem is Shown {
       :repeated_batch(line, name) => "line {line}: there's already a batch called {name}"
       :not_a_score(line, quality, cell) =>
         "line {line}: {cell} under {quality} has to be blank or a number within 9 billion of 0"
+      :not_a_percentage(line, quality, cell) => "line {line}: {cell} under {quality} has to be blank or a percentage, like most of its column"
       :unclear_mark(line, cell) =>
         "line {line}: {cell} may be in thousands, as the scores have both points and commas"
     }
@@ -70,9 +72,18 @@ fn is_percentage(cell: Str, separator: csv.Separator) -> Bool {
   cell.ends_with("%") and is_number(without_percent_sign(cell), separator)
 }
 
-fn has_only_percentages(rows: [Row], column: Int, separator: csv.Separator) -> Bool {
+// It takes more than half, so that one 50% in a column of remarks doesn't refuse a table.
+fn has_mostly_percentages(rows: [Row], column: Int, separator: csv.Separator) -> Bool {
   given = rows.map(row => row.cells[column][..]).filter(cell => not is_blank(cell))
-  not given.is_empty() and given.all(cell => is_percentage(cell, separator))
+  given.count(cell => is_percentage(cell, separator)) * 2 > given.size
+}
+
+fn check_percentages(rows: [Row], column: Int, quality: Str, separator: csv.Separator) {
+  for row in rows {
+    cell = row.cells[column]
+    if is_blank(cell) or is_percentage(cell, separator) { continue }
+    fail Problem.not_a_percentage(row.line, quality, cell)
+  }
 }
 
 fn parse_score(cell: Str, separator: csv.Separator) -> Score? {
@@ -215,7 +226,8 @@ pub fn parse(text: Str) -> Sheet {
   var score_columns = List<Int>(), percent_columns = List<Int>(), ignored_columns = List<Text>()
   for column in 1..headings.size {
     // Percentages lose their signs here, and are then read and checked like any other numbers.
-    if has_only_percentages(rows, column, separator) {
+    if has_mostly_percentages(rows, column, separator) {
+      check_percentages(rows, column, headings[column], separator)
       percent_columns.push(column)
       for edit row in rows { row.cells[column] = without_percent_sign(row.cells[column]) }
     }

@@ -4,6 +4,11 @@ fn scores_of(text: Str, name: Str) -> List<Score?> {
   batch.scores
 }
 
+fn refusal_of(text: Str) -> Problem {
+  _ = parse(text) catch problem { return problem }
+  panic("it wasn't refused")
+}
+
 test "a blank stays blank, and a zero stays zero" {
   blank = each("", "  ", "-", "?", "NA", "n/a")
   text = "Batch,Salt,Acid\nA,{blank},0\nB,2.5,-1\n"
@@ -220,10 +225,42 @@ test "a column of percentages is the same quality as its plain numbers" {
   expect parse(text).ignored_columns.is_empty()
 }
 
-test "a column with anything else among its percentages is left out" {
+test "a column that's half percentages and half anything else is left out" {
   other = each("damp", "41  %", "41%%", "%", "-%", "%41", `"41,5%"`, "7/10")
   sheet = parse("Batch,Salt,Moisture\nA,1,36%\nB,2,{other}")
   expect sheet.tasting.qualities == ["Salt"] and sheet.ignored_columns == ["Moisture"]
+}
+
+test "a slip in a column that's mostly percentages is refused" {
+  slip = each("4l%", "0.41")
+  expect refusal_of("Batch,Salt,Moisture\nA,1,36%\nB,2,{slip}\nC,4,37%")
+    == :not_a_percentage(3, "Moisture", slip)
+}
+
+expect parse("Batch,Salt,Notes\nA,1,50%\nB,2,mild\nC,4,").ignored_columns == ["Notes"]
+
+table Entry  | cell: Str {
+  blank      | "n/a"
+  percentage | "36%"
+  number     | "0.41"
+  word       | "damp"
+}
+
+test "a column is read, refused or left out by how many of its cells are percentages" (
+  entries: List<Entry>,
+) {
+  rows = List.filled_by(entries.size, i => "B{i},1,{entries[i].cell}\n")
+  text = "Batch,Salt,Fat\n{rows.join("")}Z,1,"
+  percentages = entries.count(entry => entry is :percentage)
+  others = entries.count(entry => entry is :number | :word)
+  if percentages > others and entries.find_where(entry => entry is :number | :word) is some(at) {
+    expect refusal_of(text) == :not_a_percentage(at + 2, "Fat", entries[at].cell)
+  } else if entries.has(:number) and entries.any(entry => entry is :percentage | :word) {
+    expect parse(text) fails Problem.not_a_score(_, "Fat", _)
+  } else {
+    is_left_out = entries.has(:word) or percentages + others == 0
+    expect parse(text).ignored_columns.has("Fat") == is_left_out
+  }
 }
 
 expect parse("Batch,Fat\nA,36%\nB,0.41\n") fails Problem.not_a_score(2, "Fat", "36%")
