@@ -57,6 +57,8 @@ more than half of its cells that aren't blank are percentages, the first that is
     V02,7,8,62
     V09,3,2,
 
+To leave a column out, such as vat numbers or remarks, end its heading with `(skip)`, in any case.
+
 ## How it groups
 
 Each quality is stretched to run from 0%, its lowest score, to 100%, its highest. Its *usual gap* is
@@ -125,7 +127,7 @@ Indexes and arithmetic that the compiler couldn't prove safe are checked at run 
 - A batch with no scores stays out of the tree. It's named on the screen, and saved with no group.
 - A quality's scale is the range of the scores given, not the one on the tasting form. So a quality
   on which the batches barely differ is stretched like any other, and one mistyped 99 flattens the
-  rest of its quality. Any column of numbers counts, even vat numbers.
+  rest of its quality. Any column of numbers counts unless it's skipped, even vat numbers.
 - A column of `7/10`, or of `5,1` in a table without semicolons, is left out with a warning.
 - The separator is a guess, which goes by how many scores each would give. A table can be split
   wrongly if its headings have another separator in them, and its remarks are full of numbers.

@@ -54,6 +54,8 @@ type Row { line: Int, cells: List<Text> }
 
 fn is_blank(cell: Str) -> Bool { blank_marks.has(cell.lower_ascii()) }
 
+fn is_skipped(heading: Str) -> Bool { heading.lower_ascii().ends_with("(skip)") }
+
 // Spreadsheets separate cells by semicolons in the countries that write 7,5 for 7.5.
 fn with_decimal_point(cell: Str, separator: csv.Separator) -> Text {
   if separator == ';' { cell.replace(",", ".") } else { cell }
@@ -117,15 +119,30 @@ fn numbers_in(row: Row, heading_count: Size) -> List<Str> {
   numbers
 }
 
-// Returns how many scores a table has if it's split there, and how many headings. One with a
-// decimal comma counts twice, since splitting at that comma would leave a number too.
-fn fit_of(text: Str, separator: csv.Separator) -> (Int, Int) {
-  rows = read_rows(text, separator) catch _ { return (0, 0) }
-  header = rows.first() else return (0, 0)
-  if header.cells.size == 1 { return (0, 0) }
+// How well a table splits at some separator. The earlier fields matter more.
+type Fit {
+  // It has a skipped column and rows of equal length. This comes first, since that column may hold
+  // any number of numbers for another separator to find.
+  skips_cleanly: Bool = false,
+  scores: Int = 0,
+  headings: Int = 0,
+}
+
+Fit is Ordered
+
+// A score with a decimal comma counts twice, since splitting at that comma would leave a number
+// too.
+fn fit_of(text: Str, separator: csv.Separator) -> Fit {
+  rows = read_rows(text, separator) catch _ { return Fit {} }
+  header = rows.first() else return Fit {}
+  if header.cells.size == 1 { return Fit {} }
   numbers = rows[1..].flat_map(row => numbers_in(row, header.cells.size))
-  count = numbers.sum(number => if number.trim_suffix(",").contains(",") { 2 } else { 1 })
-  (count, header.cells.size)
+  Fit {
+    skips_cleanly: header.cells[1..].any(heading => is_skipped(heading))
+      and rows.all(row => row.cells.size == header.cells.size),
+    scores: numbers.sum(number => if number.trim_suffix(",").contains(",") { 2 } else { 1 }),
+    headings: header.cells.size,
+  }
 }
 
 // A wrong separator can give rows of equal length too, but it cuts scores up or runs them together.
@@ -136,8 +153,7 @@ fn separator_of(text: Str) -> csv.Separator {
   best = candidates.max_by(separator => fit_of(text, separator)) else panic("there are four")
 
   // A table with no scores will be refused, and the guess only chooses the reason.
-  (count, _) = fit_of(text, best)
-  if count > 0 { best } else { csv.guess_separator(text) }
+  if fit_of(text, best).scores > 0 { best } else { csv.guess_separator(text) }
 }
 
 // A short row isn't padded with blanks, since there's no telling which score is missing.
@@ -223,8 +239,14 @@ pub fn parse(text: Str) -> Sheet {
   var rows = copy all_rows[1..]
   check_row_lengths(rows, headings.size)
 
+  // A row that has only skipped cells would be empty without them.
+  columns = List
+    .filled_by(headings.size, column => column)
+    .filter(column => column == 0 or not is_skipped(headings[column]))
+  rows.retain(row => columns.any(column => not row.cells[column].is_empty()))
+
   var score_columns = List<Int>(), percent_columns = List<Int>(), ignored_columns = List<Text>()
-  for column in 1..headings.size {
+  for column in columns[1..] {
     // Percentages lose their signs here, and are then read and checked like any other numbers.
     if has_mostly_percentages(rows, column, separator) {
       check_percentages(rows, column, headings[column], separator)

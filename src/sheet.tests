@@ -281,3 +281,54 @@ test "a percentage that ends a remark doesn't outweigh the scores" {
   text = "Batch;Salt;Notes (fat, rind)\nA;5;soft, 30,5%\n"
   expect scores_of(text, "A") == [5]
 }
+
+test "a skipped column is ignored without a warning" {
+  skipping = "Batch,Vat (skip),Salt (1-9),Acidity (1-9),Notes (SKIP)\n"
+    + "A,1,2,5,mild\nB,2,3,6,5\nC,1,7,5,\nD,2,8,6,sharp"
+  expect parse(skipping) == parse("Batch,Salt (1-9),Acidity (1-9)\nA,2,5\nB,3,6\nC,7,5\nD,8,6")
+}
+
+test "only the end of a heading skips its column, and never the first" {
+  expect parse("Batch (skip),Salt (skip) dry,Skip\nA,1,2")
+    == parse("Batch,Salt (skip) dry,Skip\nA,1,2")
+  expect scores_of("Batch (skip),Salt (skip) dry,Skip\nA,1,2", "A") == [1, 2]
+}
+
+expect parse("Batch,Vat (skip)\nA,1\n") fails Problem.no_scores
+expect parse("Batch,Vat (skip),Salt,\nA,1,2,3\n") fails Problem.unnamed_quality(4)
+expect parse("Batch,Salt,Vat (skip)\nA,1\n") fails Problem.wrong_cell_count(2, 2, 3)
+
+// Each of these could get a table refused, or split elsewhere, if it were read.
+table Clutter | cell: Str {
+  empty       | ""
+  word        | "mild"
+  number      | "5"
+  huge        | "1e10"
+  percentage  | "36%"
+  thousands   | "1.200"
+  commas      | "1,2,3,4,5,6,7"
+  semicolons  | "1;2;3;4;5;6;7"
+  tabs        | "1\t2\t3\t4\t5\t6\t7"
+}
+
+type ClutteredRows = List<(Cell, Clutter)> where it.size <= 8
+
+test "a table reads the same without a skipped column, whatever that holds" (
+  cells: ClutteredRows,
+  ending: Ending,
+  stray: Clutter,
+) {
+  separator = each(",", ";", "\t")
+  heading = each("(skip)", "Salt(Skip)", "Vat (9-1){ending.words} (sKIP)")
+  at = each(1, 2)
+  var rows: List<List<Text>> = [["Batch", "Salt"], ["Z", "0"], ["", ""]]
+  var skipped: List<Text> = [heading, "", stray.cell]
+  for i, (salt, clutter) in cells {
+    rows.push(["B{i}", salt.written(separator)])
+    skipped.push(clutter.cell)
+  }
+
+  without = parse(table_of(rows, separator))
+  for i in 0..rows.size { rows[i].insert(at, skipped[i]) }
+  expect parse(table_of(rows, separator)) == without
+}
