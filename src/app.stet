@@ -3,7 +3,7 @@
 import ./cluster
 import ./profile { Contrast }
 import ./scale { Scale, scales_of }
-import ./scores { Batch, Rescaling, Tasting, are_rescaled }
+import ./scores { Batch, Quality, Rescaling, Tasting, are_rescaled }
 import ./sheet { Sheet }
 import ./tree { Branch, Tree }
 
@@ -89,7 +89,7 @@ pub spec fn App.groups_like(self, other: App) -> Bool {
 pub proof fn row_order_changes_no_group(
   a: App,
   b: App,
-  qualities: [Text],
+  qualities: [Quality],
   rows: [Batch],
   shuffled: [Batch],
 ) {
@@ -107,7 +107,7 @@ pub proof fn row_order_changes_no_group(
 pub proof fn scale_changes_no_group(
   a: App,
   b: App,
-  qualities: [Text],
+  qualities: [Quality],
   rows: [Batch],
   rescaled: [Batch],
   rescalings: [Rescaling],

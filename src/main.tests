@@ -64,6 +64,20 @@ test "it says why it can't start" with scenarios {
   })
 }
 
+test "it refuses a score outside its scale, and a scale that can't be used" with scenarios {
+  (headings, salt, reason) = each(
+    ("Salt (1-9),Acidity (1-9)", 77, `line 4: 77 under Salt is outside its scale of "1 to 9"`),
+    ("Salt (9-1),Acidity (1-9)", 7, `the scale in "Salt (9-1)" has to run from low to high`),
+    ("Salt (5–5),Acidity (1-9)", 7, `the scale in "Salt (5–5)" has to run from low to high`),
+    ("Salt (5-5),Acidity (1-9)", 7, `the scale in "Salt (5-5)" has to run from low to high`),
+    ("Salt (1-9),salt (0-10)", 7, "two columns are called salt"),
+  )
+  on_machine(() => {
+    write_file("scales.csv", "Batch,{headings}\nA,2,5\nB,3,6\nC,{salt},5\nD,8,6")
+    expect run_command("scales.csv") == refusal("can't use the table: {reason}")
+  })
+}
+
 const two_groups = """
   Batch,Group,What sets the group apart,Left blank\r
   A,1,"lower Firmness, lower Salt",\r

@@ -2,7 +2,7 @@
 // knows nothing of how gaps are measured.
 import random
 import ./app { App }
-import ./scores { Batch, Score, Tasting }
+import ./scores { Batch, Quality, Score, Tasting }
 import ./sheet { Sheet }
 
 const tasting_count = 500
@@ -27,7 +27,7 @@ fn draw_batches(edit rng: random.Rng) -> List<Batch> {
 }
 
 fn first_opens_alone(batches: [Batch]) -> Bool {
-  qualities = List.filled_by(quality_count + fault_count, quality => "Q{quality}")
+  qualities = List.filled_by(quality_count + fault_count, quality => Quality { name: "Q{quality}" })
   tasting = Tasting.new(qualities, batches)
   app = App.new("", Sheet { tasting, ignored_columns: [], separator: ',' })
   app.groups().any(group => group.size() == 1 and app.batch_at(group.start).name == "B0")

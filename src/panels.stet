@@ -15,7 +15,7 @@ pub fn batch_count(count: Int) -> Text { count.with_noun("batch", "batches") }
 pub fn wanted_width(app: App) -> Int {
   tasting = app.sheet.tasting
   batches = tasting.batches.map(batch => tui.display_width(batch.name))
-  qualities = tasting.qualities.map(quality => tui.display_width("▲ {quality}{averages("", "")}"))
+  qualities = tasting.quality_names().map(name => tui.display_width("▲ {name}{averages("", "")}"))
   longest = (batches + qualities).max() else panic("there's a batch")
   longest + 2  // The border takes a column on each side.
 }

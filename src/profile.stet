@@ -71,7 +71,7 @@ pub fn contrasts(tasting: Tasting, scales: [Scale], group: [Size], rest: [Size])
     (standing, distance) =
       standing_of(given_steps(scale, group), given_steps(scale, rest), scale.range)
     Contrast {
-      quality: tasting.qualities[quality],
+      quality: tasting.qualities[quality].name,
       standing,
       distance,
       group_average: average_score(tasting, group, quality),

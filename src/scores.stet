@@ -4,6 +4,19 @@ part proofs/scores
 // Scores are exact, so that changing a quality's scale can't tip a tie by a rounding error.
 pub type Score = Decimal(9)
 
+pub fn score_text(score: Score) -> Text { score.text().without_trailing_zeros() }
+
+pub fn range_text(lowest: Score, highest: Score) -> Text {
+  "{score_text(lowest)} to {score_text(highest)}"
+}
+
+// The scale that a quality's heading gives, as in Salt (1-9).
+pub data StatedScale { lowest: Score, highest: Score } where lowest < highest
+
+pub fn StatedScale.has(self, score: Score) -> Bool { @lowest <= score <= @highest }
+
+pub data Quality { name: Text, stated: StatedScale? = none }
+
 // A batch has an entry for each quality, which is none if it was left blank.
 pub data Batch { name: Text, scores: List<Score?> }
 
@@ -36,14 +49,14 @@ fn in_standard_order(rows: [Batch]) -> List<Batch> {
 // A Tasting keeps no trace of the order that its rows came in, so nothing that's worked out from it
 // can depend on that.
 pub type Tasting {
-  pub readonly qualities: List<Text>,
+  pub readonly qualities: List<Quality>,
   // The batches that have at least one score.
   pub readonly batches: List<Batch>,
   // The names of the batches that have none.
   pub readonly unscored: List<Text>,
 }
 
-pub fn Tasting.new(qualities: [Text], rows: [Batch]) -> Tasting {
+pub fn Tasting.new(qualities: [Quality], rows: [Batch]) -> Tasting {
   // One score is enough to keep a batch in, however many blanks it has.
   claim every row in rows {
     result.batches.has(row) == any quality in 0..row.scores.size { row.scores[quality] is not none }
@@ -64,6 +77,8 @@ pub fn Tasting.new(qualities: [Text], rows: [Batch]) -> Tasting {
   }
 }
 
+pub fn Tasting.quality_names(self) -> List<Text> { @qualities.map(quality => quality.name) }
+
 // Returns one quality's scores, with an entry for each batch.
 pub fn Tasting.column(self, quality: Size) -> List<Score?> {
   claim result.size == @batches.size
@@ -81,7 +96,7 @@ pub fn Tasting.thinly_scored(self) -> List<Text> {
     .sorted()
 }
 
-pub proof fn row_order_is_forgotten(qualities: [Text], rows: [Batch], shuffled: [Batch]) {
+pub proof fn row_order_is_forgotten(qualities: [Quality], rows: [Batch], shuffled: [Batch]) {
   require is_permutation(rows, shuffled)
 
   claim Tasting.new(qualities, rows) == Tasting.new(qualities, shuffled)
@@ -121,7 +136,7 @@ pub spec fn are_rescaled(before: [Batch], after: [Batch], rescalings: [Rescaling
 
 // Ties go by the standard order, so rescaling mustn't change that either.
 pub proof fn rescaling_keeps_order(
-  qualities: [Text],
+  qualities: [Quality],
   rows: [Batch],
   rescaled: [Batch],
   rescalings: [Rescaling],

@@ -1,13 +1,16 @@
 // Reads a table of scores, as a spreadsheet saves it in CSV.
 import csv
 import unicode
-import ./scores { Batch, Score, Tasting }
+import ./scores { Batch, Quality, Score, StatedScale, Tasting, range_text, score_text }
 
 // What graders and their programs write where there's no score.
 const blank_marks: List<Text> = ["", "-", "?", "na", "n/a"]
 
 // What follows the number in a percentage. Spreadsheets often make the space a non-breaking one.
 const percent_signs: List<Text> = [" %", "\u{a0}%", "\u{202f}%", "%"]
+
+// What stands between the two ends of a stated scale.
+const scale_joiners: List<Text> = ["-", "–", "to"]
 
 pub data Sheet {
   tasting: Tasting,
@@ -22,11 +25,14 @@ pub type Problem =
   | no_scores
   | unnamed_quality(column: Int)
   | repeated_quality(name: Text)
+  | scale_not_rising(heading: Text)
+  | scale_too_wide(heading: Text)
   | wrong_cell_count(line: Int, found: Int, expected: Int)
   | unnamed_batch(line: Int)
   | repeated_batch(line: Int, name: Text)
   | not_a_score(line: Int, quality: Text, cell: Text)
   | not_a_percentage(line: Int, quality: Text, cell: Text)
+  | outside_scale(line: Int, quality: Text, score: Score, scale: StatedScale)
   | unclear_mark(line: Int, cell: Text)
 
 Problem is Shown {
@@ -37,6 +43,8 @@ Problem is Shown {
       :no_scores => "it has no scores. Each row needs a batch's name and then its scores"
       :unnamed_quality(column) => "column {column} has scores but no heading"
       :repeated_quality(name) => "two columns are called {name}"
+      :scale_not_rising(heading) => "the scale in {heading} has to run from low to high"
+      :scale_too_wide(heading) => "the scale in {heading} has to be within 9 billion of 0"
       :wrong_cell_count(line, found, expected) =>
         "line {line}: expected {expected} cells like the first row, but found {found}"
       :unnamed_batch(line) => "line {line}: the batch has no name"
@@ -44,6 +52,10 @@ Problem is Shown {
       :not_a_score(line, quality, cell) =>
         "line {line}: {cell} under {quality} has to be blank or a number within 9 billion of 0"
       :not_a_percentage(line, quality, cell) => "line {line}: {cell} under {quality} has to be blank or a percentage, like most of its column"
+      :outside_scale(line, quality, score, scale) => {
+        ends = range_text(scale.lowest, scale.highest)
+        "line {line}: {score_text(score)} under {quality} is outside its scale of {ends}"
+      }
       :unclear_mark(line, cell) =>
         "line {line}: {cell} may be in thousands, as the scores have both points and commas"
     }
@@ -92,6 +104,43 @@ fn parse_score(cell: Str, separator: csv.Separator) -> Score? {
   number = with_decimal_point(cell, separator)
   if Score.read(number) is some(exact) { return exact }
   Score.from_float(try number.to_float(), :half_even)  // It has an exponent, or too many places.
+}
+
+// The parts of a quality's heading: its name, and the two ends of its scale if it states one.
+type Label { name: Text, ends: (Text, Text)? = none }
+
+fn scale_end(text: Str) -> Str { unicode.trim(unicode.trim(text).trim_suffix("%")) }
+
+// A hyphen may also be a minus sign or part of an exponent, so this tries each one.
+fn scale_ends(text: Str, separator: csv.Separator) -> (Text, Text)? {
+  for (at, _) in unicode.char_indices(text) {
+    joiner = scale_joiners.first_where(joiner => text[at..].starts_with(joiner)) else continue
+    first = scale_end(text[..at])
+    second = scale_end(text[at + joiner.size..])
+    if is_number(first, separator) and is_number(second, separator) { return (first, second) }
+  }
+
+  none
+}
+
+fn label_of(heading: Str, separator: csv.Separator) -> Label {
+  (name, bracket) = heading.cut_last('(')
+  if bracket is some(rest)
+      and rest.strip_suffix(")") is some(inside)
+      and scale_ends(inside, separator) is some(ends) {
+    return Label { name: unicode.trim(name), ends }
+  }
+
+  Label { name: heading }
+}
+
+fn read_quality(heading: Str, separator: csv.Separator) -> Quality {
+  label = label_of(heading, separator)
+  (first, second) = label.ends else return Quality { name: label.name }
+  lowest = parse_score(first, separator) else fail Problem.scale_too_wide(heading)
+  highest = parse_score(second, separator) else fail Problem.scale_too_wide(heading)
+  if lowest >= highest { fail Problem.scale_not_rising(heading) }
+  Quality { name: label.name, stated: StatedScale { lowest, highest } }
 }
 
 // Returns the rows that aren't empty, with their cells trimmed.
@@ -183,7 +232,7 @@ fn check_headings(
 
   var seen = Set<Text>()
   for column in score_columns {
-    name = headings[column]
+    name = label_of(headings[column], separator).name
     if name.is_empty() { fail Problem.unnamed_quality(column + 1) }
     if not seen.add(unicode.name_key(name)) { fail Problem.repeated_quality(name) }
   }
@@ -208,9 +257,16 @@ fn may_be_thousands(cell: Str) -> Bool {
     and rest.parse_digits(10) is not none
 }
 
-// If the scores have both points and commas, either may be a mark for thousands.
-fn check_decimal_marks(rows: [Row], score_columns: [Int]) {
-  cells = rows.flat_map(row => score_columns.map(column => (row.line, row.cells[column][..])))
+// If the scores have both points and commas, either may be a mark for thousands. The ends of the
+// scales, on the line of the headings, are written as scores are.
+fn check_decimal_marks(heading_line: Int, labels: [Label], rows: [Row], score_columns: [Int]) {
+  var cells = List<(Int, Str)>()
+  for column in score_columns {
+    (first, second) = labels[column].ends else continue
+    cells += [(heading_line, first[..]), (heading_line, second[..])]
+  }
+
+  cells += rows.flat_map(row => score_columns.map(column => (row.line, row.cells[column][..])))
   has_both = [".", ","].all(mark => cells.any(((_, cell)) => cell.contains(mark)))
   if has_both and cells.first_where(((_, cell)) => may_be_thousands(cell)) is some((line, cell)) {
     fail Problem.unclear_mark(line, cell)
@@ -228,6 +284,22 @@ fn read_score(row: Row, column: Int, quality: Str, separator: csv.Separator) -> 
   score
 }
 
+fn check_scales(batch: Batch, line: Int, qualities: [Quality]) {
+  require batch.scores.size == qualities.size
+
+  claim fails == any i, quality in qualities {
+    quality.stated is some(scale)
+      and batch.scores[i] is some(score)
+      and (score < scale.lowest or score > scale.highest)
+  }
+
+  for i, quality in qualities {
+    if quality.stated is some(scale) and batch.scores[i] is some(score) and not scale.has(score) {
+      fail Problem.outside_scale(line, quality.name, score, scale)
+    }
+  }
+}
+
 // The first row names the qualities, and the first column names the batches.
 pub fn parse(text: Str) -> Sheet {
   separator = separator_of(text)
@@ -236,6 +308,7 @@ pub fn parse(text: Str) -> Sheet {
 
   // A heading may be wrapped.
   headings: List<Text> = header.cells.map(cell => cell.lines().join(" "))
+  labels = headings.map(heading => label_of(heading, separator))
   var rows = copy all_rows[1..]
   check_row_lengths(rows, headings.size)
 
@@ -249,7 +322,7 @@ pub fn parse(text: Str) -> Sheet {
   for column in columns[1..] {
     // Percentages lose their signs here, and are then read and checked like any other numbers.
     if has_mostly_percentages(rows, column, separator) {
-      check_percentages(rows, column, headings[column], separator)
+      check_percentages(rows, column, labels[column].name, separator)
       percent_columns.push(column)
       for edit row in rows { row.cells[column] = without_percent_sign(row.cells[column]) }
     }
@@ -265,10 +338,12 @@ pub fn parse(text: Str) -> Sheet {
   check_batch_names(rows)
   batches = rows.map(row => Batch {
     name: row.cells[0],
-    scores: score_columns.map(column => read_score(row, column, headings[column], separator)),
+    scores: score_columns.map(column => read_score(row, column, labels[column].name, separator)),
   })
 
-  check_decimal_marks(rows, score_columns)
-  qualities = score_columns.map(column => headings[column])
+  check_decimal_marks(header.line, labels, rows, score_columns)
+  qualities = score_columns.map(column => read_quality(headings[column], separator))
+  for i, batch in batches { check_scales(batch, rows[i].line, qualities) }
+
   Sheet { tasting: Tasting.new(qualities, batches), ignored_columns, separator }
 }

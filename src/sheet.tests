@@ -25,13 +25,13 @@ test "it reads what spreadsheets save" {
     ", Salt ,\n\n \"A\" , 75e-1,\n",
     "Batch,Salt\nA,7.50000000000001\n",
   )
-  expect parse(text).tasting.qualities == ["Salt"]
+  expect parse(text).tasting.quality_names() == ["Salt"]
   expect scores_of(text, "A") == [7.5]
 }
 
 test "columns and batches with no scores are set aside by name" {
   sheet = parse("Batch,Notes,Salt,Rind\nA,nutty,1,\nB,not tasted,,\n")
-  expect sheet.tasting.qualities == ["Salt"] and sheet.ignored_columns == ["Notes", "Rind"]
+  expect sheet.tasting.quality_names() == ["Salt"] and sheet.ignored_columns == ["Notes", "Rind"]
   expect sheet.tasting.batches.size == 1 and sheet.tasting.unscored == ["B"]
 }
 
@@ -62,7 +62,7 @@ test "the order of the rows is forgotten" {
     == parse("Batch,Salt,Acid\nD,,\nB,1,\nA,2,2\nE,,\nC,1,\n")
 }
 
-expect parse("Batch,\"Salt\n(1-9)\"\nA,1\n").tasting.qualities == ["Salt (1-9)"]
+expect parse("Batch,\"Salt\n(dry)\"\nA,1\n").tasting.quality_names() == ["Salt (dry)"]
 
 test "the separator doesn't depend on which rows come first" {
   (headings, usual, odd) = each(
@@ -119,7 +119,7 @@ test "every score and blank is read into its own place" (rows: List<(Cell, Cell)
 
 test "decimal commas aren't taken for separators, though they line up" {
   text = "Batch, vat;Salt, %\nA, north;1,9\nB, south;2,0\n"
-  expect parse(text).tasting.qualities == ["Salt, %"]
+  expect parse(text).tasting.quality_names() == ["Salt, %"]
   expect scores_of(text, "A, north") == [1.9]
 }
 
@@ -174,7 +174,7 @@ test "a table is split where it was written, whatever punctuation its words have
   separator = each(",", ";", "\t")
   rows = punctuated_rows(scores, [each(Ending.all), each(Ending.all), each(Ending.all)], separator)
   tasting = parse(table_of(rows, separator)).tasting
-  expect tasting.qualities == [rows[0][2]]
+  expect tasting.quality_names() == [rows[0][2]]
   for i, score in scores {
     expect tasting.batches.has(Batch {
       name: rows[i + 1][0],
@@ -228,7 +228,7 @@ test "a column of percentages is the same quality as its plain numbers" {
 test "a column that's half percentages and half anything else is left out" {
   other = each("damp", "41  %", "41%%", "%", "-%", "%41", `"41,5%"`, "7/10")
   sheet = parse("Batch,Salt,Moisture\nA,1,36%\nB,2,{other}")
-  expect sheet.tasting.qualities == ["Salt"] and sheet.ignored_columns == ["Moisture"]
+  expect sheet.tasting.quality_names() == ["Salt"] and sheet.ignored_columns == ["Moisture"]
 }
 
 test "a slip in a column that's mostly percentages is refused" {
@@ -269,13 +269,13 @@ expect parse("Batch,Fat\nA,36%\nB,1e10%\n") fails Problem.not_a_score(3, "Fat", 
 expect parse("Batch;Salt;Yield\nA;1,5;1.010%\n") fails Problem.unclear_mark(2, "1.010")
 
 test "a percentage is a heading over plain numbers, and a score over percentages" {
-  expect parse("Batch,10%,20%\nA,1,2\n").tasting.qualities == ["10%", "20%"]
-  expect parse("Batch,Salt,20%\nA,1,2%\n").tasting.qualities == ["Salt", "20%"]
+  expect parse("Batch,10%,20%\nA,1,2\n").tasting.quality_names() == ["10%", "20%"]
+  expect parse("Batch,Salt,20%\nA,1,2%\n").tasting.quality_names() == ["Salt", "20%"]
   expect parse("A,1,36%\nB,2,41%\n") fails Problem.no_headings
   expect parse("A,36%\nB,41%\n") fails Problem.no_headings
 }
 
-expect parse("Batch,%\nA,36%\n").tasting.qualities == ["%"]
+expect parse("Batch,%\nA,36%\n").tasting.quality_names() == ["%"]
 
 test "a percentage that ends a remark doesn't outweigh the scores" {
   text = "Batch;Salt;Notes (fat, rind)\nA;5;soft, 30,5%\n"
@@ -331,4 +331,91 @@ test "a table reads the same without a skipped column, whatever that holds" (
   without = parse(table_of(rows, separator))
   for i in 0..rows.size { rows[i].insert(at, skipped[i]) }
   expect parse(table_of(rows, separator)) == without
+}
+
+// Returns the name and the scale that are read from a heading, over a score of 1.
+fn heading_read_as(heading: Str) -> Text {
+  quality = parse("Batch;\"{heading}\"\nA;1").tasting.qualities[0]
+  scale = quality.stated else return quality.name
+  "{quality.name}: {range_text(scale.lowest, scale.highest)}"
+}
+
+test heading_read_as {
+  "Salt (1-9)"          => "Salt: 1 to 9"
+  "Salt\n(1-9)"         => "Salt: 1 to 9"
+  "Firmness (-3 to 3)"  => "Firmness: -3 to 3"
+  "Moisture (0,5–45%)"  => "Moisture: 0.5 to 45"
+  "Mould (1e-3-+5)"     => "Mould: 0.001 to 5"
+  "Age (months) (1-24)" => "Age (months): 1 to 24"
+  "Na (0-5)"            => "Na: 0 to 5"
+  "Grams (-9e9 to 9e9)" => "Grams: -9000000000 to 9000000000"
+}
+
+test "any other bracket stays in the name" {
+  heading = "Age " + each(
+    "(months)",
+    "(1-9) dry",
+    "(1-9 g)",
+    "(1-9-10)",
+    "(-9)",
+    "(1-)",
+    "(1 9)",
+    "()",
+    "[1-9]",
+    "(1-9",
+    "1-9)",
+    "(1-9%%)",
+    "(1—9)",
+    "(1-inf)",
+  )
+  expect heading_read_as(heading) == heading
+}
+
+test "a scale is read however it's joined and spaced, if it rises" (first: i16, second: i16) {
+  separator = each(",", ";")
+  joiner = each("-", "–", "to")
+  space = each("", " ", " \u{a0}")
+  (first_sign, second_sign) = each(("", ""), ("%", ""), ("", "%"))
+  low = Cell.hundredths(first)
+  high = Cell.hundredths(second)
+  parts = [low.written(separator), first_sign, joiner, high.written(separator), second_sign]
+  heading = "Salt{space}({space}{parts.join(space)})"
+  text = table_of([["Batch", heading], ["A", parts[0]], ["B", parts[3]]], separator)
+  if first >= second {
+    expect refusal_of(text) == :scale_not_rising(heading)
+  } else {
+    [quality] = parse(text).tasting.qualities else panic("there's one")
+    expect quality.name == "Salt"
+    expect quality.stated?.lowest == low.score() and quality.stated?.highest == high.score()
+  }
+}
+
+test "a score is refused just when it's outside its scale" {
+  (score, is_inside) =
+    each(("0.999999999", false), ("1", true), ("", true), ("9", true), ("9.000000001", false))
+  text = "Batch,Acid,Salt (1-9)\nA,77,5\nB,0,{score}"
+  if is_inside {
+    expect scores_of(text, "B") == [0, Score.read(score)]
+  } else {
+    expect parse(text) fails Problem.outside_scale(3, "Salt", _, _)
+  }
+}
+
+expect parse("Batch,Salt (1-9),salt (0-10)\nA,2,5") fails Problem.repeated_quality("salt")
+expect parse("Batch,(1-9)\nA,2") fails Problem.unnamed_quality(2)
+expect parse("Batch,Salt (0-1e10)\nA,2") fails Problem.scale_too_wide("Salt (0-1e10)")
+expect parse("Batch,Salt (1-9)\nA,2\nB,x") fails Problem.not_a_score(3, "Salt", "x")
+expect parse("Batch,Fat (0-50)\nA,2%\nB,3%\nC,x") fails Problem.not_a_percentage(4, "Fat", "x")
+expect parse("Batch,Fat (30–45%)\nA,46%") fails Problem.outside_scale(2, "Fat", _, _)
+
+test "the ends of a scale are written as the table's scores are" {
+  expect parse("Batch,\"Salt (0,5-9)\"\nA,1").tasting.qualities
+    == [Quality { name: "Salt (0,5-9)" }]
+  expect parse("Batch;Salt;Grams (0-1.200)\nA;1,5;1") fails Problem.unclear_mark(1, "1.200")
+  expect parse("Batch;Salt (0,5-9);Grams\nA;1;1.200") fails Problem.unclear_mark(2, "1.200")
+}
+
+test "a column that's left out has no scale to be refused for" {
+  sheet = parse("Batch (9-1),Salt,Made (2026-11),Mould (0-5)\nA,1,Monday,")
+  expect sheet.ignored_columns == ["Made (2026-11)", "Mould (0-5)"]
 }

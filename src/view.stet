@@ -6,6 +6,7 @@ import ./drawing
 import ./palette
 import ./panels { batch_count }
 import ./saving
+import ./scores { score_text }
 import ./tree
 
 const panel_width = 34     // It's wider for long names, up to half the screen.
@@ -102,9 +103,9 @@ fn cut_text(app: App) -> Text {
 fn batch_line(app: App) {
   batch = app.batch_at(app.cursor)
   var runs: List<Run> = [Run { text: batch.name, style: Style { bold: true } }]
-  for quality, name in app.sheet.tasting.qualities {
+  for quality, name in app.sheet.tasting.quality_names() {
     runs.push(Run { text: "  {name} ", style: Style { dim: true } })
-    score = batch.scores[quality].map(given => given.text().without_trailing_zeros())
+    score = batch.scores[quality].map(given => score_text(given))
     runs.push(Run { text: score else "blank" })
   }
 
