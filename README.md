@@ -57,13 +57,19 @@ more than half of its cells that aren't blank are percentages, the first that is
     V02,7,8,62
     V09,3,2,
 
+A heading can end with its quality's scale, as in `Salt (1-9)`, `Firmness (-3 to 3)` or
+`Moisture (30–45%)`. The quality's name is what comes before that. A score outside the scale is
+refused, and so is a scale whose first number isn't below its second. Any other bracket, such as
+`Age (months)`, stays in the name.
+
 To leave a column out, such as vat numbers or remarks, end its heading with `(skip)`, in any case.
 
 ## How it groups
 
-Each quality is stretched to run from 0%, its lowest score, to 100%, its highest. Its *usual gap* is
-the average gap over every pair of batches that both have a score for it. That's rounded up to a
-whole percent, and is at least 1%, which is also what it is with only one score.
+Each quality's *range* is its stated scale, or else runs from its lowest score to its highest. It's
+stretched to run from 0% to 100%. Its *usual gap* is the average gap over every pair of batches that
+both have a score for it. That's rounded up to a whole percent, and is at least 1%, which is also
+what it is with only one score.
 
 Two branches are compared on every pair of their scores, leaving out each comparison with a blank.
 The gaps are added up, divided by the sum of the usual gaps of those same comparisons, and multiplied
@@ -125,9 +131,10 @@ Indexes and arithmetic that the compiler couldn't prove safe are checked at run 
 ## Limits
 
 - A batch with no scores stays out of the tree. It's named on the screen, and saved with no group.
-- A quality's scale is the range of the scores given, not the one on the tasting form. So a quality
-  on which the batches barely differ is stretched like any other, and one mistyped 99 flattens the
-  rest of its quality. Any column of numbers counts unless it's skipped, even vat numbers.
+- A quality with no stated scale has the range of the scores given. So if the batches barely differ
+  on it, it's stretched like any other, and one mistyped 99 flattens the rest of it. Any column of
+  numbers counts unless it's skipped, even vat numbers.
+- Any two numbers in a heading's last brackets are a scale, so `Yield (2025-26)` is refused.
 - A column of `7/10`, or of `5,1` in a table without semicolons, is left out with a warning.
 - The separator is a guess, which goes by how many scores each would give. A table can be split
   wrongly if its headings have another separator in them, and its remarks are full of numbers.

@@ -3,7 +3,7 @@
 import ./cluster
 import ./profile { Contrast }
 import ./scale { Scale, scales_of }
-import ./scores { Batch, Quality, Rescaling, Tasting, are_rescaled }
+import ./scores { Batch, Quality, Rescaling, Tasting, are_rescaled, are_scales_rescaled }
 import ./sheet { Sheet }
 import ./tree { Branch, Tree }
 
@@ -103,22 +103,24 @@ pub proof fn row_order_changes_no_group(
   scores.row_order_is_forgotten(qualities, rows, shuffled)
 }
 
-// Each quality can be rescaled in its own way.
+// Each quality can be rescaled in its own way, along with any scale that it states.
 pub proof fn scale_changes_no_group(
   a: App,
   b: App,
   qualities: [Quality],
   rows: [Batch],
+  new_qualities: [Quality],
   rescaled: [Batch],
   rescalings: [Rescaling],
 ) {
-  require rescalings.size == qualities.size, are_rescaled(rows, rescaled, rescalings)
+  require are_scales_rescaled(qualities, new_qualities, rescalings)
+  require are_rescaled(rows, rescaled, rescalings)
   require a.sheet.tasting == Tasting.new(qualities, rows),
-    b.sheet.tasting == Tasting.new(qualities, rescaled)
+    b.sheet.tasting == Tasting.new(new_qualities, rescaled)
 
   claim a.groups_like(b)
   claim if a.cut == b.cut { a.groups() == b.groups() }
 
-  scores.rescaling_keeps_order(qualities, rows, rescaled, rescalings)
+  scores.rescaling_keeps_order(qualities, rows, new_qualities, rescaled, rescalings)
   scale.every_scale_is_forgotten(a.sheet.tasting, b.sheet.tasting, rescalings)
 }

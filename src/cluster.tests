@@ -19,10 +19,14 @@ fn every_grouping(tasting: Tasting) -> List<List<Text>> {
   List.filled_by(tree.highest_cut() + 1, cut => groups_at(tasting, tree, cut))
 }
 
-fn expect_tree_to_match_model(rows: [model.Row], measure: model.Measure = :usual_gaps) {
-  tasting = sheet_of(rows.map(row => row.csv()))?.tasting else return
+fn expect_tree_to_match_model(
+  rows: [model.Row],
+  measure: model.Measure = :usual_gaps,
+  scales: model.Scales = Map(),
+) {
+  tasting = sheet_of(rows.map(row => row.csv()), scales)?.tasting else return
   tree = build_tree(tasting)
-  cuts = model.cuts(rows, measure)
+  cuts = model.cuts(rows, measure, scales)
   expect every_grouping(tasting) == cuts.map(cut => cut.groups)
   expect tree.heights.map(height => Int(height)) == cuts[1..].map(cut => cut.shown_height)
 
@@ -53,6 +57,23 @@ test "so does every cut of a table of any marks" (panel: FinePanel) {
     marks = [salt, acid, firmness].map(entry => entry.map(mark => Int(mark)))
     model.Row { name: "B{i}", marks }
   }))
+}
+
+// How far each column's scale goes below and above its ladder, if it states one.
+type Margins = [(u8, u8)?; 3]
+
+test "so does every cut of a table that states some of its scales" (
+  panel: Panel,
+  ladders: (Ladder, Ladder, Ladder),
+  margins: Margins,
+) {
+  var scales: model.Scales = Map()
+  for column, ladder in [ladders.0, ladders.1, ladders.2] {
+    (below, above) = margins[column] else continue
+    scales[column] = (ladder.rungs[0] - below, ladder.rungs[4] + above)
+  }
+
+  expect_tree_to_match_model(model.rows_of(panel, ladders), :usual_gaps, scales)
 }
 
 test "a table with no blanks is grouped by its plain average gaps" (
@@ -91,6 +112,14 @@ test "shuffling the rows changes nothing" (panel: Panel, seed: u32) {
 test "rescaling a quality changes nothing" (panel: Panel, factor: u16, offset: i16) {
   tasting = sheet_of(csv_rows(panel))?.tasting else return
   rescaled = sheet_of(csv_rows(panel, Int(factor) + 1, offset))?.tasting else panic("it has scores")
+  expect every_grouping(rescaled) == every_grouping(tasting)
+}
+
+test "nor does rescaling it along with its stated scale" (panel: Panel, factor: u16, offset: i16) {
+  tasting = sheet_of(csv_rows(panel), Map.of_pairs([(0, (-1, 6))]))?.tasting else return
+  times = Int(factor) + 1
+  scales = Map.of_pairs([(0, (offset - times, offset + 6 * times))])
+  rescaled = sheet_of(csv_rows(panel, times, offset), scales)?.tasting else panic("it has scores")
   expect every_grouping(rescaled) == every_grouping(tasting)
 }
 
@@ -213,4 +242,20 @@ test "pairs with nothing in common join above those that are 100% apart" {
   text =
     "Batch,Salt,Acidity,Aroma,Notes\nA,1,,,mild\nB,3,,,sharp\nC,,2,5,dry\nD,,6,1,wet\nG,,,,lost"
   expect joins_of(text) == ["100% A B, C D", "? A B C D"]
+}
+
+test "a stated scale keeps 5 and 6 close together" {
+  rows = "\nA,2,5\nB,3,6\nC,7,5\nD,8,6"
+  expect joins_of("Batch,Salt (1-9),Acidity (1-9)" + rows) == ["13% A B, C D", "34% A B C D"]
+  expect joins_of("Batch,Salt,Acidity" + rows) == ["42% A C, B D", "75% A B C D"]
+  expect joins_of("Batch,Salt (tasted),Acidity (1 to 9)" + rows) == ["15% A B, C D", "45% A B C D"]
+  expect joins_of(
+    "Batch;Salt (-4 to 4);Moisture (35,0–39,0%)\nA;-3;37,0%\nB;-2;37,5%\nC;2;37,0%\nD;3;37,5%"
+  ) == ["13% A B, C D", "34% A B C D"]
+}
+
+test "usual gaps are shares of the stated scales" {
+  text = "Batch,Salt (1-9),Acidity (1-9),Mould (0-5)\nA,2,5,0\nB,3,6,0\nC,7,5,0\nD,8,6,1\nE,4,,"
+  expect usual_gaps(text) == [40, 9, 10]
+  expect joins_of(text) == ["6% A, B E, C, D", "10% A B E, C, D", "15% A B E, C D", "25% A B C D E"]
 }

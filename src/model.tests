@@ -44,10 +44,15 @@ fn Gap.is_less(self, other: Gap) -> Bool {
 
 type Quality { column: Int, range: Int, usual_gap: Int }
 
+// The two ends of the scale that each column states, by the column's index.
+pub type Scales = Map<Int, (Int, Int)>
+
 // Returns none for a column of blanks, which isn't a quality.
-fn quality_in(rows: [Row], column: Int) -> Quality? {
+fn quality_in(rows: [Row], column: Int, scales: Scales) -> Quality? {
   given = rows.filter_map(row => row.marks[column])
-  range = max((try given.max()) - (try given.min()), 1)
+  as_scored = (try given.min(), try given.max())
+  (lowest, highest) = scales.get(column) else as_scored
+  range = max(highest - lowest, 1)
   var gaps = List<Int>()
   for i, x in given {
     for y in given[i + 1..] { gaps.push((x - y).abs()) }
@@ -83,9 +88,9 @@ fn names_in(groups: [List<Row>]) -> List<Text> {
 }
 
 // Returns each place that the line can be, from the bottom up.
-pub fn cuts(rows: [Row], measure: Measure = :usual_gaps) -> List<Cut> {
+pub fn cuts(rows: [Row], measure: Measure = :usual_gaps, scales: Scales = Map()) -> List<Cut> {
   qualities = List
-    .filled_by(rows[0].marks.size, column => quality_in(rows, column))
+    .filled_by(rows[0].marks.size, column => quality_in(rows, column, scales))
     .filter_map(quality => quality)
   var whole: i128 = 1
   for quality in qualities { whole *= quality.range }

@@ -1,6 +1,6 @@
 // Works out which qualities set a group apart from the rest of the batches.
 import ./likeness { full_range }
-import ./scale { Scale, extremes }
+import ./scale { Scale, ends_of }
 import ./scores { Tasting }
 
 // A smaller difference than this share of a quality's range isn't worth pointing out.
@@ -53,7 +53,8 @@ fn average_score(tasting: Tasting, batches: [Size], quality: Size) -> F64? {
 
 // Returns enough places to tell a twentieth of the quality's range, or of its only score.
 fn places_for(tasting: Tasting, quality: Size) -> Int {
-  (lowest, highest) = extremes(tasting.column(quality)) else panic("every quality has a score")
+  (lowest, highest) = ends_of(tasting.column(quality), tasting.qualities[quality].stated)
+    else panic("every quality has a score")
   range = if lowest == highest { F64(lowest.units) } else { F64(highest.units) - F64(lowest.units) }
   var places = 0
   while range != 0.0 and range.abs() * F64(10).powi(places) < 20e9 { places += 1 }

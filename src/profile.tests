@@ -50,3 +50,11 @@ test "exactly 15% of the range stands out, and a little less doesn't" {
   expect standings("Batch,Grams\nA,0\nB,85\nC,110.5\nD,170\n", ["B"]) == [("Grams", :between)]
   expect standings("Batch,Grams\nA,0\nB,85\nC,110.499999999\nD,170\n", ["B"]) == [("Grams", :alike)]
 }
+
+test "a stated scale gives the 15% and the places" {
+  expect standings("Batch,Mould (0-20)\nA,1\nB,4", ["B"]) == [("Mould", :higher)]
+  expect standings("Batch,Mould (0-20)\nA,1\nB,3.999999999", ["B"]) == [("Mould", :alike)]
+  expect standings("Batch,Mould (0-20)\nA,1\nB,4\nC,7", ["B"]) == [("Mould", :between)]
+  expect standings("Batch,Mould (0-21)\nA,1\nB,4\nC,7", ["B"]) == [("Mould", :alike)]
+  expect contrasts_of("Batch,Salt (1-9)\nA,5\nB,6", ["A"])[0].places == 1
+}

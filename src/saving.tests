@@ -56,3 +56,30 @@ test "a name can't break its row or run as a formula" {
 test "nor can a quality that was left blank" {
   expect csv.rows(saved_text("Batch,=1+1,Salt\nA,1,1\nB,,2\n"), ',')[1][3] == "'=1+1"
 }
+
+fn saved_rows(table_text: Str) -> List<Text> {
+  saved_text(table_text).replace(";", ",").lines()[1..].map(line => copy line)
+}
+
+test "groups are described by the stated scales, under the qualities' names" {
+  text = each(
+    "Batch,Salt (1-9),Acidity (1-9)\nA,2,5\nB,3,6\nC,7,5\nD,8,6",
+    "Batch;Salt (-4 to 4);Moisture (35,0–39,0%)\nA;-3;37,0%\nB;-2;37,5%\nC;2;37,0%\nD;3;37,5%",
+  )
+  expect saved_rows(text)
+    == ["A,1,lower Salt,", "B,1,lower Salt,", "C,2,higher Salt,", "D,2,higher Salt,"]
+}
+
+expect saved_rows("Batch,Salt (tasted),Acidity (1 to 9)\nA,2,5\nB,3,6\nC,7,5\nD,8,6")[0]
+  == "A,1,lower Salt (tasted),"
+
+test "a tenth of a stated scale doesn't set a group apart" {
+  text = "Batch,Salt (1-9),Acidity (1-9),Mould (0-5)\nA,2,5,0\nB,3,6,0\nC,7,5,0\nD,8,6,1\nE,4,,"
+  expect saved_rows(text) == [
+    "A,1,lower Salt,",
+    "B,1,lower Salt,",
+    `E,1,lower Salt,"Acidity, Mould"`,
+    "C,2,higher Salt,",
+    "D,2,higher Salt,",
+  ]
+}

@@ -1,15 +1,16 @@
 // Puts each quality on a scale of its own, which keeps no trace of the one that it was scored on.
 import ./gaps { UsualGap, is_usual_gap }
-import ./scores { Rescaling, Score, Tasting, are_rescaled }
+import ./scores { Rescaling, Score, StatedScale, Tasting, are_rescaled, are_scales_rescaled }
 
 part proofs/scale
 
-// One quality's scores, as whole steps up from the lowest. The steps are as long as they can be, so
-// 10, 30 and 70 become 0, 1 and 3, and so do 0.5, 0.6 and 0.8. Nothing is rounded.
+// One quality's scores, as whole steps up from the bottom of its stated scale, or else from the
+// lowest score. The steps are as long as they can be, so 10, 30 and 70 become 0, 1 and 3, and so do
+// 0.5, 0.6 and 0.8. Nothing is rounded.
 pub type Scale {
   // Each batch's step, or none for a blank.
   pub readonly steps: List<u64?>,
-  // The highest score's step, or 1 if all the scores agree.
+  // The step at the top, or 1 if no scale is stated and all the scores agree.
   pub readonly range: u64,
   pub readonly usual_gap: UsualGap,
 }
@@ -42,6 +43,17 @@ pub fn extremes(column: [Score?]) -> (Score, Score)? {
   (try given.min(), try given.max())
 }
 
+// Returns the bottom and the top of a quality's range.
+pub fn ends_of(column: [Score?], stated: StatedScale?) -> (Score, Score)? {
+  if stated is some(scale) { (scale.lowest, scale.highest) } else { extremes(column) }
+}
+
+// The steps have to land on the ends of a stated scale, as well as on every score.
+fn with_ends(column: [Score?], stated: StatedScale?) -> List<Score?> {
+  scale = stated else return copy column
+  column + [some(scale.lowest), some(scale.highest)]
+}
+
 // std's `u64.gcd` doesn't claim enough to prove that a factor cancels.
 fn common_divisor(a: u64, b: u64) -> u64 {
   claim result == gcd(a, b)
@@ -66,13 +78,14 @@ fn step_length(column: [Score?], lowest: Score) -> u64 {
   length
 }
 
-// Every score is the same share of the way up the scale as it is from the lowest to the highest. A
-// blank stays blank, and a score never turns into one.
-pub spec fn Scale.stands_for(self, column: [Score?]) -> Bool {
+// Every score is the same share of the way up this scale as it is up the stated one, or else from
+// the lowest score to the highest. A blank stays blank, and a score never turns into one.
+pub spec fn Scale.stands_for(self, column: [Score?], stated: StatedScale?) -> Bool {
+  ends = if stated is some(scale) { some((scale.lowest, scale.highest)) } else { extremes(column) }
   @steps.size == column.size and every i in 0..column.size {
     if column[i] is some(score) {
       @steps[i] is some(step)
-        and extremes(column) is some((lowest, highest))
+        and ends is some((lowest, highest))
         and step * (highest.units - lowest.units) == @range * (score.units - lowest.units)
         and (step == 0) == (score == lowest)
     } else {
@@ -81,12 +94,17 @@ pub spec fn Scale.stands_for(self, column: [Score?]) -> Bool {
   }
 }
 
-pub fn Scale.of(column: [Score?]) -> Scale {
-  claim result.stands_for(column)
+pub fn Scale.of(column: [Score?], stated: StatedScale?) -> Scale {
+  require every entry in column {
+    if entry is some(score) and stated is some(scale) { scale.has(score) }
+  }
 
-  (lowest, highest) = extremes(column) else return Scale(column.map(_ => none), 1)
-  length = max(step_length(column, lowest), 1)
-  proof steps_are_exact(column, lowest, highest)
+  claim result.stands_for(column, stated)
+
+  (lowest, highest) = ends_of(column, stated) else return Scale(column.map(_ => none), 1)
+  marks = with_ends(column, stated)
+  length = max(step_length(marks, lowest), 1)
+  proof steps_are_exact(marks, lowest, highest)
   Scale(
     column.map(entry => entry.map(score => rise(lowest, score) / length)),
     max(rise(lowest, highest) / length, 1),
@@ -96,31 +114,44 @@ pub fn Scale.of(column: [Score?]) -> Scale {
 // Returns a scale for each of the tasting's qualities.
 pub fn scales_of(tasting: Tasting) -> List<Scale> {
   claim result.size == tasting.qualities.size
-  claim every quality, scale in result { scale.stands_for(tasting.column(quality)) }
   claim every quality, scale in result {
-    tasting.column(quality) returns _
-      and Scale.of(tasting.column(quality)) returns _
-      and scale == Scale.of(tasting.column(quality))
+    scale.stands_for(tasting.column(quality), tasting.qualities[quality].stated)
   }
 
-  List.filled_by(tasting.qualities.size, quality => Scale.of(tasting.column(quality)))
+  claim every quality, scale in result {
+    tasting.column(quality) returns _
+      and Scale.of(tasting.column(quality), tasting.qualities[quality].stated) returns _
+      and scale == Scale.of(tasting.column(quality), tasting.qualities[quality].stated)
+  }
+
+  List.filled_by(tasting.qualities.size, quality => {
+    Scale.of(tasting.column(quality), tasting.qualities[quality].stated)
+  })
 }
 
 // Scoring a quality on a scale that's bigger or smaller, or starts elsewhere, moves no batch.
-pub proof fn scale_is_forgotten(before: [Score?], after: [Score?], rescaling: Rescaling) {
-  require before.size == after.size
+pub proof fn scale_is_forgotten(
+  before: [Score?],
+  stated: StatedScale?,
+  after: [Score?],
+  new_stated: StatedScale?,
+  rescaling: Rescaling,
+) {
+  require before.size == after.size, rescaling.turns_scale(stated, new_stated)
   require every i in 0..before.size { rescaling.turns(before[i], after[i]) }
-  require Scale.of(before) returns _, Scale.of(after) returns _
+  require Scale.of(before, stated) returns _, Scale.of(after, new_stated) returns _
 
-  claim Scale.of(before) == Scale.of(after)
+  claim Scale.of(before, stated) == Scale.of(after, new_stated)
 
-  if extremes(before) is some((lowest, highest)) {
-    if extremes(after) is some((new_lowest, new_highest)) {
-      // The same batches are the lowest and the highest, so the offset and the factor cancel out.
+  if ends_of(before, stated) is some((lowest, highest)) {
+    if ends_of(after, new_stated) is some((new_lowest, new_highest)) {
+      // The ends are rescaled like the scores, so the offset and the factor cancel out.
       extremes_are_rescaled(before, after, rescaling)
-      gcd_of_rises_is_rescaled(before, after, lowest, new_lowest, rescaling)
-      spec length = gcd_of_rises(before, lowest)
-      spec new_length = gcd_of_rises(after, new_lowest)
+      spec marks = with_ends(before, stated)
+      spec new_marks = with_ends(after, new_stated)
+      gcd_of_rises_is_rescaled(marks, new_marks, lowest, new_lowest, rescaling)
+      spec length = gcd_of_rises(marks, lowest)
+      spec new_length = gcd_of_rises(new_marks, new_lowest)
       step_is_kept(lowest, highest, length, new_lowest, new_highest, new_length, rescaling)
       prove every i in 0..before.size {
         if before[i] is some(score) and after[i] is some(new_score) {
@@ -137,7 +168,7 @@ pub proof fn scale_is_forgotten(before: [Score?], after: [Score?], rescaling: Re
 }
 
 pub proof fn every_scale_is_forgotten(before: Tasting, after: Tasting, rescalings: [Rescaling]) {
-  require before.qualities.size == after.qualities.size == rescalings.size
+  require are_scales_rescaled(before.qualities, after.qualities, rescalings)
   require are_rescaled(before.batches, after.batches, rescalings)
   require scales_of(before) returns _, scales_of(after) returns _
 
@@ -149,6 +180,8 @@ pub proof fn every_scale_is_forgotten(before: Tasting, after: Tasting, rescaling
     spec column = before.batches.map(batch => batch.scores.get(quality) else none)
     spec rescaled = after.batches.map(batch => batch.scores.get(quality) else none)
     prove before.column(quality) == column and after.column(quality) == rescaled
-    scale_is_forgotten(column, rescaled, rescalings[quality])
+    spec stated = before.qualities[quality].stated
+    spec new_stated = after.qualities[quality].stated
+    scale_is_forgotten(column, stated, rescaled, new_stated, rescalings[quality])
   }
 }

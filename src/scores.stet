@@ -120,6 +120,20 @@ pub spec fn Rescaling.turns(self, before: Score?, after: Score?) -> Bool {
   after is some(new_score) and new_score.units * @divisor == score.units * @factor + @offset
 }
 
+pub spec fn Rescaling.turns_scale(self, before: StatedScale?, after: StatedScale?) -> Bool {
+  @turns(before?.lowest, after?.lowest) and @turns(before?.highest, after?.highest)
+}
+
+pub spec fn are_scales_rescaled(
+  before: [Quality],
+  after: [Quality],
+  rescalings: [Rescaling],
+) -> Bool {
+  before.size == after.size == rescalings.size and every quality, rescaling in rescalings {
+    rescaling.turns_scale(before[quality].stated, after[quality].stated)
+  }
+}
+
 // The batch has the same name, and each of its scores is rescaled as its quality is.
 pub spec fn is_rescaled(before: Batch, after: Batch, rescalings: [Rescaling]) -> Bool {
   before.name == after.name
@@ -138,6 +152,7 @@ pub spec fn are_rescaled(before: [Batch], after: [Batch], rescalings: [Rescaling
 pub proof fn rescaling_keeps_order(
   qualities: [Quality],
   rows: [Batch],
+  new_qualities: [Quality],
   rescaled: [Batch],
   rescalings: [Rescaling],
 ) {
@@ -145,7 +160,7 @@ pub proof fn rescaling_keeps_order(
 
   claim are_rescaled(
     Tasting.new(qualities, rows).batches,
-    Tasting.new(qualities, rescaled).batches,
+    Tasting.new(new_qualities, rescaled).batches,
     rescalings,
   )
 

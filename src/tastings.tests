@@ -19,7 +19,11 @@ pub fn csv_rows(panel: Panel, factor: Int = 1, offset: Int = 0) -> List<Text> {
   })
 }
 
-// Returns none if every score is blank.
-pub fn sheet_of(rows: [Text]) -> Sheet? {
-  sheet.parse("Batch,Salt,Acid,Firmness\n" + rows.join("\n")) catch sheet.Problem.no_scores { none }
+// Returns none if every score is blank. The scales are the ends that some of the columns state.
+pub fn sheet_of(rows: [Text], scales: Map<Int, (Int, Int)> = Map()) -> Sheet? {
+  var headings: List<Text> = ["Salt", "Acid", "Firmness"]
+  for column, (lowest, highest) in scales { headings[column] += " ({lowest}-{highest})" }
+  sheet.parse("Batch,{headings.join(",")}\n" + rows.join("\n")) catch sheet.Problem.no_scores {
+    none
+  }
 }
