@@ -7,37 +7,90 @@ import ./scores { Batch, Quality, Rescaling, Tasting, are_rescaled, are_scales_r
 import ./sheet { Sheet }
 import ./tree { Branch, Tree }
 
-pub type Notice = saved(file_name: Text) | not_saved(reason: Text)
+pub type Notice = saved(file_name: Text) | not_saved(reason: Text) | one_has_to_count
 
-// The state is copied for every key, so the parts that never change are Frozen.
+// The state is copied for every key, so the large parts are Frozen.
 pub type App {
   pub readonly title: Text,
   pub readonly sheet: Frozen<Sheet>,
+  // Whether each of the sheet's qualities counts.
+  pub readonly is_on: List<Bool>,
+  // The sheet's scores in the qualities that are on. Everything that's shown or saved is of these.
+  pub readonly tasting: Frozen<Tasting>,
   scales: Frozen<List<Scale>>,
   pub readonly tree: Frozen<Tree>,
   pub readonly cut: Size,
   // The cursor is on a leaf and not a group, so that it stays put while groups join and separate.
   pub readonly cursor: Size,
-  // How the last save went. It's shown until the next key.
+  // How the last save or switch went. It's shown until the next key.
   pub notice: Notice? = none,
 }
   claim @cut <= @tree.heights.size and @cursor < @tree.batches.size
-  // The tree is the one that the scores give, whatever keys have been pressed.
-  claim cluster.build_tree(@sheet.tasting) returns _
-    and @tree.value == cluster.build_tree(@sheet.tasting)
+  claim @is_on.size == @sheet.tasting.qualities.size and @is_on.has(true)
+  // The tree is the one that the scores give in the qualities that are on, whatever keys have been
+  // pressed.
+  claim switched_on(@sheet.tasting, @is_on) returns _
+    and @tasting.value == switched_on(@sheet.tasting, @is_on)
+  claim scales_of(@tasting.value) returns _ and @scales.value == scales_of(@tasting.value)
+  claim cluster.build_tree(@tasting.value) returns _
+    and @tree.value == cluster.build_tree(@tasting.value)
 
-pub fn App.new(title: Str, take sheet: Sheet) -> App {
-  claim result.sheet.value == old sheet and result.cut == result.tree.clearest_cut()
+fn positions_of_on(is_on: [Bool]) -> List<Size> {
+  List.filled_by(is_on.size, quality => Size(quality)).filter(quality => is_on[quality])
+}
 
-  tree = cluster.build_tree(sheet.tasting)
+fn switched_on(tasting: Tasting, is_on: [Bool]) -> Tasting {
+  tasting.keeping(positions_of_on(is_on))
+}
+
+fn App.opening(title: Str, take sheet: Frozen<Sheet>, take is_on: List<Bool>) -> App {
+  require is_on.size == sheet.tasting.qualities.size, is_on.has(true)
+
+  tasting = switched_on(sheet.tasting, is_on)
+  tree = cluster.build_tree(tasting)
   App {
     title,
-    scales: Frozen.of(scales_of(sheet.tasting)),
-    sheet: Frozen.of(sheet),
+    sheet,
+    is_on,
+    scales: Frozen.of(scales_of(tasting)),
+    tasting: Frozen.of(tasting),
     cut: tree.clearest_cut(),
     tree: Frozen.of(tree),
     cursor: 0,
   }
+}
+
+pub fn App.new(title: Str, take sheet: Sheet) -> App {
+  claim result.sheet.value == old sheet and result.cut == result.tree.clearest_cut()
+  claim not result.is_on.has(false)
+
+  is_on = List.filled(sheet.tasting.qualities.size, true)
+  App.opening(title, Frozen.of(sheet), is_on)
+}
+
+// Switches one of the sheet's qualities off or on, unless it's the last one that's on.
+pub fn App.switch_quality(edit self, quality: Size) {
+  var is_on = @is_on
+  is_on[quality] = not is_on[quality]
+  if not is_on.has(true) {
+    @notice = :one_has_to_count
+    return
+  }
+
+  name = @batch_at(@cursor).name
+  switched = App.opening(@title, @sheet, is_on)
+  leaf = switched.tree.batches.find_where(batch => switched.tasting.batches[batch].name == name)
+  self = App { ..switched, cursor: leaf else 0 }
+}
+
+// Returns the names of the qualities that are off, in the table's order.
+pub fn App.switched_off(self) -> List<Text> {
+  var names = List<Text>()
+  for i, quality in @sheet.tasting.qualities {
+    if not @is_on[i] { names.push(quality.name) }
+  }
+
+  names
 }
 
 // The tree, the list and the saved file all take their groups from here.
@@ -55,14 +108,14 @@ pub fn App.selected(self) -> Size {
 
 pub fn App.batch_at(self, leaf: Size) -> read Batch {
   // It's the batch that the tree was built with at that leaf.
-  claim result == @sheet.tasting.batches[cluster.build_tree(@sheet.tasting).batches[leaf]]
+  claim result == @tasting.batches[cluster.build_tree(@tasting.value).batches[leaf]]
 
-  @sheet.tasting.batches[@tree.batches[leaf]]
+  @tasting.batches[@tree.batches[leaf]]
 }
 
 pub fn App.contrasts(self, group: Branch) -> List<Contrast> {
   rest = @tree.batches[..group.start] + @tree.batches[group.end..]
-  profile.contrasts(@sheet.tasting, @scales.value, @tree.batches_in(group), rest)
+  profile.contrasts(@tasting.value, @scales.value, @tree.batches_in(group), rest)
 }
 
 // Raises the line by some levels, or lowers it if that's negative. Each move stops at the end.
@@ -82,8 +135,7 @@ pub fn App.move_by_groups(edit self, steps: i8) {
 // the same groups, and it starts in the same place.
 pub spec fn App.groups_like(self, other: App) -> Bool {
   @tree.value == other.tree.value
-    and @sheet.tasting.batches.map(batch => batch.name)
-      == other.sheet.tasting.batches.map(batch => batch.name)
+    and @tasting.batches.map(batch => batch.name) == other.tasting.batches.map(batch => batch.name)
 }
 
 pub proof fn row_order_changes_no_group(
@@ -96,6 +148,7 @@ pub proof fn row_order_changes_no_group(
   require is_permutation(rows, shuffled)
   require a.sheet.tasting == Tasting.new(qualities, rows),
     b.sheet.tasting == Tasting.new(qualities, shuffled)
+  require a.is_on == b.is_on
 
   claim a.groups_like(b)
   claim if a.cut == b.cut { a.groups() == b.groups() }
@@ -117,6 +170,7 @@ pub proof fn scale_changes_no_group(
   require are_rescaled(rows, rescaled, rescalings)
   require a.sheet.tasting == Tasting.new(qualities, rows),
     b.sheet.tasting == Tasting.new(new_qualities, rescaled)
+  require a.is_on == b.is_on
 
   claim a.groups_like(b)
   claim if a.cut == b.cut { a.groups() == b.groups() }

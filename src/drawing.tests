@@ -23,7 +23,7 @@ test "the branches that are drawn below the line are the groups" (
     cells = lines_of(picture_of(app, (80, row_count))).map(line => line.char_list())
     seen = branches_below_line(cells).map(branch => branch.names)
     expect seen == app.groups()
-      .map(group => app.tree.batches_in(group).map(batch => app.sheet.tasting.batches[batch].name))
+      .map(group => app.tree.batches_in(group).map(batch => app.tasting.batches[batch].name))
     app.move_line(1)
   }
 }

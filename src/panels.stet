@@ -13,7 +13,7 @@ pub fn batch_count(count: Int) -> Text { count.with_noun("batch", "batches") }
 
 // Returns how wide the boxes have to be to show every name whole.
 pub fn wanted_width(app: App) -> Int {
-  tasting = app.sheet.tasting
+  tasting = app.tasting
   batches = tasting.batches.map(batch => tui.display_width(batch.name))
   qualities = tasting.quality_names().map(name => tui.display_width("▲ {name}{averages("", "")}"))
   longest = (batches + qualities).max() else panic("there's a batch")

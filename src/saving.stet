@@ -21,7 +21,7 @@ fn left_blank(qualities: [Text], batch: Batch) -> Text {
 
 // Returns a row for each batch, in the order of the tree and with the group numbers on the screen.
 fn grouping_csv(app: App) -> Text {
-  qualities = app.sheet.tasting.quality_names()
+  qualities = app.tasting.quality_names()
   var writer = csv.Writer.for_people(app.sheet.separator)
   writer.write_row(["Batch", "Group", "What sets the group apart", "Left blank"])
   for index, group in app.groups() {
@@ -32,7 +32,7 @@ fn grouping_csv(app: App) -> Text {
     }
   }
 
-  for name in app.sheet.tasting.unscored {
+  for name in app.tasting.unscored {
     writer.write_row([name, "", "not scored", qualities.join(", ")])
   }
 

@@ -12,7 +12,7 @@ test "each batch is saved once, in the group that the line puts it in" (panel: P
   var number = 1
   for leaf, batch in app.tree.batches {
     if leaf > 0 and app.tree.joins[leaf - 1] >= app.cut { number += 1 }
-    expect rows[leaf][..2] == [app.sheet.tasting.batches[batch].name, "{number}"]
+    expect rows[leaf][..2] == [app.tasting.batches[batch].name, "{number}"]
   }
 }
 

@@ -22,6 +22,10 @@ pub data Batch { name: Text, scores: List<Score?> }
 
 pub fn Batch.is_scored(self) -> Bool { @scores.any(score => score is not none) }
 
+fn Batch.keeping(self, kept: [Size]) -> Batch {
+  Batch { name: @name, scores: kept.map(quality => @scores[quality]) }
+}
+
 // Blanks sort first.
 fn score_sorts_before(a: Score?, b: Score?) -> Bool {
   second = b else return false
@@ -54,6 +58,8 @@ pub type Tasting {
   pub readonly batches: List<Batch>,
   // The names of the batches that have none.
   pub readonly unscored: List<Text>,
+  // Both kinds together, for `keeping` to start again from.
+  rows: List<Batch>,
 }
 
 pub fn Tasting.new(qualities: [Quality], rows: [Batch]) -> Tasting {
@@ -74,7 +80,14 @@ pub fn Tasting.new(qualities: [Quality], rows: [Batch]) -> Tasting {
     qualities: copy qualities,
     batches: in_order.filter(row => row.is_scored()),
     unscored: in_order.filter(row => not row.is_scored()).map(row => row.name),
+    rows: in_order,
   }
+}
+
+// Returns the tasting with only these qualities. The others leave no trace, even in the order of
+// the batches, which decides ties.
+pub fn Tasting.keeping(self, kept: [Size]) -> Tasting {
+  Tasting.new(kept.map(quality => @qualities[quality]), @rows.map(row => row.keeping(kept)))
 }
 
 pub fn Tasting.quality_names(self) -> List<Text> { @qualities.map(quality => quality.name) }

@@ -103,7 +103,7 @@ fn cut_text(app: App) -> Text {
 fn batch_line(app: App) {
   batch = app.batch_at(app.cursor)
   var runs: List<Run> = [Run { text: batch.name, style: Style { bold: true } }]
-  for quality, name in app.sheet.tasting.quality_names() {
+  for quality, name in app.tasting.quality_names() {
     runs.push(Run { text: "  {name} ", style: Style { dim: true } })
     score = batch.scores[quality].map(given => score_text(given))
     runs.push(Run { text: score else "blank" })
@@ -113,7 +113,7 @@ fn batch_line(app: App) {
 }
 
 fn thinly_scored_lines(app: App) {
-  batches = app.sheet.tasting.thinly_scored()
+  batches = app.tasting.thinly_scored()
   whose = if batches.size == 1 { "its" } else { "their" }
   warning("{batch_count(batches.size)} placed on fewer than half of {whose} scores", batches)
 }
@@ -121,7 +121,7 @@ fn thinly_scored_lines(app: App) {
 // Columns and batches have lines of their own, so that a long list of one can't hide the other.
 fn left_out_lines(app: App) {
   columns = app.sheet.ignored_columns
-  batches = app.sheet.tasting.unscored
+  batches = app.tasting.unscored
   warning(
     "{columns.size.with_noun("column", "columns")} left out for having no plain numbers",
     columns,
@@ -140,6 +140,8 @@ fn notice_line(notice: Notice) {
   match notice {
     :saved(file_name) => ui.text("Saved as {file_name}", style: Style { color: :green, bold: true })
     :not_saved(reason) => ui.text("Not saved: {reason}", style: Style { color: :red, bold: true })
+    :one_has_to_count =>
+      ui.text("At least one quality has to count", style: Style { color: :red, bold: true })
   }
 }
 

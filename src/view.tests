@@ -304,7 +304,7 @@ fn expect_lists_to_match_tree(edit app: App, rows: Int) {
   var screen = read_screen(frame_after(edit app, "\x1b[H", (wide_screen, rows)))
   branches = copy screen.branches
   expect branches.flat_map(branch => branch.names).sorted()
-    == app.sheet.tasting.batches.map(batch => batch.name).sorted()
+    == app.tasting.batches.map(batch => batch.name).sorted()
 
   for chosen, branch in branches {
     for name in branch.names {
