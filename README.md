@@ -27,7 +27,7 @@ cut╌╌╌╌╌╌╌╌╌┼╌╌╌╌╌╂╌╌╌┼╌╌┼╌╌�
         1 0 1 0 0 1 0 1 1 0 0 1 0 0 0 1       │                                │
         4 2 0 6 4 2 8 6 1 7 3 5 5 1 9 3       ╰────────────────────────────────╯
 V04  Salt 8  Acidity 5  Firmness 36  Creaminess 7  Nuttiness 3  Aroma 5
-↑↓ line   ←→ group   n/p batch   s save   q quit   PgUp/PgDn N/P by 10
+↑↓ line  ←→ group  n/p batch  s save  q quit  c qualities  PgUp/PgDn N/P by 10
 ```
 
 ## Running it
@@ -41,11 +41,16 @@ V04  Salt 8  Acidity 5  Firmness 36  Creaminess 7  Nuttiness 3  Aroma 5
 | ↑ ↓ or `k` `j` | Raise or lower the line by one join. PgUp and PgDn, or `K` and `J`, move ten |
 | ← → or `h` `l` | Move to the next group |
 | `n` `p` | Move to the next or previous batch. `N` and `P` move ten, and Home and End go to the ends |
+| `c` | List the qualities and their scales. There ↑ ↓ or `k` `j` move, Space switches one off or on, and `c` or Esc closes the list |
 | `s` | Save the grouping in the working folder, as `sample-groups-1.csv` or the next free number |
 | `q` | Quit |
 
 A tree that's wider than the screen scrolls as you move. The saved file gives each batch's group,
 what sets that group apart, and the qualities that the batch was left blank on.
+
+Switching a quality off gives the tree of the table without that column, and puts the line where it
+would start. The cursor stays on its batch, if that still has a score. The screen names the qualities
+that are off, and the last one that's on stays on.
 
 The table is a CSV file in UTF-8, with commas, semicolons or tabs. Its first row names the qualities
 and its first column names the batches. Each quality can have its own scale, and scores can be blank.

@@ -22,11 +22,14 @@ pub type App {
   pub readonly cut: Size,
   // The cursor is on a leaf and not a group, so that it stays put while groups join and separate.
   pub readonly cursor: Size,
+  // The quality that's chosen in the list of them, or none while that's closed.
+  pub readonly chosen_quality: Size? = none,
   // How the last save or switch went. It's shown until the next key.
   pub notice: Notice? = none,
 }
   claim @cut <= @tree.heights.size and @cursor < @tree.batches.size
   claim @is_on.size == @sheet.tasting.qualities.size and @is_on.has(true)
+  claim if @chosen_quality is some(quality) { quality < @is_on.size }
   // The tree is the one that the scores give in the qualities that are on, whatever keys have been
   // pressed.
   claim switched_on(@sheet.tasting, @is_on) returns _
@@ -68,6 +71,15 @@ pub fn App.new(title: Str, take sheet: Sheet) -> App {
   App.opening(title, Frozen.of(sheet), is_on)
 }
 
+pub fn App.open_qualities(edit self) { @chosen_quality = 0 }
+
+pub fn App.close_qualities(edit self) { @chosen_quality = none }
+
+pub fn App.move_by_qualities(edit self, steps: i8) {
+  chosen = @chosen_quality else return
+  @chosen_quality = (chosen + steps).clamp(0, @is_on.size - 1)
+}
+
 // Switches one of the sheet's qualities off or on, unless it's the last one that's on.
 pub fn App.switch_quality(edit self, quality: Size) {
   var is_on = @is_on
@@ -80,7 +92,7 @@ pub fn App.switch_quality(edit self, quality: Size) {
   name = @batch_at(@cursor).name
   switched = App.opening(@title, @sheet, is_on)
   leaf = switched.tree.batches.find_where(batch => switched.tasting.batches[batch].name == name)
-  self = App { ..switched, cursor: leaf else 0 }
+  self = App { ..switched, cursor: leaf else 0, chosen_quality: @chosen_quality }
 }
 
 // Returns the names of the qualities that are off, in the table's order.

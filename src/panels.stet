@@ -21,7 +21,7 @@ pub fn wanted_width(app: App) -> Int {
 }
 
 // A long name loses its middle, since names tend to differ at one end.
-fn shortened(name: Str, columns: Size) -> Text {
+pub fn shortened(name: Str, columns: Size) -> Text {
   if tui.display_width(name) <= columns { return name }
   var ending = ""
   for letter in reverse unicode.graphemes(name).list() {

@@ -5,6 +5,7 @@ import ./app { App, Notice }
 import ./drawing
 import ./palette
 import ./panels { batch_count }
+import ./quality_list
 import ./saving
 import ./scores { score_text }
 import ./tree
@@ -13,13 +14,22 @@ const panel_width = 34     // It's wider for long names, up to half the screen.
 const min_list_height = 3  // Its border and the chosen group.
 const long_step = 10
 
-const key_help: List<(Text, Text)> = [
+const tree_help: List<(Text, Text)> = [
   ("↑↓", "line"),
   ("←→", "group"),
   ("n/p", "batch"),
   ("s", "save"),
   ("q", "quit"),
+  ("c", "qualities"),
   ("PgUp/PgDn N/P", "by {long_step}"),
+]
+
+const list_help: List<(Text, Text)> = [
+  ("↑↓ k/j", "move"),
+  ("Space", "switch"),
+  ("c/Esc", "close"),
+  ("s", "save"),
+  ("q", "quit"),
 ]
 
 // This runs again after every key, so it changes the state only inside a handler.
@@ -32,22 +42,30 @@ pub fn show(edit app: App) {
     tree_and_panels(app)
     batch_line(app)
     thinly_scored_lines(app)
+    switched_off_lines(app)
   })
 
   left_out_lines(app)
-  if app.notice is some(notice) { notice_line(notice) } else { help_line() }
+  if app.notice is some(notice) { notice_line(notice) } else { help_line(app) }
 }
 
 fn tree_and_panels(app: App) {
   colors = palette.group_colors(app.tree.value, app.groups())
   ui.with_size((columns, rows) => ui.row(height: :fill, () => {
     ui.canvas((edit frame) => drawing.draw(edit frame, app, colors))
-    width = min(max(panel_width, panels.wanted_width(app)), columns / 2)
-    ui.column(width: :fixed(width), () => {
-      panels.group_list(app, colors, max(rows * 33 / 100, min_list_height))
-      panels.group_details(app, colors[app.selected()])
-    })
+    if app.chosen_quality is some(chosen) {
+      beside_tree(quality_list.wanted_width(app), columns, () => quality_list.show(app, chosen))
+    } else {
+      beside_tree(panels.wanted_width(app), columns, () => {
+        panels.group_list(app, colors, max(rows * 33 / 100, min_list_height))
+        panels.group_details(app, colors[app.selected()])
+      })
+    }
   }))
+}
+
+fn beside_tree(wanted_width: Int, screen_width: Size, boxes: fn()) {
+  ui.column(width: :fixed(min(max(panel_width, wanted_width), screen_width / 2)), boxes)
 }
 
 fn is_either_pressed(key: Key, letter: Char) -> Bool {
@@ -60,6 +78,24 @@ fn handle_keys(edit app: App) {
     false
   })
 
+  if app.chosen_quality is some(chosen) {
+    handle_list_keys(edit app, chosen)
+  } else {
+    handle_tree_keys(edit app)
+  }
+
+  if ui.is_pressed(:char('s')) { app.notice = save(app) }
+  if ui.is_pressed(:char('q')) { ui.quit() }
+}
+
+fn handle_list_keys(edit app: App, chosen: Size) {
+  if is_either_pressed(:up, 'k') { app.move_by_qualities(-1) }
+  if is_either_pressed(:down, 'j') { app.move_by_qualities(1) }
+  if ui.is_pressed(:char(' ')) { app.switch_quality(chosen) }
+  if is_either_pressed(:escape, 'c') { app.close_qualities() }
+}
+
+fn handle_tree_keys(edit app: App) {
   if is_either_pressed(:up, 'k') { app.move_line(1) }
   if is_either_pressed(:down, 'j') { app.move_line(-1) }
   if is_either_pressed(:page_up, 'K') { app.move_line(long_step) }
@@ -72,8 +108,7 @@ fn handle_keys(edit app: App) {
   if ui.is_pressed(:char('N')) { app.move_by_batches(long_step) }
   if ui.is_pressed(:home) { app.move_by_batches(-app.tree.batches.size) }
   if ui.is_pressed(:end) { app.move_by_batches(app.tree.batches.size) }
-  if ui.is_pressed(:char('s')) { app.notice = save(app) }
-  if ui.is_pressed(:char('q')) { ui.quit() }
+  if ui.is_pressed(:char('c')) { app.open_qualities() }
 }
 
 fn save(app: App) -> Notice {
@@ -118,6 +153,11 @@ fn thinly_scored_lines(app: App) {
   warning("{batch_count(batches.size)} placed on fewer than half of {whose} scores", batches)
 }
 
+fn switched_off_lines(app: App) {
+  qualities = app.switched_off()
+  warning("{qualities.size.with_noun("quality", "qualities")} switched off", qualities)
+}
+
 // Columns and batches have lines of their own, so that a long list of one can't hide the other.
 fn left_out_lines(app: App) {
   columns = app.sheet.ignored_columns
@@ -145,10 +185,11 @@ fn notice_line(notice: Notice) {
   }
 }
 
-fn help_line() {
+fn help_line(app: App) {
+  key_help = if app.chosen_quality is none { tree_help } else { list_help }
   runs = key_help.flat_map(((keys, action)) => [
     Run { text: keys, style: Style { bold: true } },
-    Run { text: " {action}   ", style: Style { dim: true } },
+    Run { text: " {action}  ", style: Style { dim: true } },
   ])
   ui.styled_text(runs, wraps: false)
 }

@@ -8,11 +8,12 @@ const up = "\x1b[A"
 const down = "\x1b[B"
 const right = "\x1b[C"
 const left = "\x1b[D"
+const escape = "\x1b"
 
 // Returns the screen after these keys are typed.
 fn frame_after(edit app: App, keys: Str, size: (Int, Int) = (80, 24)) -> tui.Frame {
   var session = ui.Session.new(size)
-  session.send_keys(keys)
+  session.send_keys(keys, uses_alt: false)
   session.render((edit provider) => with ui.View = edit provider { show(edit app) })
 }
 
@@ -156,8 +157,8 @@ test "any keys work on a screen of any size" (
   choices: List<u8>,
 ) {
   var app = App.new("table", tastings.sheet_of(tastings.csv_rows(panel)) else return)
-  keys = "kjKJhlnpNP"
-  for choice in choices.first_items(6) {
+  keys = "kjKJhlnpNPcc  " + escape
+  for choice in choices.first_items(9) {
     _ = frame_after(edit app, "{Char(keys[choice % keys.size])}", (columns, rows))
     expect app.groups()[app.selected()].has(app.cursor)
   }
@@ -346,4 +347,117 @@ test "a blank is shown as one, and a join with nothing to compare has no height"
   screen = table_after("Batch,Salt,Acid\nA,0,\nB,,0\n", "")
   expect screen.contains("joined without shared scores") and screen.contains("\n  ? ")
   expect screen.contains("B  Salt blank  Acid 0")
+}
+
+// Returns the rows of the list of qualities that aren't empty, with single spaces between words.
+fn quality_rows(screen: Str) -> List<Text> {
+  screen.lines()
+    .filter(line => line.trim_end().ends_with("│") and line.count("│") >= 2)
+    .map(line => line.split_text("│").list().reversed()[1].words().list().join(" "))
+    .filter(row => not row.is_empty())
+}
+
+const with_vats = "Batch,Vat,Salt (1-9),Acidity (1-9)\nA,1,2,5\nB,2,3,6\nC,1,7,5\nD,2,8,6\nE,2,,"
+
+test "c lists the qualities and their scales in place of the boxes" {
+  text = "Batch,Vat (skip),Salt (tasted),Acidity (1 to 9),Notes (SKIP)\n"
+    + "A,1,2,5,mild\nB,2,3,6,5\nC,1,7,5,\nD,2,8,6,sharp"
+  closed = table_after(text, "")
+  expect closed.contains("q quit  c qualities  PgUp/PgDn N/P by 10")
+  expect closed.contains("A  Salt (tasted) 2  Acidity 5") and not closed.contains("left out")
+
+  open = table_after(text, "c")
+  expect quality_rows(open) == ["on Salt (tasted) 2 to 8 as scored", "on Acidity 1 to 9"]
+  expect open.contains("↑↓ k/j move  Space switch  c/Esc close  s save  q quit")
+  expect not open.contains("Group 1")
+  expect table_after(text, "c" + each("c", escape)) == closed
+}
+
+test "the list opens on the first quality, and only its own keys move anything" {
+  (keys, chosen) = each(
+    ("c", 1),
+    ("cj", 2),
+    ("c{down}{down}{up}", 2),
+    ("cjjjjk", 2),
+    ("ckj", 2),
+    ("cjcc", 1),
+    ("cKJhlnN", 1),
+  )
+  expect table_after(with_vats, keys).contains("Quality {chosen} of 3")
+  expect table_after(with_vats, keys + "c") == table_after(with_vats, " " + escape)
+}
+
+// Returns the figures beside the tree, from the lowest up.
+fn figures(screen: Str) -> List<Text> {
+  screen.lines()
+    .filter_map(line => line.words().first())
+    .filter(word => word.ends_with("%"))
+    .reversed()
+    .map(word => copy word)
+}
+
+fn group_names(app: App) -> List<Text> {
+  app.groups().map(group => {
+    app.tree.batches_in(group).map(batch => app.tasting.batches[batch].name).sorted().join(" ")
+  })
+}
+
+test "switching qualities off and on again redraws the tree each time" {
+  var app = App.new("table", sheet.parse(with_vats))
+  opening = frame_after(edit app, "").text()
+  expect figures(opening) == ["0%", "14%", "21%", "53%"] and group_names(app) == ["A C", "B D E"]
+  expect opening.contains("1 batch placed on fewer than half of its scores: E")
+  expect frame_after(edit app, "nn").text().contains("\nE  Vat 2")
+
+  no_vat = frame_after(edit app, "c ").text()
+  expect figures(no_vat) == ["13%", "34%"] and group_names(app) == ["A B", "C D"]
+  expect no_vat.contains("\nA  Salt 2  Acidity 5") and not no_vat.contains("placed on")
+  expect no_vat.contains("\n1 quality switched off: Vat")
+  expect no_vat.contains("\n1 batch left out for having no scores: E")
+
+  no_salt = frame_after(edit app, "j ").text()
+  expect figures(no_salt) == ["0%", "13%"] and group_names(app) == ["A C", "B D"]
+  expect no_salt.contains("\n2 qualities switched off: Vat, Salt")
+  expect quality_rows(no_salt)
+    == ["off Vat 1 to 2 as scored", "off Salt 1 to 9", "on Acidity 1 to 9"]
+
+  on_acidity = frame_after(edit app, "j").text()
+  refused = frame_after(edit app, " ").text()
+  expect refused.lines()[..23] == on_acidity.lines()[..23]
+  expect refused.contains("At least one quality has to count")
+  expect frame_after(edit app, "k k " + escape).text() == opening
+}
+
+type ManyQualities = Int where 1 <= it <= 40
+
+test "the list scrolls to the chosen quality, and shows its scale and both ends of its name" (
+  count: ManyQualities,
+  name_size: NameSize,
+  rows: ScreenRows,
+  steps: u8,
+) {
+  letter = each("x", "酪")
+  headings = List.filled_by(count, i => ",Rind{letter.repeat(name_size)}-{i}").join("")
+  text = "Batch{headings}\nA{",-1000.25".repeat(count)}\nB{",2500.75".repeat(count)}"
+  var app = App.new("table", sheet.parse(text))
+  chosen = Int(steps) % count
+  shown = ui.highlighted_text(frame_after(edit app, "c" + "j".repeat(chosen), (80, rows)))
+  expect shown.contains("on  Rind") and shown.words().has("-1000.25")
+  expect shown.words().any(word => word.ends_with("-{chosen}"))
+  expect shown.contains("-1000.25 to 2500.75 as scored")
+}
+
+test "qualities that are off hide no other warning, however long each one is" {
+  headings = List.filled_by(30, i => ",Quality-{i},Remark-{i}").join("")
+  rows = List.filled_by(30, i => "Thin-{i},1,,{",,".repeat(30)}\nLost-{i},,,{",1,".repeat(30)}")
+  var app = App.new(
+    "table",
+    sheet.parse("Batch,Salt,Acid,Rind{headings}\nA,1,1,1{",1,".repeat(30)}\n{rows.join("\n")}"),
+  )
+  screen = frame_after(edit app, "cjj" + "j ".repeat(30) + each("", "c")).text()
+  expect screen.contains("30 qualities switched off: Quality-0, Quality-1")
+  expect screen.contains("30 batches placed on fewer than half of their scores: Thin-0")
+  expect screen.contains("30 columns left out for having no plain numbers: Remark-0")
+  expect screen.contains("30 batches left out for having no scores: Lost-0")
+  expect screen.contains("cut╌") and screen.contains("q quit")
 }
