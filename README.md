@@ -46,7 +46,8 @@ V04  Salt 8  Acidity 5  Firmness 36  Creaminess 7  Nuttiness 3  Aroma 5
 | `q` | Quit |
 
 A tree that's wider than the screen scrolls as you move. The saved file gives each batch's group,
-what sets that group apart, and the qualities that the batch was left blank on.
+what sets that group apart, and the qualities that the batch was left blank on. While any qualities
+are switched off, a fifth column lists them.
 
 Switching a quality off gives the tree of the table without that column, and puts the line where it
 would start. The cursor stays on its batch, if that still has a score. The screen names the qualities

@@ -102,6 +102,37 @@ test "each save goes to a new file, and leaves the others alone" with scenarios 
   })
 }
 
+const without_vat = """
+  Batch,Group,What sets the group apart,Left blank,Switched off\r
+  A,1,lower Salt,,Vat\r
+  B,1,lower Salt,,Vat\r
+  C,2,higher Salt,,Vat\r
+  D,2,higher Salt,,Vat\r
+  E,,not scored,"Salt, Acidity",Vat\r\n
+  """
+
+test "a save names the qualities that are off, and is as it was once they're on" with scenarios {
+  on_machine(() => {
+    write_file(
+      "vats.csv",
+      "Batch,Vat,Salt (1-9),Acidity (1-9)\nA,1,2,5\nB,2,3,6\nC,1,7,5\nD,2,8,6\nE,2,,",
+    )
+    program = start_command("vats.csv", has_terminal: true)
+    press(program, "s", "Saved as vats-groups-1.csv")
+    press(program, "nnc s", "Saved as vats-groups-2.csv")
+    press(program, "j j ", "At least one quality has to count")
+
+    // The s comes right behind the Esc, as it would if both were typed during a slow switch.
+    press(program, "k k \x1bs", "Saved as vats-groups-3.csv")
+    expect screen(program).contains("Group 1 of 2")
+    expect read_file("vats-groups-2.csv") == without_vat
+    expect read_file("vats-groups-3.csv") == read_file("vats-groups-1.csv")
+
+    program.type_text("cq")
+    expect program.wait_for_exit(1s) == 0
+  })
+}
+
 test "two graders who save at once each get a file" with scenarios {
   on_machine(() => {
     first = start_command("may.csv", has_terminal: true)

@@ -22,19 +22,25 @@ fn left_blank(qualities: [Text], batch: Batch) -> Text {
 // Returns a row for each batch, in the order of the tree and with the group numbers on the screen.
 fn grouping_csv(app: App) -> Text {
   qualities = app.tasting.quality_names()
-  var writer = csv.Writer.for_people(app.sheet.separator)
-  writer.write_row(["Batch", "Group", "What sets the group apart", "Left blank"])
+  var rows: List<List<Text>> = [["Batch", "Group", "What sets the group apart", "Left blank"]]
   for index, group in app.groups() {
     apart = description(app, group)
     for leaf in group.start..group.end {
       batch = app.batch_at(leaf)
-      writer.write_row([batch.name, "{index + 1}", apart, left_blank(qualities, batch)])
+      rows.push([batch.name, "{index + 1}", apart, left_blank(qualities, batch)])
     }
   }
 
-  for name in app.tasting.unscored {
-    writer.write_row([name, "", "not scored", qualities.join(", ")])
+  for name in app.tasting.unscored { rows.push([name, "", "not scored", qualities.join(", ")]) }
+
+  off = app.switched_off()
+  if not off.is_empty() {
+    rows[0].push("Switched off")
+    for edit row in rows[1..] { row.push(off.join(", ")) }
   }
+
+  var writer = csv.Writer.for_people(app.sheet.separator)
+  for row in rows { writer.write_row(row) }
 
   // Without a byte-order mark, Excel garbles letters that aren't ASCII.
   text = writer.take_text()

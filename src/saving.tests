@@ -83,3 +83,23 @@ test "a tenth of a stated scale doesn't set a group apart" {
     "D,2,higher Salt,",
   ]
 }
+
+test "with qualities off, it saves the table without them, and names them in every row" (
+  panel: Panel,
+) {
+  // Z keeps all the columns in the table.
+  rows = csv_rows(panel) + ["Z,1,1,1"]
+  with_more = List.filled_by(rows.size, i => {
+    (name, marks) = rows[i].cut(',')
+    "{name},{i % 3},{marks else ""},{if i % 2 == 0 { "4" } else { "" }}"
+  })
+
+  var app =
+    App.new("", sheet.parse("Batch,=Vat,Salt,Acid,Firmness,Age (0-9)\n" + with_more.join("\n")))
+  app.switch_quality(4)
+  app.switch_quality(0)
+  saved = csv.rows(grouping_csv(app), ',')
+  without = App.new("", sheet_of(rows) else panic("Z has scores"))
+  expect saved.map(row => copy row[..4]) == csv.rows(grouping_csv(without), ',')
+  expect saved[0][4..] == ["Switched off"] and saved[1..].all(row => row[4..] == ["'=Vat, Age"])
+}
