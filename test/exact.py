@@ -30,16 +30,19 @@ def make_rows(rng):
     return rows
 
 
-def usual_gap(column):
+def usual_gap(column, whole):
     gaps = [abs(x - y) for x, y in itertools.combinations(column, 2)]
-    return max(math.ceil(sum(gaps) / len(gaps) / (max(column) - min(column)) * 100), 1)
+    return max(math.ceil(sum(gaps) / len(gaps) / whole * 100), 1)
 
 
-def every_grouping(rows):
+def every_grouping(rows, scales):
     scores = {name: [Fraction(cell) if cell else None for cell in cells] for name, *cells in rows}
     columns = [[score for score in column if score is not None] for column in zip(*scores.values())]
     ranges = [max(column) - min(column) for column in columns]
-    usual_gaps = [usual_gap(column) for column in columns]
+    for quality, (lowest, highest) in scales.items():
+        ranges[quality] = Fraction(highest) - Fraction(lowest)
+
+    usual_gaps = [usual_gap(column, whole) for column, whole in zip(columns, ranges)]
 
     def distance(pair):
         compared = [
@@ -66,13 +69,18 @@ def every_grouping(rows):
 
 rng = random.Random(1)
 tied_joins = 0
-for table in range(5):
+for table in range(8):
     rows = make_rows(rng)
-    groupings = every_grouping(rows)
+
+    # The last three tables state half of their scales.
+    stated = rng.sample(range(QUALITIES), QUALITIES // 2) if table >= 5 else []
+    scales = {i: (f"{rng.uniform(-9, -1):.9f}", f"{rng.uniform(11, 99):.9f}") for i in stated}
+    brackets = {i: f" ({lowest} to {highest})" for i, (lowest, highest) in scales.items()}
+    groupings = every_grouping(rows, scales)
     tied_joins += len(rows) - len(groupings)
     for cut, expected in enumerate(groupings):
         rng.shuffle(rows)
-        saved = save_groups(f"table-{table}-cut-{cut}", rows, b"JJ" + b"k" * cut)
+        saved = save_groups(f"table-{table}-cut-{cut}", rows, b"JJ" + b"k" * cut, brackets)
         groups = itertools.groupby(saved, key=lambda row: row["Group"])
         found = sorted(sorted(row["Batch"] for row in group) for _, group in groups)
         assert found == expected, (table, cut, found, expected)

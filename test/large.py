@@ -33,6 +33,13 @@ lower_down = save_groups("ordered", rows, b"JJJ")
 rng.shuffle(rows)
 assert save_groups("shuffled", rows, b"JJJ") == lower_down != saved
 
+# Switching off the first two qualities is the same as skipping them, whatever was switched before.
+scales = {quality: f" (0-{11 * 10 ** (quality % 3)})" for quality in range(0, QUALITIES, 2)}
+skipped = save_groups("skipped", rows, b"JJJ", scales | {0: " (skip)", 1: " (skip)"})
+switched = save_groups("switched", rows, b"c j j  cJJJ", scales)
+assert {row.pop("Switched off") for row in switched} == {"Q0, Q1"}
+assert switched == skipped != lower_down
+
 # Ties are decided by exact fractions, which are slow, so try a table that's all ties too.
 styles = [[f"{rng.uniform(1, 9):.9f}" for _ in range(QUALITIES)] for _ in range(STYLES)]
 repeated = [[f"Vat {batch}", *styles[batch % STYLES]] for batch in range(BATCHES)]

@@ -8,9 +8,12 @@ import subprocess
 import termios
 
 
-def save_groups(name, rows, keys):
-    """Opens a table of these rows, types the keys, saves, and returns the saved rows."""
-    headings = ["Batch", *(f"Q{i}" for i in range(len(rows[0]) - 1))]
+def save_groups(name, rows, keys, brackets={}):
+    """Opens a table of these rows, types the keys, saves, and returns the saved rows.
+
+    The brackets are what some of the qualities' headings end with, by their index.
+    """
+    headings = ["Batch", *(f"Q{i}{brackets.get(i, '')}" for i in range(len(rows[0]) - 1))]
     with open(f"{name}.csv", "w", newline="") as file:
         csv.writer(file).writerows([headings, *rows])
 
