@@ -38,7 +38,16 @@ pub type App {
   claim cluster.build_tree(@tasting.value) returns _
     and @tree.value == cluster.build_tree(@tasting.value)
 
-fn positions_of_on(is_on: [Bool]) -> List<Size> {
+// The positions are those of the qualities that are on and no others, in the table's order.
+pub spec fn are_on(positions: [Size], is_on: [Bool]) -> Bool {
+  (every at in 1..positions.size { positions[at - 1] < positions[at] })
+    and (every quality in positions { quality < is_on.size and is_on[quality] })
+    and every quality, on in is_on { not on or positions.has(quality) }
+}
+
+pub fn positions_of_on(is_on: [Bool]) -> List<Size> {
+  claim are_on(result, is_on)
+
   List.filled_by(is_on.size, quality => Size(quality)).filter(quality => is_on[quality])
 }
 
@@ -82,6 +91,15 @@ pub fn App.move_by_qualities(edit self, steps: i8) {
 
 // Switches one of the sheet's qualities off or on, unless it's the last one that's on.
 pub fn App.switch_quality(edit self, quality: Size) {
+  spec is_last = every other, on in (old @is_on) { on == (other == quality) }
+  claim @sheet == old @sheet
+  claim if is_last {
+    self == App { ..old self, notice: @notice }
+  } else {
+    (every other, on in @is_on { (on != (old @is_on)[other]) == (other == quality) })
+      and @cut == @tree.clearest_cut()
+  }
+
   var is_on = @is_on
   is_on[quality] = not is_on[quality]
   if not is_on.has(true) {
@@ -168,6 +186,39 @@ pub proof fn row_order_changes_no_group(
   scores.row_order_is_forgotten(qualities, rows, shuffled)
 }
 
+// Whatever was switched before, the app is the one that the table without the qualities that are
+// off opens as. Its figures, groups and descriptions all come from these three fields.
+pub proof fn switching_off_is_leaving_out(
+  a: App,
+  b: App,
+  qualities: [Quality],
+  rows: [Batch],
+  fewer: [Quality],
+  shorter: [Batch],
+) {
+  require scores.are_kept(qualities, fewer, positions_of_on(a.is_on))
+  require scores.are_cut_down(rows, shorter, positions_of_on(a.is_on))
+  require a.sheet.tasting == Tasting.new(qualities, rows)
+  require b.sheet.tasting == Tasting.new(fewer, shorter), not b.is_on.has(false)
+
+  claim a.tasting.value == b.tasting.value
+    and a.scales.value == b.scales.value
+    and a.tree.value == b.tree.value
+  claim if a.cut == b.cut { a.groups() == b.groups() }
+
+  scores.other_qualities_are_forgotten(qualities, rows, positions_of_on(a.is_on), fewer, shorter)
+  all_on_is_the_table(b, fewer, shorter)
+}
+
+pub proof fn all_on_is_the_table(app: App, qualities: [Quality], rows: [Batch]) {
+  require every row in rows { row.scores.size == qualities.size }
+  require app.sheet.tasting == Tasting.new(qualities, rows), not app.is_on.has(false)
+
+  claim app.tasting.value == app.sheet.tasting
+
+  scores.other_qualities_are_forgotten(qualities, rows, positions_of_on(app.is_on), qualities, rows)
+}
+
 // Each quality can be rescaled in its own way, along with any scale that it states.
 pub proof fn scale_changes_no_group(
   a: App,
@@ -187,6 +238,11 @@ pub proof fn scale_changes_no_group(
   claim a.groups_like(b)
   claim if a.cut == b.cut { a.groups() == b.groups() }
 
-  scores.rescaling_keeps_order(qualities, rows, new_qualities, rescaled, rescalings)
-  scale.every_scale_is_forgotten(a.sheet.tasting, b.sheet.tasting, rescalings)
+  spec kept = positions_of_on(a.is_on)
+  scores.keeping_keeps_rescaling(qualities, rows, new_qualities, rescaled, rescalings, kept)
+  scale.every_scale_is_forgotten(
+    a.tasting.value,
+    b.tasting.value,
+    scores.kept_rescalings(rescalings, kept),
+  )
 }

@@ -23,6 +23,11 @@ pub data Batch { name: Text, scores: List<Score?> }
 pub fn Batch.is_scored(self) -> Bool { @scores.any(score => score is not none) }
 
 fn Batch.keeping(self, kept: [Size]) -> Batch {
+  require every quality in kept { quality < @scores.size }
+
+  claim never panics
+  claim is_cut_down(self, result, kept)
+
   Batch { name: @name, scores: kept.map(quality => @scores[quality]) }
 }
 
@@ -87,6 +92,10 @@ pub fn Tasting.new(qualities: [Quality], rows: [Batch]) -> Tasting {
 // Returns the tasting with only these qualities. The others leave no trace, even in the order of
 // the batches, which decides ties.
 pub fn Tasting.keeping(self, kept: [Size]) -> Tasting {
+  require every quality in kept { quality < @qualities.size }
+
+  claim are_kept(@qualities, result.qualities, kept)
+
   Tasting.new(kept.map(quality => @qualities[quality]), @rows.map(row => row.keeping(kept)))
 }
 
@@ -107,6 +116,49 @@ pub fn Tasting.thinly_scored(self) -> List<Text> {
     .filter(batch => batch.scores.count(score => score is not none) * 2 < @qualities.size)
     .map(batch => batch.name)
     .sorted()
+}
+
+// The batch has the same name, and only its scores in the qualities that are kept.
+pub spec fn is_cut_down(before: Batch, after: Batch, kept: [Size]) -> Bool {
+  before.name == after.name and after.scores.size == kept.size and every at, quality in kept {
+    quality < before.scores.size and after.scores[at] == before.scores[quality]
+  }
+}
+
+pub spec fn are_cut_down(before: [Batch], after: [Batch], kept: [Size]) -> Bool {
+  before.size == after.size and every i in 0..before.size { is_cut_down(before[i], after[i], kept) }
+}
+
+pub spec fn are_kept(before: [Quality], after: [Quality], kept: [Size]) -> Bool {
+  after.size == kept.size
+    and every at, quality in kept { quality < before.size and after[at] == before[quality] }
+}
+
+// Keeping some qualities gives just the tasting that a table without the others would.
+pub proof fn other_qualities_are_forgotten(
+  qualities: [Quality],
+  rows: [Batch],
+  kept: [Size],
+  fewer: [Quality],
+  shorter: [Batch],
+) {
+  require are_kept(qualities, fewer, kept), are_cut_down(rows, shorter, kept)
+  require Tasting.new(qualities, rows).keeping(kept) returns _
+
+  claim Tasting.new(qualities, rows).keeping(kept) == Tasting.new(fewer, shorter)
+
+  spec ordered = in_standard_order(rows)
+  spec partners = ordered.map(row => partner(rows, shorter, row))
+  partners_are_cut_down(rows, shorter, kept, ordered)
+  prove every i in 0..ordered.size {
+    ordered[i].keeping(kept) returns _ and ordered[i].keeping(kept) == partners[i]
+  } by {
+    keeping_cuts_down(ordered[i], kept)
+  }
+
+  prove ordered.map(row => row.keeping(kept)) == partners
+  prove kept.map(quality => qualities[quality]) == fewer
+  row_order_is_forgotten(fewer, partners, shorter)
 }
 
 pub proof fn row_order_is_forgotten(qualities: [Quality], rows: [Batch], shuffled: [Batch]) {
@@ -190,4 +242,45 @@ pub proof fn rescaling_keeps_order(
 
   permutation_sorted(in_standard_order(rescaled), partners, (a, b) => sorts_before(a, b))
   scored_rows_are_kept(ordered, partners, rescalings)
+}
+
+pub spec fn kept_rescalings(rescalings: [Rescaling], kept: [Size]) -> [Rescaling] {
+  kept.map(quality => rescalings.get(quality) else Rescaling { factor: 1, divisor: 1, offset: 0 })
+}
+
+// Two tables that are rescalings of each other still are with only some of their qualities.
+pub proof fn keeping_keeps_rescaling(
+  qualities: [Quality],
+  rows: [Batch],
+  new_qualities: [Quality],
+  rescaled: [Batch],
+  rescalings: [Rescaling],
+  kept: [Size],
+) {
+  require are_scales_rescaled(qualities, new_qualities, rescalings)
+  require are_rescaled(rows, rescaled, rescalings)
+  require every quality in kept { quality < qualities.size }
+  require Tasting.new(qualities, rows).keeping(kept) returns _
+  require Tasting.new(new_qualities, rescaled).keeping(kept) returns _
+
+  claim are_scales_rescaled(
+    Tasting.new(qualities, rows).keeping(kept).qualities,
+    Tasting.new(new_qualities, rescaled).keeping(kept).qualities,
+    kept_rescalings(rescalings, kept),
+  )
+  claim are_rescaled(
+    Tasting.new(qualities, rows).keeping(kept).batches,
+    Tasting.new(new_qualities, rescaled).keeping(kept).batches,
+    kept_rescalings(rescalings, kept),
+  )
+
+  spec fewer = kept.map(quality => qualities[quality])
+  spec new_fewer = kept.map(quality => new_qualities[quality])
+  all_are_cut_down(rows, kept)
+  all_are_cut_down(rescaled, kept)
+  spec shorter = rows.map(row => row.keeping(kept))
+  spec new_shorter = rescaled.map(row => row.keeping(kept))
+  other_qualities_are_forgotten(qualities, rows, kept, fewer, shorter)
+  other_qualities_are_forgotten(new_qualities, rescaled, kept, new_fewer, new_shorter)
+  rescaling_keeps_order(fewer, shorter, new_fewer, new_shorter, kept_rescalings(rescalings, kept))
 }

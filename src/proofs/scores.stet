@@ -1,8 +1,9 @@
-// Why rescaling a table leaves its rows in the same standard order.
+// Why rescaling a table leaves its rows in the same standard order, and what keeping only some of
+// its qualities does to them.
 part of scores
 
-spec fn partner(rows: [Batch], rescaled: [Batch], row: Batch) -> Batch {
-  rescaled.get(rows.find(row) else 0) else row
+spec fn partner(rows: [Batch], changed: [Batch], row: Batch) -> Batch {
+  changed.get(rows.find(row) else 0) else row
 }
 
 proof fn order_is_kept(a: Batch, b: Batch, new_a: Batch, new_b: Batch, rescalings: [Rescaling]) {
@@ -40,4 +41,34 @@ proof fn scored_rows_are_kept(rows: [Batch], rescaled: [Batch], rescalings: [Res
     scored_rows_are_kept(rows[..last], rescaled[..last], rescalings)
     prove rows[last].is_scored() == rescaled[last].is_scored()
   }
+}
+
+proof fn keeping_cuts_down(row: Batch, kept: [Size]) {
+  require every quality in kept { quality < row.scores.size }
+  require kept.size <= 1 << 48
+
+  claim row.keeping(kept) returns _ and is_cut_down(row, row.keeping(kept), kept)
+}
+
+proof fn all_are_cut_down(rows: [Batch], kept: [Size]) {
+  require every row in rows {
+    every quality in kept { quality < row.scores.size }
+  }
+
+  require kept.size <= 1 << 48
+
+  claim every i in 0..rows.size { rows[i].keeping(kept) returns _ } by {
+    keeping_cuts_down(rows[i], kept)
+  }
+
+  claim are_cut_down(rows, rows.map(row => row.keeping(kept)), kept)
+}
+
+proof fn partners_are_cut_down(rows: [Batch], shorter: [Batch], kept: [Size], ordered: [Batch]) {
+  require are_cut_down(rows, shorter, kept), is_permutation(ordered, rows)
+
+  claim are_cut_down(ordered, ordered.map(row => partner(rows, shorter, row)), kept)
+  claim is_permutation(ordered.map(row => partner(rows, shorter, row)), shorter)
+
+  prove rows.map(row => partner(rows, shorter, row)) == shorter
 }
