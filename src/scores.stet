@@ -152,11 +152,8 @@ pub proof fn other_qualities_are_forgotten(
   partners_are_cut_down(rows, shorter, kept, ordered)
   prove every i in 0..ordered.size {
     ordered[i].keeping(kept) returns _ and ordered[i].keeping(kept) == partners[i]
-  } by {
-    keeping_cuts_down(ordered[i], kept)
   }
 
-  prove ordered.map(row => row.keeping(kept)) == partners
   prove kept.map(quality => qualities[quality]) == fewer
   row_order_is_forgotten(fewer, partners, shorter)
 }

@@ -43,13 +43,6 @@ proof fn scored_rows_are_kept(rows: [Batch], rescaled: [Batch], rescalings: [Res
   }
 }
 
-proof fn keeping_cuts_down(row: Batch, kept: [Size]) {
-  require every quality in kept { quality < row.scores.size }
-  require kept.size <= 1 << 48
-
-  claim row.keeping(kept) returns _ and is_cut_down(row, row.keeping(kept), kept)
-}
-
 proof fn all_are_cut_down(rows: [Batch], kept: [Size]) {
   require every row in rows {
     every quality in kept { quality < row.scores.size }
@@ -57,9 +50,7 @@ proof fn all_are_cut_down(rows: [Batch], kept: [Size]) {
 
   require kept.size <= 1 << 48
 
-  claim every i in 0..rows.size { rows[i].keeping(kept) returns _ } by {
-    keeping_cuts_down(rows[i], kept)
-  }
+  claim every i in 0..rows.size { rows[i].keeping(kept) returns _ }
 
   claim are_cut_down(rows, rows.map(row => row.keeping(kept)), kept)
 }
