@@ -100,8 +100,12 @@ The proofs start from the rows as they were read, and end at the groups as lists
 cover every table, but not a run that crashes or never finishes.
 
 Proved:
-- Each batch with at least one score is at exactly one leaf. Whatever keys are pressed, the tree is
-  the one that the scores give.
+- Each batch with at least one score in a quality that's on is at exactly one leaf. Whatever keys are
+  pressed, the tree is the one that the scores in those qualities give.
+- With qualities switched off, the scores, ranges, tree and groups are those of the same rows without
+  those columns, whatever was switched before. With all on, the scores are the table's own.
+- A switch changes just the one quality, and puts the line where it would start. The last one that's
+  on stays on, and the tree, the line and the cursor then stay as they were.
 - Each quality's usual gap is as defined above. Each join is of the two closest branches by that
   measure, and its height is exactly how far apart they are. No join is lower than one beneath it,
   and joins at the same height cross the line together. Branches with no scored quality in common
@@ -114,15 +118,16 @@ Proved:
   screen of any height, each join is given a row on the correct side of the line.
 - Rows in any order give the same tree, with the same batch at each leaf, and so the same groups
   wherever the line is.
-- So does multiplying each quality's scores by any positive number and adding a constant, as long as
-  the new scores fit in nine decimal places. Each score counts by its exact share of its range.
+- So does multiplying each quality's scores and stated scale by any positive number and adding a
+  constant, as long as the results fit in nine decimal places. Both hold with any qualities off.
+- Each score counts by its exact share of its range, which is the stated scale if there is one.
 - A cell that's empty when it's read as a score becomes a blank. A blank has no place in the range
   and doesn't stretch it, and a gap counts only the pairs of scores that were both given.
 - The only things that the program does to files are reading one and saving under a name that's free.
 
 Only tested:
-- Reading the table: finding its separator, cells and columns, and reading numbers, percentages
-  and marks like `NA`.
+- Reading the table: finding its separator, cells and columns, and reading numbers, percentages,
+  scales and marks like `NA`. So is refusing a table, and that a skipped column changes nothing.
 - That a good batch seldom opens alone for having its faults left blank: in at most 8 of 500 drawn
   tastings.
 - That the standard order puts lower scores first. Whole trees are compared with two plain models
@@ -130,7 +135,8 @@ Only tested:
 - That the picture, the lists beside it and the saved file show those groups. Tests follow the drawn
   strokes down from the line, compare the lists with them, and read the file back.
 - The figures beside the tree, where the line starts, what sets each group apart, the warnings, the
-  saved list of blanks, the colors and the keys.
+  saved lists of blanks and of qualities that are off, the list of qualities, where the cursor goes
+  at a switch, the colors and the keys.
 
 Indexes and arithmetic that the compiler couldn't prove safe are checked at run time.
 
@@ -148,11 +154,12 @@ Indexes and arithmetic that the compiler couldn't prove safe are checked at run 
 - Scores have nine decimal places, so a quality that's scored in less than billionths is rounded away.
 - A table whose only quality is called `Na` is refused, and one whose file name is about 250 bytes
   long can't be saved. Each fails with a message.
-- There's no limit on a table's size, and no sign of progress while it opens or saves.
+- There's no limit on a table's size, and no sign of progress while it opens, switches or saves.
 
 Memory grows with the square of the number of batches. With 12 qualities and a tenth of the scores
 blank, 3,000 batches open in 0.4 seconds and 80 MB, and 10,000 in 4 seconds and 800 MB. Saving with
 every batch in a group of its own takes 1 second and 20 seconds at those sizes. Opening is slower if
 most qualities have an outlier that dwarfs the other gaps, since more joins then have to be compared
 exactly. A row of 999999s costs nothing, but a row of 9 billions can make 3,000 batches take a few
-seconds, or over a minute if they're very alike.
+seconds, or over a minute if they're very alike. A stated scale that's billions of times wider than
+its scores slows it in the same way. A switch takes about as long as opening.
