@@ -150,6 +150,7 @@ Indexes and arithmetic that the compiler couldn't prove safe are checked at run 
 - A column of `7/10`, or of `5,1` in a table without semicolons, is left out with a warning.
 - The separator is a guess, which goes by how many scores each would give. A table can be split
   wrongly if its headings have another separator in them, and its remarks are full of numbers.
+- A skipped column still has to be valid CSV, so a stray `"` that's typed into it by hand is refused.
 - `1.200` is 1.2 in a table with no decimal commas.
 - Scores have nine decimal places, so a quality that's scored in less than billionths is rounded away.
 - A table whose only quality is called `Na` is refused, and one whose file name is about 250 bytes
