@@ -60,6 +60,8 @@ None.
 - On a short screen, nearby joins on the same side of the line share a row.
 - The boxes beside the tree widen for long names, up to half the screen. A name that's still too
   long loses its middle.
+- On a very short screen, the box of a group's batches drops its qualities, and then the line that
+  says which batches are shown, before it cuts into a name.
 - Groups are numbered from left to right, on the screen and in the saved file.
 - The saved file has the columns Batch, Group, What sets the group apart and Left blank, with the
   table's separator, and then Switched off while any qualities are. A name that a spreadsheet would

@@ -61,7 +61,10 @@ pub fn group_details(app: App, color: Color) {
     ui.with_size((columns, rows) => {
       // The batches get the rows that the qualities leave, and at least a third.
       name_rows = max(rows - contrasts.size - 2, rows / 3)
-      batch_names(app, group, color, columns, max(name_rows, 1))
+      used = batch_names(app, group, color, columns, max(name_rows, 1), rows)
+
+      // An overflow would end in an ellipsis, which could cover a name.
+      if rows - used < 2 { return }
       ui.label("")
       heading = table_heading(contrasts, group.size() == app.tree.batches.size)
       ui.label(table_row(heading, "group", "rest", columns), style: Style { underline: true })
@@ -70,8 +73,16 @@ pub fn group_details(app: App, color: Color) {
   })
 }
 
-// Lists the names in columns. If there are too many, it shows the rows around the cursor.
-fn batch_names(app: App, group: Branch, color: Color, columns: Size, max_rows: Size) {
+// Lists the names in columns, and returns how many rows it used. If there are too many names, it
+// shows the rows around the cursor, and says which they are unless the box has only one row.
+fn batch_names(
+  app: App,
+  group: Branch,
+  color: Color,
+  columns: Size,
+  max_rows: Size,
+  box_rows: Size,
+) -> Int {
   names = List.filled_by(group.size(), i => app.batch_at(group.start + i).name)
   longest = names.map(name => tui.display_width(name)).max() else panic("no group is empty")
   per_row = max((columns + 2) / (longest + 2), 1)
@@ -89,9 +100,9 @@ fn batch_names(app: App, group: Branch, color: Color, columns: Size, max_rows: S
     }
   })
 
-  if is_cut_short {
-    ui.label("{first + 1}-{end} of {names.size}, n/p for more", style: muted)
-  }
+  if not is_cut_short or box_rows < 2 { return name_rows }
+  ui.label("{first + 1}-{end} of {names.size}, n/p for more", style: muted)
+  name_rows + 1
 }
 
 fn average_text(average: F64?, places: Int) -> Text {

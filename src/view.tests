@@ -285,7 +285,7 @@ fn expect_groups_listed(screen: Screen, chosen: Size) {
   expect listed.size == min(count, screen.groups.lines.size) and listed.has(all[chosen])
 }
 
-// If some of the names are left out, the last line says which are shown.
+// If some of the names are left out, the last line says which are shown, unless it's the only line.
 fn expect_batches_listed(screen: Screen, names: [Text]) {
   expect screen.details.title[0] == "{names.size}"
   lines = screen.details.lines.split_where(line => line.is_empty())[0]
@@ -295,6 +295,7 @@ fn expect_batches_listed(screen: Screen, names: [Text]) {
   first = names.find(listed[0]) else panic("{listed[0]} isn't in the branch")
   if listed != names {
     expect listed == names[first..].first_items(listed.size)
+    if screen.details.lines.size == 1 { return }
     expect lines[lines.size - 1].join(" ")
       == "{first + 1}-{first + listed.size} of {names.size}, n/p for more"
   }
@@ -341,6 +342,14 @@ test "the lists match the tree at every cut, on a screen that makes both of them
     expect_lists_to_match_tree(edit app, 14)
     app.move_line(1)
   }
+}
+
+test "warnings on a short screen leave the listed batches whole" {
+  thin = "B0,,,0\nB1,0,,\nB2,,,0\nB3,,,1\nB4,1,,\nB5,,,0\nB6,,,2\nB7,2,,\nB8,,0,"
+  more = each("", "\nB9,,,", "\nB9,,,\nB10,1,,\nB11,1,,\nB12,1,,\nB13,1,,")
+  var app = App.new("table", sheet.parse("Batch,Salt,Acid,Firmness\n{thin}{more}"))
+  app.move_line(100)
+  expect_lists_to_match_tree(edit app, 12)
 }
 
 test "a blank is shown as one, and a join with nothing to compare has no height" {
