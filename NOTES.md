@@ -1,7 +1,10 @@
 # Notes
 
 ## Open questions
-None.
+1. What should a digit do when tied joins skip its number? Salt scores of 1, 2, 8 and 9 give 4 groups
+   or 2, and no line gives 3. Exactly 3 would mean splitting one of two equally close pairs, which
+   breaks rule 1. So for now the line stays, and the screen says `Tied joins give 2 or 4 groups, but
+   not 3` until the next key. Would you rather that it moved to one of those two?
 
 ## Rules that must always hold
 1. The groups that I see listed, and the ones that I save, are exactly the branches hanging below
@@ -17,6 +20,8 @@ None.
    the table without those columns, whatever I switched before.
 9. A table with no stated scale, and nothing skipped or off, is grouped by the ranges of its scores
    and saved in four columns.
+10. A digit never changes the tree, its figures, or which qualities are on.
+11. Where a digit moves the line, I get the same groups wherever the line was before.
 
 ## Other rules
 - `-`, `?`, `NA` and `n/a` are blanks too. Any other word among a quality's scores is refused, with
@@ -60,8 +65,10 @@ None.
 - On a short screen, nearby joins on the same side of the line share a row.
 - The boxes beside the tree widen for long names, up to half the screen. A name that's still too
   long loses its middle.
-- On a very short screen, the box of a group's batches drops its qualities, and then the line that
-  says which batches are shown, before it cuts into a name.
+- On a very short screen, the box of a group's batches drops its qualities before it cuts into a name.
+- A box that shows only some of a group's batches says which: in the line under them or, if it has a
+  single row, in its title, as `1-6 of 16 batches`. One that shows them all just counts them.
+- The help line shortens the steps of ten to `N/P by 10` on a screen that's too narrow for all of it.
 - Groups are numbered from left to right, on the screen and in the saved file.
 - The saved file has the columns Batch, Group, What sets the group apart and Left blank, with the
   table's separator, and then Switched off while any qualities are. A name that a spreadsheet would
