@@ -39,6 +39,8 @@ V04  Salt 8  Acidity 5  Firmness 36  Creaminess 7  Nuttiness 3  Aroma 5
 | Key | What it does |
 |-|-|
 | ↑ ↓ or `k` `j` | Raise or lower the line by one join. PgUp and PgDn, or `K` and `J`, move ten |
+| `1` to `9` | Move the line so that there are exactly that many groups |
+| `0` | Put the line back where it would start, with the qualities that are on now |
 | ← → or `h` `l` | Move to the next group |
 | `n` `p` | Move to the next or previous batch. `N` and `P` move ten, and Home and End go to the ends |
 | `c` | List the qualities and their scales. There ↑ ↓ or `k` `j` move, Space switches one off or on, and `c` or Esc closes the list |
@@ -48,6 +50,10 @@ V04  Salt 8  Acidity 5  Firmness 36  Creaminess 7  Nuttiness 3  Aroma 5
 A tree that's wider than the screen scrolls as you move. The saved file gives each batch's group,
 what sets that group apart, and the qualities that the batch was left blank on. While any qualities
 are switched off, a fifth column lists them.
+
+A digit leaves the cursor on its batch. If the tree has too few batches, the line stays and the screen
+says so. It also stays if joins that tie skip the number, since they cross the line together. The
+screen then gives the nearest numbers that you can have: `Tied joins give 2 or 4 groups, but not 3`.
 
 Switching a quality off gives the tree of the table without that column, and puts the line where it
 would start. The cursor stays on its batch, if that still has a score. The screen names the qualities

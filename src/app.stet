@@ -7,7 +7,12 @@ import ./scores { Batch, Quality, Rescaling, Tasting, are_rescaled, are_scales_r
 import ./sheet { Sheet }
 import ./tree { Branch, Tree }
 
-pub type Notice = saved(file_name: Text) | not_saved(reason: Text) | one_has_to_count
+pub type Notice =
+  | saved(file_name: Text)
+  | not_saved(reason: Text)
+  | one_has_to_count
+  | too_few_batches(count: Size)
+  | skipped_by_tie(wanted: Size, fewer: Size, more: Size)
 
 // The state is copied for every key, so the large parts are Frozen.
 pub type App {
@@ -24,7 +29,7 @@ pub type App {
   pub readonly cursor: Size,
   // The quality that's chosen in the list of them, or none while that's closed.
   pub readonly chosen_quality: Size? = none,
-  // How the last save or switch went. It's shown until the next key.
+  // How the last save, switch or digit went. It's shown until the next key.
   pub notice: Notice? = none,
 }
   claim @cut <= @tree.heights.size and @cursor < @tree.batches.size
@@ -150,6 +155,27 @@ pub fn App.contrasts(self, group: Branch) -> List<Contrast> {
 
 // Raises the line by some levels, or lowers it if that's negative. Each move stops at the end.
 pub fn App.move_line(edit self, levels: i8) { @cut = (@cut + levels).clamp(0, @tree.highest_cut()) }
+
+// Moves the line to where there are exactly this many groups. If there's no such place, the line
+// stays and the notice says why.
+pub fn App.split_into(edit self, count: Size) {
+  require count > 0
+
+  if count > @tree.batches.size {
+    @notice = :too_few_batches(@tree.batches.size)
+    return
+  }
+
+  cut = @tree.cut_into(count)
+  found = @tree.groups(cut).size
+  if found == count {
+    @cut = cut
+  } else {
+    @notice = :skipped_by_tie(wanted: count, fewer: @tree.groups(cut + 1).size, more: found)
+  }
+}
+
+pub fn App.reset_line(edit self) { @cut = @tree.clearest_cut() }
 
 pub fn App.move_by_batches(edit self, steps: Int) {
   @cursor = (@cursor + steps).clamp(0, @tree.batches.size - 1)

@@ -1,4 +1,5 @@
 // These tests run the real main on a simulated machine, with a terminal and a disk.
+import csv
 import extra/tui
 import server/scenarios { CommandResult, HostProcess, becomes_true }
 import server/scenarios { main_host, read_file, run_command, start_command, write_file }
@@ -130,6 +131,18 @@ test "a save names the qualities that are off, and is as it was once they're on"
 
     program.type_text("cq")
     expect program.wait_for_exit(1s) == 0
+  })
+}
+
+test "a save has the number of groups that a digit asked for" with scenarios {
+  on_machine(() => {
+    write_file("lots.csv", "Batch,Salt (1-9),Acidity (1-9)\nA,1,1\nB,2,1\nC,5,2\nD,9,6\nE,9,9\nF,,")
+    program = start_command("lots.csv", has_terminal: true)
+    press(program, "", "in 2 groups")
+    press(program, "3s", "Saved as lots-groups-1.csv")
+    rows = csv.rows(read_file("lots-groups-1.csv") else panic("it was saved"), ',')
+    expect rows[1..].map(row => "{row[0]}{row[1]}") == ["A1", "B1", "C2", "D3", "E3", "F"]
+    expect rows.all(row => row.size == 4) and rows[6][2] == "not scored"
   })
 }
 

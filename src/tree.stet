@@ -94,6 +94,16 @@ pub fn Tree.groups(self, cut: Size) -> List<Branch> {
   groups
 }
 
+// Returns the highest cut that leaves at least this many groups. It leaves more only if joins that
+// tie skip the number.
+pub fn Tree.cut_into(self, count: Size) -> Size {
+  require count <= @batches.size
+
+  var cut = @highest_cut()
+  while @groups(cut).size < count { cut -= 1 }
+  cut
+}
+
 // Returns the batches that hang from a branch, from left to right.
 pub fn Tree.batches_in(self, branch: Branch) -> [Size] { @batches[branch.start..branch.end] }
 

@@ -34,3 +34,8 @@ test "the widest gap is found by the exact heights, and of two as wide it's the 
     expect Tree.new([0, 1, 2, 3], heights, [0, 1, 2]).clearest_cut() == clearest
   }
 }
+
+test "a number of groups gets its cut, or the one below the tie that skips it" {
+  tree = with_joins([10, 70, 10, 25])
+  expect [1, 2, 3, 4, 5].map(count => tree.cut_into(count)) == [3, 2, 1, 0, 0]
+}

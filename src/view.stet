@@ -100,6 +100,11 @@ fn handle_tree_keys(edit app: App) {
   if is_either_pressed(:down, 'j') { app.move_line(-1) }
   if is_either_pressed(:page_up, 'K') { app.move_line(long_step) }
   if is_either_pressed(:page_down, 'J') { app.move_line(-long_step) }
+  for count in 1..=9 {
+    if ui.is_pressed(:char(Char('0' + u8(count)))) { app.split_into(count) }
+  }
+
+  if ui.is_pressed(:char('0')) { app.reset_line() }
   if is_either_pressed(:left, 'h') { app.move_by_groups(-1) }
   if is_either_pressed(:right, 'l') { app.move_by_groups(1) }
   if ui.is_pressed(:char('p')) { app.move_by_batches(-1) }
@@ -179,11 +184,15 @@ fn warning(reason: Str, names: [Text]) {
 fn notice_line(notice: Notice) {
   match notice {
     :saved(file_name) => ui.text("Saved as {file_name}", style: Style { color: :green, bold: true })
-    :not_saved(reason) => ui.text("Not saved: {reason}", style: Style { color: :red, bold: true })
-    :one_has_to_count =>
-      ui.text("At least one quality has to count", style: Style { color: :red, bold: true })
+    :not_saved(reason) => refusal("Not saved: {reason}")
+    :one_has_to_count => refusal("At least one quality has to count")
+    :too_few_batches(count) => refusal("Only {batch_count(count)} to group")
+    :skipped_by_tie(wanted, fewer, more) =>
+      refusal("Tied joins give {fewer} or {more} groups, but not {wanted}")
   }
 }
+
+fn refusal(message: Str) { ui.text(message, style: Style { color: :red, bold: true }) }
 
 fn help_line(app: App) {
   key_help = if app.chosen_quality is none { tree_help } else { list_help }

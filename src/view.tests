@@ -157,7 +157,7 @@ test "any keys work on a screen of any size" (
   choices: List<u8>,
 ) {
   var app = App.new("table", tastings.sheet_of(tastings.csv_rows(panel)) else return)
-  keys = "kjKJhlnpNPcc  " + escape
+  keys = "kjKJhlnpNPcc  0123456789" + escape
   for choice in choices.first_items(9) {
     _ = frame_after(edit app, "{Char(keys[choice % keys.size])}", (columns, rows))
     expect app.groups()[app.selected()].has(app.cursor)
@@ -469,4 +469,74 @@ test "qualities that are off hide no other warning, however long each one is" {
   expect screen.contains("30 columns left out for having no plain numbers: Remark-0")
   expect screen.contains("30 batches left out for having no scores: Lost-0")
   expect screen.contains("cut╌") and screen.contains("q quit")
+}
+
+test "digits go straight to that many of the sample's groups, and 0 goes back" {
+  var app = App.new("sample", sample.load())
+  opening = frame_after(edit app, "").text()
+  four = frame_after(edit app, "4").text()
+  expect four.contains("16 batches in 4 groups") and four.contains("joined up to 36% apart")
+  expect group_names(app)[..2] == ["V02 V04 V06 V08 V10 V12 V14", "V16"]
+
+  three = frame_after(edit app, "3").text()
+  expect three.contains("in 3 groups") and three.contains("joined up to 41% apart")
+  expect group_names(app)[0] == "V02 V04 V06 V08 V10 V12 V14 V16"
+
+  nine = frame_after(edit app, "9").text()
+  expect nine.contains("in 9 groups") and nine.contains("joined up to 11% apart")
+  expect opening.contains("in 5 groups") and opening.contains("joined up to 14% apart")
+  expect frame_after(edit app, "0").text() == opening
+}
+
+const five_scored = "Batch,Salt (1-9),Acidity (1-9)\nA,1,1\nB,2,1\nC,5,2\nD,9,6\nE,9,9\nF,,"
+
+test "with too few batches the line stays, and the screen says so until the next key" {
+  five = table_after(five_scored, "5")
+  expect five.contains("in 5 groups") and five.contains("nothing is joined")
+
+  refused = table_after(five_scored, "536")
+  expect refused.contains("in 3 groups") and refused.contains("\nOnly 5 batches to group")
+  expect table_after(five_scored, "536" + each("3", "x")) == table_after(five_scored, "3")
+
+  expect table_after("Batch,Salt\nA,4", "2").contains("\nOnly 1 batch to group")
+  expect table_after("Batch,Salt\nA,4", each("1", "21")) == table_after("Batch,Salt\nA,4", "")
+}
+
+test "a batch whose scores are all switched off isn't there to group" {
+  expect table_after(with_vats, "c c5").contains("\nOnly 4 batches to group")
+}
+
+test "where a tie skips the number the line stays, and the screen gives the nearest two" {
+  pairs = "Batch,Salt\nA,1\nB,2\nC,8\nD,9"
+  start = each("1", "2", "4")
+  refused = table_after(pairs, start + "3").lines().map(line => line.trim_end())
+  expect refused[..23] == table_after(pairs, start).lines().map(line => line.trim_end())[..23]
+  expect refused[23] == "Tied joins give 2 or 4 groups, but not 3"
+  expect table_after("Batch,Salt\nA,4\nB,4\nC,4", "2").contains("give 1 or 3 groups, but not 2")
+}
+
+test "the cursor stays on its batch at a digit, and the arrows go on from there" {
+  var app = App.new("table", sheet.parse(five_scored))
+  expect frame_after(edit app, "nn").text().contains("\nC  Salt 5")
+  expect frame_after(edit app, "1").text().contains("│A  B  C  D  E  ")
+
+  four = frame_after(edit app, "4").text()
+  expect four.contains("╭ 1 batch ") and four.contains("│C  ") and four.contains("\nC  Salt 5")
+  _ = frame_after(edit app, up)
+  expect group_names(app) == ["A B", "C", "D E"]
+  expect frame_after(edit app, "0").text().contains("\nC  Salt 5")
+}
+
+test "digits wait for the list to close, and then go by the qualities that are on" {
+  var app = App.new("table", sheet.parse(five_scored))
+  listing = frame_after(edit app, "c ").text()
+  expect listing.contains("in 2 groups") and frame_after(edit app, "3").text() == listing
+  expect table_after(five_scored, "4c{each(0..=9)}") == table_after(five_scored, "4c")
+
+  expect frame_after(edit app, "c3").text().contains("joined up to 13% apart")
+  expect group_names(app) == ["A B C", "D", "E"]
+
+  reset = frame_after(edit app, "0").text()
+  expect reset.contains("joined up to 38% apart") and reset.contains("switched off: Salt")
+  expect group_names(app) == ["A B C", "D E"]
 }
