@@ -1,4 +1,5 @@
 // A Session runs the view with no terminal.
+import ./model { Ladder }
 import ./pictures { DrawnBranch, branches_below_line }
 import ./sample
 import ./sheet
@@ -539,4 +540,35 @@ test "digits wait for the list to close, and then go by the qualities that are o
   reset = frame_after(edit app, "0").text()
   expect reset.contains("joined up to 38% apart") and reset.contains("switched off: Salt")
   expect group_names(app) == ["A B C", "D E"]
+}
+
+test "from anywhere, each digit gives the plain model's groups and changes nothing else" (
+  panel: tastings.Panel,
+  ladders: (Ladder, Ladder, Ladder),
+  levels: i8,
+  steps: u8,
+) {
+  rows = model.rows_of(panel, ladders)
+  var before = App.new("table", tastings.sheet_of(rows.map(row => row.csv())) else return)
+  opening_cut = before.cut
+  before.move_line(levels % 14)
+  before.move_by_batches(steps % 14)
+  groupings = model.cuts(rows).map(cut => cut.groups)
+  counts = groupings.map(groups => groups.size)
+
+  for digit in 0..=9 {
+    var app = copy before
+    screen = frame_after(edit app, "{digit}").text()
+    expect app.tree == before.tree and app.is_on == before.is_on and app.cursor == before.cursor
+    if digit == 0 {
+      expect app.cut == opening_cut and app.notice is none
+    } else if counts.find(digit) is some(cut) {
+      expect group_names(app).sorted() == groupings[cut] and app.notice is none
+    } else if counts.last_where(count => count > digit) is some(more) {
+      fewer = counts.first_where(count => count < digit) else panic("the top is one group")
+      expect app.cut == before.cut and screen.contains(" {fewer} or {more} groups, but not {digit}")
+    } else {
+      expect app.cut == before.cut and screen.contains("Only {batch_count(counts[0])} to group")
+    }
+  }
 }

@@ -28,6 +28,9 @@ rows = [make_row(rng, batch) for batch in range(BATCHES)]
 
 saved = save_groups("styles", rows, b"lNn")
 check_one_group_per_style(saved)
+assert save_groups("digit", rows, b"JJJ94") == saved
+assert save_groups("reset", rows, b"90") == saved
+assert len({row["Group"] for row in save_groups("nine", rows, b"9")}) == 9
 
 lower_down = save_groups("ordered", rows, b"JJJ")
 rng.shuffle(rows)
@@ -44,3 +47,6 @@ assert switched == skipped != lower_down
 styles = [[f"{rng.uniform(1, 9):.9f}" for _ in range(QUALITIES)] for _ in range(STYLES)]
 repeated = [[f"Vat {batch}", *styles[batch % STYLES]] for batch in range(BATCHES)]
 check_one_group_per_style(save_groups("ties", repeated, b"Jk"))
+
+# Repeated rows all tie at 0%, so no line gives a fifth group, and 5 leaves it where 4 put it.
+check_one_group_per_style(save_groups("tied-digit", repeated, b"J45"))
