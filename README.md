@@ -27,7 +27,7 @@ cut╌╌╌╌╌╌╌╌╌┼╌╌╌╌╌╂╌╌╌┼╌╌┼╌╌�
         1 0 1 0 0 1 0 1 1 0 0 1 0 0 0 1       │                                │
         4 2 0 6 4 2 8 6 1 7 3 5 5 1 9 3       ╰────────────────────────────────╯
 V04  Salt 8  Acidity 5  Firmness 36  Creaminess 7  Nuttiness 3  Aroma 5
-↑↓ line  ←→ group  n/p batch  s save  q quit  c qualities  PgUp/PgDn N/P by 10
+↑↓ line  ←→ group  n/p batch  s save  q quit  c qualities  1-9 groups  N/P by 10
 ```
 
 ## Running it

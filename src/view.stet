@@ -21,7 +21,7 @@ const tree_help: List<(Text, Text)> = [
   ("s", "save"),
   ("q", "quit"),
   ("c", "qualities"),
-  ("PgUp/PgDn N/P", "by {long_step}"),
+  ("1-9", "groups"),
 ]
 
 const list_help: List<(Text, Text)> = [
@@ -195,10 +195,26 @@ fn notice_line(notice: Notice) {
 fn refusal(message: Str) { ui.text(message, style: Style { color: :red, bold: true }) }
 
 fn help_line(app: App) {
-  key_help = if app.chosen_quality is none { tree_help } else { list_help }
-  runs = key_help.flat_map(((keys, action)) => [
-    Run { text: keys, style: Style { bold: true } },
-    Run { text: " {action}  ", style: Style { dim: true } },
-  ])
-  ui.styled_text(runs, wraps: false)
+  ui.with_size(height: :fixed(1), (columns, _) => {
+    runs = help_runs(if app.chosen_quality is none { tree_help_for(columns) } else { list_help })
+    ui.styled_text(runs, wraps: false)
+  })
+}
+
+// The steps of ten come last, and name fewer keys if the line would be too long.
+fn tree_help_for(columns: Size) -> List<(Text, Text)> {
+  whole = tree_help + [("PgUp/PgDn N/P", "by {long_step}")]
+  width = help_runs(whole).sum(run => tui.display_width(run.text))
+  if width <= columns { whole } else { tree_help + [("N/P", "by {long_step}")] }
+}
+
+fn help_runs(key_help: [(Text, Text)]) -> List<Run> {
+  var runs = List<Run>()
+  for (keys, action) in key_help {
+    if not runs.is_empty() { runs.push(Run { text: "  ", style: Style { dim: true } }) }
+    runs.push(Run { text: keys, style: Style { bold: true } })
+    runs.push(Run { text: " {action}", style: Style { dim: true } })
+  }
+
+  runs
 }

@@ -373,7 +373,7 @@ test "c lists the qualities and their scales in place of the boxes" {
   text = "Batch,Vat (skip),Salt (tasted),Acidity (1 to 9),Notes (SKIP)\n"
     + "A,1,2,5,mild\nB,2,3,6,5\nC,1,7,5,\nD,2,8,6,sharp"
   closed = table_after(text, "")
-  expect closed.contains("q quit  c qualities  PgUp/PgDn N/P by 10")
+  expect closed.contains("q quit  c qualities  1-9 groups  N/P by 10")
   expect closed.contains("A  Salt (tasted) 2  Acidity 5") and not closed.contains("left out")
 
   open = table_after(text, "c")
@@ -571,4 +571,11 @@ test "from anywhere, each digit gives the plain model's groups and changes nothi
       expect app.cut == before.cut and screen.contains("Only {batch_count(counts[0])} to group")
     }
   }
+}
+
+test "the help line has the digits, and names PgUp and PgDn where they fit" {
+  (columns, tens) = each((80, "N/P"), (89, "N/P"), (90, "PgUp/PgDn N/P"))
+  var app = App.new("sample", sample.load())
+  expect frame_after(edit app, "", (columns, 24)).text().lines()[23].trim_end()
+    == "↑↓ line  ←→ group  n/p batch  s save  q quit  c qualities  1-9 groups  {tens} by 10"
 }
