@@ -57,13 +57,26 @@ fn group_line(app: App, group: Branch, number: Str) -> Text {
 pub fn group_details(app: App, color: Color) {
   group = app.groups()[app.selected()]
   contrasts = app.contrasts(group)
-  ui.panel(batch_count(group.size()), height: :fill, border_style: Style { color }, () => {
-    ui.with_size((columns, rows) => {
-      // The batches get the rows that the qualities leave, and at least a third.
-      name_rows = max(rows - contrasts.size - 2, rows / 3)
-      used = batch_names(app, group, color, columns, max(name_rows, 1), rows)
+  ui.with_size((box_columns, box_rows) => {
+    // The border takes a cell on each side.
+    (columns, rows) = (max(box_columns - 2, 0), max(box_rows - 2, 0))
+
+    // The batches get the rows that the qualities leave, and at least a third.
+    name_rows = max(rows - contrasts.size - 2, rows / 3)
+    grid = NameGrid.new(app, group, columns, max(name_rows, 1))
+
+    // If only some names are shown, the line under them says which. With one row, the title does.
+    count = batch_count(group.size())
+    title = if grid.is_cut_short() and rows == 1 { "{grid.shown_text()} of {count}" } else { count }
+    has_range_line = grid.is_cut_short() and rows > 1
+    ui.panel(title, height: :fill, border_style: Style { color }, () => {
+      grid.show(color, columns)
+      if has_range_line {
+        ui.label("{grid.shown_text()} of {group.size()}, n/p for more", style: muted)
+      }
 
       // An overflow would end in an ellipsis, which could cover a name.
+      used = if has_range_line { grid.rows + 1 } else { grid.rows }
       if rows - used < 2 { return }
       ui.label("")
       heading = table_heading(contrasts, group.size() == app.tree.batches.size)
@@ -73,36 +86,43 @@ pub fn group_details(app: App, color: Color) {
   })
 }
 
-// Lists the names in columns, and returns how many rows it used. If there are too many names, it
-// shows the rows around the cursor, and says which they are unless the box has only one row.
-fn batch_names(
-  app: App,
-  group: Branch,
-  color: Color,
-  columns: Size,
-  max_rows: Size,
-  box_rows: Size,
-) -> Int {
-  names = List.filled_by(group.size(), i => app.batch_at(group.start + i).name)
-  longest = names.map(name => tui.display_width(name)).max() else panic("no group is empty")
-  per_row = max((columns + 2) / (longest + 2), 1)
-  all_rows = names.size.ceil_div(per_row)
-  is_cut_short = all_rows > max_rows
-  name_rows = if is_cut_short { max(max_rows - 1, 1) } else { all_rows }
-  first = first_shown(all_rows, (app.cursor - group.start) / per_row, name_rows) * per_row
-  end = min(first + name_rows * per_row, names.size)
+// A group's names in columns. Those from `first` up to but not including `end` are shown.
+type NameGrid {
+  names: List<Text>,
+  cursor: Size,
+  pitch: Size,
+  per_row: Size,
+  rows: Size,
+  first: Size,
+  end: Size,
+}
 
-  ui.canvas(height: :fixed(name_rows), (edit frame) => {
-    for i in first..end {
-      style = Style { color, reverse: group.start + i == app.cursor }
-      name = shortened(names[i], columns)
-      frame.put(i % per_row * (longest + 2), (i - first) / per_row, name, style)
+// If there are too many names, it has the rows around the cursor, and leaves one to say which.
+fn NameGrid.new(app: App, group: Branch, columns: Size, max_rows: Size) -> NameGrid {
+  names = List.filled_by(group.size(), i => app.batch_at(group.start + i).name)
+  cursor = app.cursor - group.start
+  longest = names.map(name => tui.display_width(name)).max() else panic("no group is empty")
+  pitch = longest + 2
+  per_row = max((columns + 2) / pitch, 1)
+  all_rows = names.size.ceil_div(per_row)
+  rows = if all_rows > max_rows { max(max_rows - 1, 1) } else { all_rows }
+  first = first_shown(all_rows, cursor / per_row, rows) * per_row
+  end = min(first + rows * per_row, names.size)
+  NameGrid { names, cursor, pitch, per_row, rows, first, end }
+}
+
+fn NameGrid.is_cut_short(self) -> Bool { @end - @first < @names.size }
+
+fn NameGrid.shown_text(self) -> Text { "{@first + 1}-{@end}" }
+
+fn NameGrid.show(self, color: Color, columns: Size) {
+  ui.canvas(height: :fixed(@rows), (edit frame) => {
+    for i in @first..@end {
+      style = Style { color, reverse: i == @cursor }
+      name = shortened(@names[i], columns)
+      frame.put(i % @per_row * @pitch, (i - @first) / @per_row, name, style)
     }
   })
-
-  if not is_cut_short or box_rows < 2 { return name_rows }
-  ui.label("{first + 1}-{end} of {names.size}, n/p for more", style: muted)
-  name_rows + 1
 }
 
 fn average_text(average: F64?, places: Int) -> Text {

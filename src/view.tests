@@ -286,19 +286,24 @@ fn expect_groups_listed(screen: Screen, chosen: Size) {
   expect listed.size == min(count, screen.groups.lines.size) and listed.has(all[chosen])
 }
 
-// If some of the names are left out, the last line says which are shown, unless it's the only line.
+// If some of the names are left out, the last line says which are shown, or the title does if the
+// box has a single row.
 fn expect_batches_listed(screen: Screen, names: [Text]) {
-  expect screen.details.title[0] == "{names.size}"
+  title = screen.details.title.join(" ")
   lines = screen.details.lines.split_where(line => line.is_empty())[0]
   listed = lines.flat_map(line => line.filter(word => word.starts_with("B")))
   expect listed.has(screen.cursor_name)
 
   first = names.find(listed[0]) else panic("{listed[0]} isn't in the branch")
-  if listed != names {
-    expect listed == names[first..].first_items(listed.size)
-    if screen.details.lines.size == 1 { return }
-    expect lines[lines.size - 1].join(" ")
-      == "{first + 1}-{first + listed.size} of {names.size}, n/p for more"
+  expect listed == names[first..].first_items(listed.size)
+  shown = "{first + 1}-{first + listed.size} of {names.size}"
+  if listed == names {
+    expect title == batch_count(names.size)
+  } else if screen.details.lines.size == 1 {
+    expect title == "{shown} batches"
+  } else {
+    expect title == "{names.size} batches"
+    expect lines[lines.size - 1].join(" ") == "{shown}, n/p for more"
   }
 }
 
@@ -338,9 +343,10 @@ test "the groups and batches that are listed are the branches drawn below the li
 test "the lists match the tree at every cut, on a screen that makes both of them scroll" {
   rows = List.filled_by(14, i => "B{i},{i * i}").join("\n")
   var app = App.new("table", sheet.parse("Batch,Salt\n{rows}"))
+  screen_rows = each(9, 10, 14)  // At 9, the box of batches has a single row.
   app.move_line(-100)
   for _ in 0..=app.tree.highest_cut() {
-    expect_lists_to_match_tree(edit app, 14)
+    expect_lists_to_match_tree(edit app, screen_rows)
     app.move_line(1)
   }
 }
@@ -351,6 +357,18 @@ test "warnings on a short screen leave the listed batches whole" {
   var app = App.new("table", sheet.parse("Batch,Salt,Acid,Firmness\n{thin}{more}"))
   app.move_line(100)
   expect_lists_to_match_tree(edit app, 12)
+}
+
+test "a box with a single row says in its title which batches it shows" {
+  var app = App.new("sample", sample.load())
+  start = frame_after(edit app, "1", (80, 9)).text()
+  expect start.contains("╭ 1-6 of 16 batches ─")
+    and start.contains("│V14  V02  V10  V06  V04  V12 ")
+  expect frame_after(edit app, "\x1b[F", (80, 9)).text().contains("╭ 13-16 of 16 batches ─")
+
+  taller = frame_after(edit app, "", (80, 10)).text()
+  expect taller.contains("╭ 16 batches ─") and taller.contains("│13-16 of 16, n/p for more ")
+  expect frame_after(edit app, "5", (80, 9)).text().contains("╭ 4 batches ─")
 }
 
 test "a blank is shown as one, and a join with nothing to compare has no height" {
