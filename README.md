@@ -122,6 +122,9 @@ Proved:
 - Of joins that tie, the first is the one whose batches come first in the program's standard order.
 - The groups are exactly the tree's branches below the line, and each leaf is in just one. On a
   screen of any height, each join is given a row on the correct side of the line.
+- Asking for a number of groups gives exactly that many if any place of the line does, and the same
+  ones wherever the line was. Otherwise the line stays. Neither that nor putting the line back where
+  it would start changes the tree, its heights, the cursor or which qualities are on.
 - Rows in any order give the same tree, with the same batch at each leaf, and so the same groups
   wherever the line is.
 - So does multiplying each quality's scores and stated scale by any positive number and adding a
@@ -143,6 +146,7 @@ Only tested:
 - The figures beside the tree, where the line starts, what sets each group apart, the warnings, the
   saved lists of blanks and of qualities that are off, the list of qualities, where the cursor goes
   at a switch, the colors and the keys.
+- That each digit asks for its own number, and what the screen says when that can't be had.
 
 Indexes and arithmetic that the compiler couldn't prove safe are checked at run time.
 

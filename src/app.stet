@@ -161,6 +161,18 @@ pub fn App.move_line(edit self, levels: i8) { @cut = (@cut + levels).clamp(0, @t
 pub fn App.split_into(edit self, count: Size) {
   require count > 0
 
+  spec can_be_had = any cut in 0..=(old @tree).heights.size {
+    (old @tree).group_count(cut) == count
+  }
+
+  claim self == App { ..old self, cut: @cut, notice: @notice }
+  claim if can_be_had {
+    // Where it goes doesn't depend on where it was.
+    @groups().size == count and @cut == @tree.cut_into(count) and @notice == old @notice
+  } else {
+    @cut == old @cut and @notice is not none
+  }
+
   if count > @tree.batches.size {
     @notice = :too_few_batches(@tree.batches.size)
     return
@@ -175,7 +187,11 @@ pub fn App.split_into(edit self, count: Size) {
   }
 }
 
-pub fn App.reset_line(edit self) { @cut = @tree.clearest_cut() }
+pub fn App.reset_line(edit self) {
+  claim self == App { ..old self, cut: @tree.clearest_cut() }
+
+  @cut = @tree.clearest_cut()
+}
 
 pub fn App.move_by_batches(edit self, steps: Int) {
   @cursor = (@cursor + steps).clamp(0, @tree.batches.size - 1)

@@ -75,14 +75,18 @@ pub spec fn Tree.has_groups(self, groups: [Branch], cut: Size) -> Bool {
     }
 }
 
+// Each join above the line parts two groups.
+pub spec fn Tree.group_count(self, cut: Int) -> Int { 1 + @joins.count(level => level >= cut) }
+
 // Returns the branches that hang below the line, from left to right.
 pub fn Tree.groups(self, cut: Size) -> List<Branch> {
-  claim @has_groups(result, cut)
+  claim @has_groups(result, cut) and result.size == @group_count(cut)
 
   var groups = List<Branch>(), start: Size = 0
   for leaf, level in @joins {
     invariant start <= leaf and @hang_together(start, leaf, cut)
     invariant start == 0 or @joins[start - 1] >= cut
+    invariant groups.size == @joins[..leaf].count(other => other >= cut)
 
     if level >= cut {
       groups.push(Branch { start, end: leaf + 1 })
@@ -99,8 +103,22 @@ pub fn Tree.groups(self, cut: Size) -> List<Branch> {
 pub fn Tree.cut_into(self, count: Size) -> Size {
   require count <= @batches.size
 
+  claim result <= @heights.size and @group_count(result) >= count
+  claim every higher in result + 1..=@heights.size { @group_count(higher) < count }
+
+  // If any line gives exactly that many, this one does.
+  claim every other in 0..=@heights.size {
+    if @group_count(other) == count { @group_count(result) == count }
+  }
+
   var cut = @highest_cut()
-  while @groups(cut).size < count { cut -= 1 }
+  while @groups(cut).size < count {
+    invariant cut <= @heights.size
+    invariant every higher in cut + 1..=@heights.size { @group_count(higher) < count }
+
+    cut -= 1
+  }
+
   cut
 }
 
