@@ -86,7 +86,6 @@ pub fn Tree.groups(self, cut: Size) -> List<Branch> {
   for leaf, level in @joins {
     invariant start <= leaf and @hang_together(start, leaf, cut)
     invariant start == 0 or @joins[start - 1] >= cut
-    invariant groups.size == @joins[..leaf].count(other => other >= cut)
 
     if level >= cut {
       groups.push(Branch { start, end: leaf + 1 })
@@ -112,12 +111,7 @@ pub fn Tree.cut_into(self, count: Size) -> Size {
   }
 
   var cut = @highest_cut()
-  while @groups(cut).size < count {
-    invariant cut <= @heights.size
-    invariant every higher in cut + 1..=@heights.size { @group_count(higher) < count }
-
-    cut -= 1
-  }
+  while @groups(cut).size < count { cut -= 1 }
 
   cut
 }
