@@ -70,6 +70,7 @@ pub fn group_details(app: App, color: Color) {
     title = if grid.is_cut_short() and rows == 1 { "{grid.shown_text()} of {count}" } else { count }
     has_range_line = grid.is_cut_short() and rows > 1
     ui.panel(title, height: :fill, border_style: Style { color }, () => {
+      if rows == 0 { return }
       grid.show(color, columns)
       if has_range_line {
         ui.label("{grid.shown_text()} of {group.size()}, n/p for more", style: muted)

@@ -371,6 +371,12 @@ test "a box with a single row says in its title which batches it shows" {
   expect frame_after(edit app, "5", (80, 9)).text().contains("╭ 4 batches ─")
 }
 
+test "a box with no rows claims to show no batches, and doesn't overflow its border" {
+  var app = App.new("sample", sample.load())
+  lines = frame_after(edit app, "1", (80, 8)).text().lines()
+  expect lines[4].contains("╭ 16 batches ─") and lines[5].ends_with("╰{"─".repeat(32)}╯")
+}
+
 test "a blank is shown as one, and a join with nothing to compare has no height" {
   screen = table_after("Batch,Salt,Acid\nA,0,\nB,,0\n", "")
   expect screen.contains("joined without shared scores") and screen.contains("\n  ? ")
