@@ -102,45 +102,45 @@ of the other batches. ◆ marks one in which the group sits between the others, 
 
 ## What's proved, and what's tested
 
-The proofs start from the rows as they were read, and end at the groups as lists of leaves. They
-cover every table, but not a run that crashes or never finishes.
+The proofs cover the way from the scores, once they've been read, to the groups. They hold for any
+scores, but don't rule out a crash or a run that never finishes. Reading the table, and showing and
+saving the groups, are only tested.
 
 Proved:
-- Each batch with at least one score in a quality that's on is at exactly one leaf. Whatever keys are
+- Each batch with a score in a quality that's on is in the tree exactly once. Whatever keys are
   pressed, the tree is the one that the scores in those qualities give.
-- With qualities switched off, the scores, ranges, tree and groups are those of the same rows without
-  those columns, whatever was switched before. With all on, the scores are the table's own.
-- A switch changes just the one quality, and puts the line where it would start. The last one that's
-  on stays on, and the tree, the line and the cursor then stay as they were.
-- Each quality's usual gap is as defined above. Each join is of the two closest branches by that
-  measure, and its height is exactly how far apart they are. No join is lower than one beneath it,
-  and joins at the same height cross the line together. Branches with no scored quality in common
-  are further apart than any that have one.
+- The groups are exactly the branches below the line, and each batch in the tree is in just one.
+  However crowded the tree is, each join is given a row on the correct side of the line.
+- The order of the rows changes neither the tree nor the groups, whichever qualities are off.
+- Nor does changing a quality's scores and stated scale to another unit together. That means
+  multiplying by a positive number and adding a constant, with results that fit in nine decimal places.
+- Each score counts by its exact share of its range, which is the stated scale if there is one.
+- A blank is never a zero. It doesn't stretch the range, and every comparison with it is left out.
+  The step that reads one score always takes an empty cell for a blank.
+- The usual gaps and the distances are as "How it groups" defines them. The two closest branches
+  join first, at a height that's exactly their distance. No join is lower than one beneath it.
+- Joins at the same height cross the line together. Which is made first goes by a fixed order of the
+  batches.
 - Two branches with no blanks are as far apart as the plain average of their gaps.
-- Two batches that share some qualities, and are within the usual gap on each, are no further apart
-  than the average usual gap, whichever of their scores are blank.
-- Of joins that tie, the first is the one whose batches come first in the program's standard order.
-- The groups are exactly the tree's branches below the line, and each leaf is in just one. On a
-  screen of any height, each join is given a row on the correct side of the line.
+- If two batches share some qualities, and are within the usual gap on each, their blanks can't put
+  them further apart than the average usual gap.
+- Branches with no scored quality in common are further apart than any that have one.
 - Asking for a number of groups gives exactly that many if any place of the line does, and the same
   ones wherever the line was. Otherwise the line stays. Neither that nor putting the line back where
   it would start changes the tree, its heights, the cursor or which qualities are on.
-- Rows in any order give the same tree, with the same batch at each leaf, and so the same groups
-  wherever the line is.
-- So does multiplying each quality's scores and stated scale by any positive number and adding a
-  constant, as long as the results fit in nine decimal places. Both hold with any qualities off.
-- Each score counts by its exact share of its range, which is the stated scale if there is one.
-- A cell that's empty when it's read as a score becomes a blank. A blank has no place in the range
-  and doesn't stretch it, and a gap counts only the pairs of scores that were both given.
-- The only things that the program does to files are reading one and saving under a name that's free.
+- With qualities switched off, the scores, ranges, tree and groups are those of the table without
+  those columns, whatever was switched before. With all on, the scores are the table's own.
+- A switch changes just the one quality, and puts the line where it would start. Trying to switch off
+  the last one that's on leaves the qualities, the tree, the line and the cursor as they were.
+- The program only reads files, and saves new ones under names that are free.
 
 Only tested:
 - Reading the table: finding its separator, cells and columns, and reading numbers, percentages,
   scales and marks like `NA`. So is refusing a table, and that a skipped column changes nothing.
 - That a good batch seldom opens alone for having its faults left blank: in at most 8 of 500 drawn
   tastings.
-- That the standard order puts lower scores first. Whole trees are compared with two plain models
-  that round nothing, one of them through the built program.
+- That where joins tie, the batches with the lower scores join first. Whole trees are compared with
+  two plain models that round nothing, one of them through the built program.
 - That the picture, the lists beside it and the saved file show those groups. Tests follow the drawn
   strokes down from the line, compare the lists with them, and read the file back.
 - The figures beside the tree, where the line starts, what sets each group apart, the warnings, the
@@ -160,7 +160,9 @@ Indexes and arithmetic that the compiler couldn't prove safe are checked at run 
 - A column of `7/10`, or of `5,1` in a table without semicolons, is left out with a warning.
 - The separator is a guess, which goes by how many scores each would give. A table can be split
   wrongly if its headings have another separator in them, and its remarks are full of numbers.
-- A skipped column still has to be valid CSV, so a stray `"` that's typed into it by hand is refused.
+- A skipped column still has to be valid CSV, so one stray `"` that's typed into it by hand is refused.
+  But two can pair up, as ditto marks do in any column of remarks. The rows after the first, up to and
+  including the one with the second, are then read as part of one remark and lost without a warning.
 - `1.200` is 1.2 in a table with no decimal commas.
 - Scores have nine decimal places, so a quality that's scored in less than billionths is rounded away.
 - A table whose only quality is called `Na` is refused, and one whose file name is about 250 bytes
