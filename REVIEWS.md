@@ -44,3 +44,59 @@ The worst come first. The first four give wrong groups with no warning.
    model, it's common on coarse forms. Of 100 drawn tastings of 16 batches, some digit was skipped in
    86 with three qualities scored 1 to 5, and in 22 with six scored 1 to 9. It was mostly 6 to 9, and
    never 2 or 3.
+
+## 2027-01-06, a second review, at 0c28ab0
+
+One bug found, which loses nothing and gives no wrong groups.
+
+### The bug
+**A table can't be opened through a link in the working folder that leads out of it.** A grader would
+meet this with a link to a shared drive in their home folder.
+
+    mkdir shared work
+    printf 'Batch,Salt\nA,1\nB,2\nC,9\n' > shared/may.csv
+    cd work
+    ln -s ../shared tastings
+    cheese-tree tastings/may.csv
+
+- **The right answer** is `3 batches in 2 groups`. README.md says that it opens any table of scores, and
+  the user named this one and can read it. The same link opens from a folder beside `work`, and so does
+  `../shared/may.csv`.
+- **The program** exits with 1 and says `cheese-tree: "tastings/may.csv": access is denied`. Above that
+  is a paragraph for a programmer, which begins `Limits: denied a read of` and says to edit package.stet.
+- A link to the file itself fails in the same way, and so does giving the link's full path. A link that
+  stays inside the working folder is fine.
+
+### What I tried
+All of it was through the built program, on a terminal, and in places that the first review doesn't list.
+- The picture, on 2,400 screens of 240 drawn tables. Wherever the names were shown whole, the strokes
+  below the line, the colors, the cursor and the counts of hidden batches agreed with the saved groups.
+  The 18,902 averages in the box matched exact fractions, though an exact half can round either way.
+- Byte-order marks, old and mixed line endings, UTF-16, quotes among tabs, rows of titles and units, the
+  same table twice, and 21 odd ways to write a score. Each was read rightly or refused. A file that's cut
+  short inside its last cell opens with what's left of that score, and no reader could tell.
+- Pipes, links and odd file names, unusual terminal types, four signals, and closing the terminal.
+- A save that runs out of room, which said so and left no file, and 200 saves typed at once.
+- Esc followed at once by each of 23 keys. `O` and `[`, which begin a terminal's own key codes, leave the
+  list of qualities open. NOTES.md has no such exception, but neither is a key here, so I don't count it.
+- 14 more shapes of table, with up to 4,000 qualities or 4,096 batches, such as sheets of ticks and panels
+  with no quality in common. The slowest opened in 1.2 s, and switched a quality in 4.8 s.
+
+### For the owner to decide
+The first three give wrong groups with no warning. The first review's six questions are still open.
+
+1. **Should `(skip)` on the first column be obeyed, or refused?** It's ignored. In
+   `Vat (skip),Batch,Salt / 1,101,1 / 2,150,2 / 3,102,8 / 4,151,9`, the vat numbers are saved as the
+   batches' names, and the batch numbers count as a quality. Salt 1 is grouped with Salt 8, as
+   `lower Batch`. The ticket for `(skip)` said "after the first column", so I don't count it as a bug,
+   but README.md offers it for vat numbers with no such exception.
+2. **Should a bracket that's nearly a scale be pointed out?** It stays in the name, as README.md says, and
+   the quality is stretched. `Batch,Salt (1-9),Acid (1-9 pts) / A,2,5 / B,3,6 / C,7,5 / D,8,6` groups A
+   with C, where `Acid (1-9)` groups it with B. `Firm (−3 to 3)`, with a typeset minus sign, isn't a scale
+   either, and looks just like one.
+3. **Should a last row of totals or averages be pointed out?** It's taken for a batch.
+   `Batch,Salt,Acid / A,1,2 / B,2,2 / C,8,9 / D,9,8` opens as A, B and C, D. With `Total,20,21` added, all
+   four open as one `lower Acid, lower Salt` group. A stated scale refuses the total, but not an average.
+4. **Where should the line start if all the joins are at one height?** It starts above them. So
+   `Batch,Salt / A,1 / B,9` opens as one group, and so does `Batch,Salt,Acid / A,1, / B,,9`, whose batches
+   share no quality. The top line does say `joined up to 100% apart` or `joined without shared scores`.
