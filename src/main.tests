@@ -182,3 +182,59 @@ test "SIGTERM puts the terminal back" with scenarios {
     expect program.terminal_output().contains("\x1b[?1049l")  // This leaves the full screen.
   })
 }
+
+fn expect_refusal(text: Str, reason: Str) {
+  write_file("table.csv", text)
+  expect run_command("table.csv") == refusal("can't use the table: {reason}")
+}
+
+// Opens a table with its line at this height, and saves it. Returns the screen as it opened.
+fn open_and_save(text: Str, height: Str) -> Text {
+  write_file("table.csv", text)
+  program = start_command("table.csv", has_terminal: true)
+  press(program, "", "joined up to {height} apart")
+  opening = screen(program)
+  press(program, "s", "Saved as table-groups-1.csv")
+  opening
+}
+
+// Returns each saved group's batches and description, as in "A B: lower Salt".
+fn saved_groups() -> List<Text> {
+  text = read_file("table-groups-1.csv") else panic("it was saved")
+  var groups = List<Text>()
+  for _, rows in csv.rows(text, ',')[1..].group_by(row => row[1]) {
+    groups.push("{rows.map(row => row[0]).sorted().join(" ")}: {rows[0][2]}")
+  }
+
+  groups
+}
+
+test "it refuses ditto marks that would hide a batch" with scenarios {
+  (text, last_line) = each(
+    ("Batch,Notes (skip),Salt\nA,mild,1\nB,\",2\nC,\",8\nD,sharp,9", 4),
+    ("Batch;Notes (skip);Salt\nA;mild;1\nB;\";2\nC;\";8\nD;sharp;9", 4),
+    ("Batch,Salt,Notes\nA,1,mild\nB,2,\"\nC,8,ok\nD,9,wheel 6\"\nE,3,dry", 5),
+  )
+  on_machine(() => {
+    expect_refusal(text, "line 3: a quote runs on to line {last_line}, and may hide a batch")
+  })
+}
+
+test "a remark can have a line break" with scenarios {
+  text = each(
+    "Batch,Salt,Notes (skip)\nA,1,\"mild,\ncreamy\"\nB,2,ok\nC,8,dry",
+    "Batch,Notes (skip),Salt\nA,\"mild\nnutty, sweet\",1\nB,ok,2\nC,dry,8",
+  )
+  on_machine(() => {
+    _ = open_and_save(text, "14%")
+    expect saved_groups() == ["A B: lower Salt", "C: higher Salt"]
+  })
+}
+
+test "ditto marks are read as a spreadsheet saves them" with scenarios {
+  text = "Batch,Salt,Notes (skip)\nA,1,mild\nB,2,\"\"\"\"\nC,8,\"\"\"\"\nD,9,sharp"
+  on_machine(() => {
+    _ = open_and_save(text, "13%")
+    expect saved_groups() == ["A B: lower Salt", "C D: higher Salt"]
+  })
+}
