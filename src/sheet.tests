@@ -419,3 +419,41 @@ test "a column that's left out has no scale to be refused for" {
   sheet = parse("Batch (9-1),Salt,Made (2026-11),Mould (0-5)\nA,1,Monday,")
   expect sheet.ignored_columns == ["Made (2026-11)", "Mould (0-5)"]
 }
+
+test "wherever two stray quotes fall, every batch is read or the table is refused" {
+  separator = each(",", ";", "\t")
+  line_end = each("\n", "\r\n", "\r")
+  lines = ["Lot,Rind,Salt,(skip)", "A,x,1,y", "B,,2,", "C,,,", "D,x,9,"]
+  clean = lines.join(line_end).replace(",", separator)
+  for second in 0..=clean.size {
+    for first in 0..=second {
+      text = [clean[..first], clean[first..second], clean[second..]].join("\"")
+      tasting = parse(text).tasting catch _ { continue }
+      expect tasting.batches.map(batch => batch.name) == ["A", "B", "D"]
+      expect tasting.unscored == ["C"]
+    }
+  }
+}
+
+// How many separators a quoted cell has on each of its lines.
+type Wrapping = List<SeparatorCount> where 1 <= it.size <= 4
+type SeparatorCount = Int where 0 <= it <= 4
+
+test "a row is refused just when two of its lines have a cell for each heading" (
+  wrapping: Wrapping,
+) {
+  separator = each(",", ";", "\t")
+  line_end = each("\n", "\r\n", "\r")
+  word = each("x", "")
+  (before, after) = each(("B,", ",2,ok"), ("B,ok,2,", ""))
+  remark = wrapping.map(count => word + ",{word}".repeat(count)).join("\n")
+  written =
+    "Batch,Rind,Salt,Notes (skip)\nA,\"thin\ndry\",1,ok\n\n{before}\"{remark}\"{after}\nC,ok,8,ok"
+  text = written.replace(",", separator).replace("\n", line_end)
+  if (before + remark + after).lines().count(line => line.count(",") >= 3) >= 2 {
+    expect "{refusal_of(text)}"
+      == "line 5: a quote runs on to line {4 + wrapping.size}, and may hide a batch"
+  } else {
+    expect parse(text).tasting == parse("Batch,Salt\nA,1\nB,2\nC,8").tasting
+  }
+}
