@@ -22,6 +22,8 @@
    and saved in four columns.
 10. A digit never changes the tree, its figures, or which qualities are on.
 11. Where a digit moves the line, I get the same groups wherever the line was before.
+12. Stray quotes never make a whole row vanish into another. Each batch is in the saved file, or the
+    table is refused.
 
 ## Other rules
 - `-`, `?`, `NA` and `n/a` are blanks too. Any other word among a quality's scores is refused, with
@@ -50,6 +52,8 @@
 - The separator is the one that gives the most scores, of those that the first row has.
   A percentage counts as a score if it has a heading above it. But one that gives a `(skip)` heading
   and rows of equal length comes before any that doesn't.
+- The rule on quotes that run on covers the row of headings too. A table that isn't valid CSV, as with
+  an odd number of ditto marks, is refused for that instead.
 - A score beyond about 9.2 billion either way is refused.
 - A table is refused if it has no headings, a row of the wrong length, an unnamed batch or quality,
   or two of either whose names differ only in case. A heading that's only a scale names nothing.

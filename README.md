@@ -76,6 +76,11 @@ refused, and so is a scale whose first number isn't below its second. Any other 
 
 To leave a column out, such as vat numbers or remarks, end its heading with `(skip)`, in any case.
 
+A cell in quotes can have line breaks. But two stray quotes, such as ditto marks typed by hand, make
+such a cell too. So where a row runs over several lines, each line's cells are counted as if the quotes
+weren't there. If two or more lines have at least as many cells as there are headings, the table is
+refused, even if the quotes are in a skipped column. Ditto marks that a spreadsheet saved are fine.
+
 ## How it groups
 
 Each quality's *range* is its stated scale, or else runs from its lowest score to its highest. It's
@@ -137,6 +142,7 @@ Proved:
 Only tested:
 - Reading the table: finding its separator, cells and columns, and reading numbers, percentages,
   scales and marks like `NA`. So is refusing a table, and that a skipped column changes nothing.
+- That two stray quotes lose no batch, wherever they fall in a table whose rows have all their cells.
 - That a good batch seldom opens alone for having its faults left blank: in at most 8 of 500 drawn
   tastings.
 - That where joins tie, the batches with the lower scores join first. Whole trees are compared with
@@ -161,8 +167,9 @@ Indexes and arithmetic that the compiler couldn't prove safe are checked at run 
 - The separator is a guess, which goes by how many scores each would give. A table can be split
   wrongly if its headings have another separator in them, and its remarks are full of numbers.
 - A skipped column still has to be valid CSV, so one stray `"` that's typed into it by hand is refused.
-  But two can pair up, as ditto marks do in any column of remarks. The rows after the first, up to and
-  including the one with the second, are then read as part of one remark and lost without a warning.
+- The rule on quotes only counts cells. A real remark of several lines is refused if it has enough
+  separators in it. And a row that's short of cells can still be taken into a remark, or take another
+  row into its own, if no two of the lines are full.
 - `1.200` is 1.2 in a table with no decimal commas.
 - Scores have nine decimal places, so a quality that's scored in less than billionths is rounded away.
 - A table whose only quality is called `Na` is refused, and one whose file name is about 250 bytes

@@ -21,6 +21,7 @@ pub data Sheet {
 
 pub type Problem =
   | not_csv(csv.ParseError)
+  | runaway_quote(line: Int, last_line: Int)
   | no_headings
   | no_scores
   | unnamed_quality(column: Int)
@@ -39,6 +40,8 @@ Problem is Shown {
   fn text(self) -> LogLine {
     match self {
       :not_csv(error) => "{error}"
+      :runaway_quote(line, last_line) =>
+        "line {line}: a quote runs on to line {last_line}, and may hide a batch"
       :no_headings => "the first row has to name the qualities, as in Batch,Salt,Acidity"
       :no_scores => "it has no scores. Each row needs a batch's name and then its scores"
       :unnamed_quality(column) => "column {column} has scores but no heading"
@@ -62,7 +65,12 @@ Problem is Shown {
   }
 }
 
-type Row { line: Int, cells: List<Text> }
+type Row {
+  line: Int,
+  cells: List<Text>,
+  // The row as it would be written with no quotes around its cells.
+  unquoted: Text,
+}
 
 fn is_blank(cell: Str) -> Bool { blank_marks.has(cell.lower_ascii()) }
 
@@ -150,7 +158,8 @@ fn read_rows(text: Str, separator: csv.Separator) -> List<Row> {
   var reader = csv.reader(repaired, separator), rows = List<Row>()
   while (reader.next() catch error { fail Problem.not_csv(error) }) {
     cells: List<Text> = reader.row.map(cell => copy unicode.trim(cell))
-    if cells.any(cell => not cell.is_empty()) { rows.push(Row { line: reader.line, cells }) }
+    if cells.all(cell => cell.is_empty()) { continue }
+    rows.push(Row { line: reader.line, cells, unquoted: reader.row.join("{Char(separator)}") })
   }
 
   rows
@@ -203,6 +212,21 @@ fn separator_of(text: Str) -> csv.Separator {
 
   // A table with no scores will be refused, and the guess only chooses the reason.
   if fit_of(text, best).scores > 0 { best } else { csv.guess_separator(text) }
+}
+
+// Two stray quotes, such as ditto marks, are valid CSV for one cell that holds all that's between.
+fn check_quotes(rows: [Row], heading_count: Size, separator: csv.Separator) {
+  // The reader's line numbers miss the lines that end in a lone CR between quotes.
+  var missed_lines = 0
+  for row in rows {
+    lines = row.unquoted.replace("\r\n", "\n").split_in(ascii_set("\r\n"))
+    if lines.count(line => line.split(separator).count() >= heading_count) >= 2 {
+      first_line = row.line + missed_lines
+      fail Problem.runaway_quote(first_line, first_line + lines.size - 1)
+    }
+
+    missed_lines += lines.size - 1 - row.unquoted.count("\n")
+  }
 }
 
 // A short row isn't padded with blanks, since there's no telling which score is missing.
@@ -305,6 +329,7 @@ pub fn parse(text: Str) -> Sheet {
   separator = separator_of(text)
   all_rows = read_rows(text, separator)
   header = all_rows.first() else fail Problem.no_scores
+  check_quotes(all_rows, header.cells.size, separator)
 
   // A heading may be wrapped.
   headings: List<Text> = header.cells.map(cell => cell.lines().join(" "))
