@@ -238,3 +238,39 @@ test "ditto marks are read as a spreadsheet saves them" with scenarios {
     expect saved_groups() == ["A B: lower Salt", "C D: higher Salt"]
   })
 }
+
+test "a scale can have typeset dashes and capitals" with scenarios {
+  (text, height, scores) = each(
+    ("Batch,Salt (1-9),Firm (−3 to 3)\nA,2,0\nB,3,1\nC,7,0\nD,8,1", "15%", "A  Salt 2  Firm 0"),
+    ("Batch,Salt (1 To 9),Acid (1—9)\nA,2,5\nB,3,6\nC,7,5\nD,8,6", "13%", "A  Salt 2  Acid 5"),
+  )
+  on_machine(() => {
+    expect open_and_save(text, height).contains(scores)
+    expect saved_groups() == ["A B: lower Salt", "C D: higher Salt"]
+  })
+}
+
+fn table_with(heading: Str) -> Text { "Batch,Salt (1-9),{heading}\nA,2,5\nB,3,6\nC,7,5\nD,8,6" }
+
+test "it refuses what only looks like a scale" with scenarios {
+  heading = each("Acid (1-9 pts)", "Acid (1..9)", "Acid (1/9)")
+  advice = "Write a scale like (1-9), or drop the brackets"
+  on_machine(() => {
+    expect_refusal(table_with(heading), "the brackets in \"{heading}\" aren't a scale. {advice}")
+  })
+}
+
+test "brackets with one number stay in the name" with scenarios {
+  heading = each("Acid (g/100 g)", "Acid (0.5 ml)")
+  on_machine(() => {
+    _ = open_and_save(table_with(heading), "31%")
+    expect saved_groups() == ["A C: lower {heading}", "B D: higher {heading}"]
+  })
+}
+
+test "a column of remarks isn't refused for its brackets" with scenarios {
+  on_machine(() => {
+    opening = open_and_save("Batch,Salt,Notes (days 1 and 2)\nA,1,mild\nB,2,ok\nC,8,dry", "14%")
+    expect opening.contains("1 column left out for having no plain numbers: Notes (days 1 and 2)")
+  })
+}
