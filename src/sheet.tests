@@ -373,13 +373,14 @@ test "any other bracket stays in the name" {
 
 test "a scale is read however it's joined and spaced, if it rises" (first: i16, second: i16) {
   separator = each(",", ";")
-  joiner = each("-", "–", "to")
+  joiner = each("-", "−", "–", "—", "to", "To", "TO")
+  minus = each("-", "−", "–", "—")
   space = each("", " ", " \u{a0}")
   (first_sign, second_sign) = each(("", ""), ("%", ""), ("", "%"))
   low = Cell.hundredths(first)
   high = Cell.hundredths(second)
   parts = [low.written(separator), first_sign, joiner, high.written(separator), second_sign]
-  heading = "Salt{space}({space}{parts.join(space)})"
+  heading = "Salt{space}({space}{parts.join(space).replace("-", minus)})"
   text = table_of([["Batch", heading], ["A", parts[0]], ["B", parts[3]]], separator)
   if first >= second {
     expect refusal_of(text) == :scale_not_rising(heading)
@@ -387,6 +388,55 @@ test "a scale is read however it's joined and spaced, if it rises" (first: i16, 
     [quality] = parse(text).tasting.qualities else panic("there's one")
     expect quality.name == "Salt"
     expect quality.stated?.lowest == low.score() and quality.stated?.highest == high.score()
+  }
+}
+
+// What may stand around the numbers in a heading's brackets. None of it can join two into one.
+table Filler | words: Str {
+  space      | " "
+  hyphen     | "-"
+  other_dash | "‒"
+  to         | " to "
+  slash      | "/"
+  points     | ".."
+  comma      | ", "
+  percent    | "%"
+  unit       | " pts "
+  aside      | " (low) "
+}
+
+type Numerals = List<(Numeral, Filler)> where it.size <= 4
+
+table Numeral | digits: Str {
+  short       | "1"
+  long        | "100"
+  point       | "0.5"
+  comma       | "2,5"
+  both        | "1,000.5"
+}
+
+test "a quality with two numbers in its last brackets has a scale or is refused" (
+  opening: Filler?,
+  numerals: Numerals,
+) {
+  separator = each(",", ";")
+  var parts = numerals.flat_map(((numeral, filler)) => [numeral.digits, filler.words])
+  if each(false, true) { _ = parts.pop() }
+  heading = "{each("Acid", "Day 1-2 (3 of 4)")} ({opening?.words else ""}{parts.join("")})"
+
+  // It makes no difference over the names, a skipped column or one that's left out.
+  unscored: List<List<Text>> = [
+    [heading, "Salt", "{heading} (skip)", heading],
+    ["A", "1", "1", "ok"],
+  ]
+  expect scores_of(table_of(unscored, separator), "A") == [1]
+
+  text = table_of([["Batch", heading], ["A", "1"]], separator)
+  if numerals.size < 2 {
+    expect parse(text).tasting.qualities == [Quality { name: heading }]
+  } else {
+    sheet = parse(text) catch _ { return }
+    expect sheet.tasting.qualities[0].stated is not none
   }
 }
 
