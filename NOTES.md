@@ -5,6 +5,8 @@
    or 2, and no line gives 3. Exactly 3 would mean splitting one of two equally close pairs, which
    breaks rule 1. So for now the line stays, and the screen says `Tied joins give 2 or 4 groups, but
    not 3` until the next key. Would you rather that it moved to one of those two?
+2. Should `Acid [1-9]` be refused as looking like a scale? I took "brackets" to mean round ones, as it
+   does for a scale. So square ones stay in the name, and the quality has the range of its scores.
 
 ## Rules that must always hold
 1. The groups that I see listed, and the ones that I save, are exactly the branches hanging below
@@ -39,7 +41,8 @@
   or switched off don't count toward the half.
 - The warning about qualities that are switched off has two lines too, and gives way to all three.
 - A stated scale also sets how many decimal places a group's averages are shown to. It's shown
-  without `%`, as scores are, and its `to` has to be in lower case.
+  without `%`, as scores are.
+- A heading's last brackets include any that are inside them, so `Acid (1 (low) to 9 (high))` is refused.
 - The ends of a stated scale count as scores in the rules on decimal marks and on 9.2 billion.
 - A column that's left out has no scale. It's named by its whole heading, and never refused for it.
 - A row that's empty except in skipped columns is an empty row. Skipped columns still count toward

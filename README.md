@@ -70,9 +70,14 @@ more than half of its cells that aren't blank are percentages, the first that is
     V09,3,2,
 
 A heading can end with its quality's scale, as in `Salt (1-9)`, `Firmness (-3 to 3)` or
-`Moisture (30–45%)`. The quality's name is what comes before that. A score outside the scale is
-refused, and so is a scale whose first number isn't below its second. Any other bracket, such as
-`Age (months)`, stays in the name.
+`Moisture (30–45%)`. There `−`, `–` and `—` count as a hyphen, and `to` can be in any case. The
+quality's name is what comes before the scale. A score outside the scale is refused, and so is a scale
+whose first number isn't below its second.
+
+If a quality's heading ends with brackets that hold two or more numbers and aren't a scale, as in
+`Acid (1-9 pts)`, the table is refused. A number is a run of digits, including any point or comma
+between digits. Any other bracket, such as `Age (months)` or `Acid (0.5 ml)`, stays in the name. A
+column that's skipped or left out is never refused for its brackets.
 
 To leave a column out, such as vat numbers or remarks, end its heading with `(skip)`, in any case.
 
@@ -162,7 +167,10 @@ Indexes and arithmetic that the compiler couldn't prove safe are checked at run 
 - A quality with no stated scale has the range of the scores given. So if the batches barely differ
   on it, it's stretched like any other, and one mistyped 99 flattens the rest of it. Any column of
   numbers counts unless it's skipped, even vat numbers.
-- Any two numbers in a heading's last brackets are a scale, so `Yield (2025-26)` is refused.
+- Any two numbers in a quality's last brackets are taken to mean a scale, so `Yield (2025-26)` and
+  `Acid (days 1 and 2)` are refused. But `Acid (out of 9)`, `Acid (1,9)`, `Acid (1-9) pts` and
+  `Acid [1-9]` are plain names, with no scale and no warning.
+- A typeset minus is read only in a scale. A score that has one counts as a word.
 - A column of `7/10`, or of `5,1` in a table without semicolons, is left out with a warning.
 - The separator is a guess, which goes by how many scores each would give. A table can be split
   wrongly if its headings have another separator in them, and its remarks are full of numbers.

@@ -10,7 +10,10 @@ const blank_marks: List<Text> = ["", "-", "?", "na", "n/a"]
 const percent_signs: List<Text> = [" %", "\u{a0}%", "\u{202f}%", "%"]
 
 // What stands between the two ends of a stated scale.
-const scale_joiners: List<Text> = ["-", "–", "to"]
+const scale_joiners: List<Text> = ["-", "to"]
+
+// What a word processor may put in place of a scale's hyphens.
+const typeset_dashes: List<Text> = ["−", "–", "—"]
 
 pub data Sheet {
   tasting: Tasting,
@@ -26,6 +29,7 @@ pub type Problem =
   | no_scores
   | unnamed_quality(column: Int)
   | repeated_quality(name: Text)
+  | not_a_scale(heading: Text)
   | scale_not_rising(heading: Text)
   | scale_too_wide(heading: Text)
   | wrong_cell_count(line: Int, found: Int, expected: Int)
@@ -46,6 +50,8 @@ Problem is Shown {
       :no_scores => "it has no scores. Each row needs a batch's name and then its scores"
       :unnamed_quality(column) => "column {column} has scores but no heading"
       :repeated_quality(name) => "two columns are called {name}"
+      :not_a_scale(heading) =>
+        "the brackets in {heading} aren't a scale. Write a scale like (1-9), or drop the brackets"
       :scale_not_rising(heading) => "the scale in {heading} has to run from low to high"
       :scale_too_wide(heading) => "the scale in {heading} has to be within 9 billion of 0"
       :wrong_cell_count(line, found, expected) =>
@@ -120,7 +126,10 @@ type Label { name: Text, ends: (Text, Text)? = none }
 fn scale_end(text: Str) -> Str { unicode.trim(unicode.trim(text).trim_suffix("%")) }
 
 // A hyphen may also be a minus sign or part of an exponent, so this tries each one.
-fn scale_ends(text: Str, separator: csv.Separator) -> (Text, Text)? {
+fn scale_ends(written: Str, separator: csv.Separator) -> (Text, Text)? {
+  var text = written.lower_ascii()
+  for dash in typeset_dashes { text = text.replace(dash, "-") }
+
   for (at, _) in unicode.char_indices(text) {
     joiner = scale_joiners.first_where(joiner => text[at..].starts_with(joiner)) else continue
     first = scale_end(text[..at])
@@ -131,11 +140,37 @@ fn scale_ends(text: Str, separator: csv.Separator) -> (Text, Text)? {
   none
 }
 
+// If a heading ends with brackets, returns what's before them and what's inside, which may have
+// brackets of its own.
+fn cut_brackets(heading: Str) -> (Str, Str)? {
+  text = try heading.strip_suffix(")")
+  var opening = try text.find_last('('), depth = 1
+  for at in reverse 0..text.size {
+    if text[at] == ')' { depth += 1 }
+    if text[at] == '(' { (opening, depth) = (at, depth - 1) }
+    if depth == 0 { break }
+  }
+
+  (text[..opening], text[opening + 1..])
+}
+
+// Counts the runs of digits. A point or a comma between two digits doesn't end one.
+fn count_numbers(text: Str) -> Int {
+  var count = 0
+  for at, byte in text.bytes {
+    previous = if text.get(at - 1) is some('.' | ',') { at - 2 } else { at - 1 }
+    if byte.is_digit() and text.get(previous) is not some('0'..='9') { count += 1 }
+  }
+
+  count
+}
+
+fn looks_like_scale(heading: Str) -> Bool {
+  cut_brackets(heading) is some((_, inside)) and count_numbers(inside) >= 2
+}
+
 fn label_of(heading: Str, separator: csv.Separator) -> Label {
-  (name, bracket) = heading.cut_last('(')
-  if bracket is some(rest)
-      and rest.strip_suffix(")") is some(inside)
-      and scale_ends(inside, separator) is some(ends) {
+  if cut_brackets(heading) is some((name, inside)) and scale_ends(inside, separator) is some(ends) {
     return Label { name: unicode.trim(name), ends }
   }
 
@@ -144,6 +179,7 @@ fn label_of(heading: Str, separator: csv.Separator) -> Label {
 
 fn read_quality(heading: Str, separator: csv.Separator) -> Quality {
   label = label_of(heading, separator)
+  if label.ends is none and looks_like_scale(heading) { fail Problem.not_a_scale(heading) }
   (first, second) = label.ends else return Quality { name: label.name }
   lowest = parse_score(first, separator) else fail Problem.scale_too_wide(heading)
   highest = parse_score(second, separator) else fail Problem.scale_too_wide(heading)

@@ -343,6 +343,7 @@ fn heading_read_as(heading: Str) -> Text {
 test heading_read_as {
   "Salt (1-9)"          => "Salt: 1 to 9"
   "Salt\n(1-9)"         => "Salt: 1 to 9"
+  "Age (1—9)"           => "Age: 1 to 9"
   "Firmness (-3 to 3)"  => "Firmness: -3 to 3"
   "Moisture (0,5–45%)"  => "Moisture: 0.5 to 45"
   "Mould (1e-3-+5)"     => "Mould: 0.001 to 5"
@@ -351,21 +352,32 @@ test heading_read_as {
   "Grams (-9e9 to 9e9)" => "Grams: -9000000000 to 9000000000"
 }
 
+test "other last brackets with two numbers are refused" {
+  heading = "Age " + each(
+    "(1-9 g)",
+    "(1-9-10)",
+    "(1 9)",
+    "(1, 9)",
+    "(1-9%%)",
+    "(1 (low) to 9 (high))",
+    "((1-9))",
+    "(1-9))",
+  )
+  expect refusal_of("Batch;{heading}\nA;1") == :not_a_scale(heading)
+}
+
 test "any other bracket stays in the name" {
   heading = "Age " + each(
     "(months)",
     "(1-9) dry",
-    "(1-9 g)",
-    "(1-9-10)",
+    "(1-9) (dry)",
     "(-9)",
     "(1-)",
-    "(1 9)",
+    "(1,9)",
     "()",
     "[1-9]",
     "(1-9",
     "1-9)",
-    "(1-9%%)",
-    "(1—9)",
     "(1-inf)",
   )
   expect heading_read_as(heading) == heading
@@ -435,8 +447,11 @@ test "a quality with two numbers in its last brackets has a scale or is refused"
   if numerals.size < 2 {
     expect parse(text).tasting.qualities == [Quality { name: heading }]
   } else {
-    sheet = parse(text) catch _ { return }
-    expect sheet.tasting.qualities[0].stated is not none
+    is_noticed = (parse(text).tasting.qualities[0].stated is not none) catch problem {
+      problem is :not_a_scale(_) | :scale_not_rising(_) | :outside_scale(_, _, _, _)
+    }
+
+    expect is_noticed
   }
 }
 
@@ -459,8 +474,7 @@ expect parse("Batch,Fat (0-50)\nA,2%\nB,3%\nC,x") fails Problem.not_a_percentage
 expect parse("Batch,Fat (30–45%)\nA,46%") fails Problem.outside_scale(2, "Fat", _, _)
 
 test "the ends of a scale are written as the table's scores are" {
-  expect parse("Batch,\"Salt (0,5-9)\"\nA,1").tasting.qualities
-    == [Quality { name: "Salt (0,5-9)" }]
+  expect parse("Batch,\"Salt (0,5-9)\"\nA,1") fails Problem.not_a_scale("Salt (0,5-9)")
   expect parse("Batch;Salt;Grams (0-1.200)\nA;1,5;1") fails Problem.unclear_mark(1, "1.200")
   expect parse("Batch;Salt (0,5-9);Grams\nA;1;1.200") fails Problem.unclear_mark(2, "1.200")
 }
