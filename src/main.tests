@@ -274,3 +274,22 @@ test "a column of remarks isn't refused for its brackets" with scenarios {
     expect opening.contains("1 column left out for having no plain numbers: Notes (days 1 and 2)")
   })
 }
+
+const two_pairs = "A,1,2\nB,2,2\nC,8,9\nD,9,8"
+
+test "it refuses a row of totals or averages" with scenarios {
+  (rows, culprit) = each(
+    ("{two_pairs}\nTotal,20,21", "line 6: Total"),
+    ("AVERAGE,5,5.25\n{two_pairs}", "line 2: AVERAGE"),
+  )
+  on_machine(() => {
+    expect_refusal("Batch,Salt,Acid\n{rows}", "{culprit} looks like a summary. Remove or rename it")
+  })
+}
+
+test "a name that only begins like a summary's is a batch" with scenarios {
+  on_machine(() => {
+    opening = open_and_save("Batch,Salt,Acid\n{two_pairs}\nSummer,20,21", "36%")
+    expect opening.contains("5 batches in 2 groups")
+  })
+}
