@@ -521,3 +521,32 @@ test "a row is refused just when two of its lines have a cell for each heading" 
     expect parse(text).tasting == parse("Batch,Salt\nA,1\nB,2\nC,8").tasting
   }
 }
+
+const summary_words: List<Text> = ["Total", "Totals", "Sum", "Average", "Avg", "Mean"]
+
+test "a summary is refused as one, whatever its case, its place and its cells" (
+  capitals: [Bool; 7],
+  cells: List<Clutter>,
+) {
+  word = each(summary_words)
+  letters = List.filled_by(word.size, i => {
+    if capitals[i] { word[i..i + 1].upper_ascii() } else { word[i..i + 1].lower_ascii() }
+  })
+
+  name = letters.join("")
+  at = each(1..=3)
+  var rows: List<List<Text>> = [
+    ["Batch", "Salt (1-9)", "Fat"],
+    ["A", "1", "30%"],
+    ["B", "9", "40%"],
+  ]
+  rows.insert(at, [" {name} "] + cells.map(clutter => copy clutter.cell))
+  expect "{refusal_of(table_of(rows, each(",", ";", "\t")))}"
+    == "line {at + 1}: {name} looks like a summary. Remove or rename it"
+}
+
+test "any other name is a batch, and the words are harmless outside the names" {
+  word = each(summary_words)
+  name = each("{word}mer", "Sub{word}", "{word} 2", "Grand {word}", "{word}:")
+  expect scores_of("{word},{word},Notes\n{name},1,{word}", name) == [1]
+}
