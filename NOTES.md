@@ -57,6 +57,7 @@
   and rows of equal length comes before any that doesn't.
 - The rule on quotes that run on covers the row of headings too. A table that isn't valid CSV, as with
   an odd number of ditto marks, is refused for that instead.
+- A summary is refused as one even if it has no scores, or cells that would be refused anyway.
 - A score beyond about 9.2 billion either way is refused.
 - A table is refused if it has no headings, a row of the wrong length, an unnamed batch or quality,
   or two of either whose names differ only in case. A heading that's only a scale names nothing.

@@ -81,6 +81,8 @@ column that's skipped or left out is never refused for its brackets.
 
 To leave a column out, such as vat numbers or remarks, end its heading with `(skip)`, in any case.
 
+A row whose whole name is Total, Totals, Sum, Average, Avg or Mean, in any case, is refused as a summary.
+
 A cell in quotes can have line breaks. But two stray quotes, such as ditto marks typed by hand, make
 such a cell too. So where a row runs over several lines, each line's cells are counted as if the quotes
 weren't there. If two or more lines have at least as many cells as there are headings, the table is
@@ -171,6 +173,7 @@ Indexes and arithmetic that the compiler couldn't prove safe are checked at run 
   `Acid (days 1 and 2)` are refused. But `Acid (out of 9)`, `Acid (1,9)`, `Acid (1-9) pts` and
   `Acid [1-9]` are plain names, with no scale and no warning.
 - A typeset minus is read only in a scale. A score that has one counts as a word.
+- A summary under any other name, such as `Grand total`, `Total:` or `Summe`, is taken for a batch.
 - A column of `7/10`, or of `5,1` in a table without semicolons, is left out with a warning.
 - The separator is a guess, which goes by how many scores each would give. A table can be split
   wrongly if its headings have another separator in them, and its remarks are full of numbers.

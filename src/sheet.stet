@@ -6,6 +6,9 @@ import ./scores { Batch, Quality, Score, StatedScale, Tasting, range_text, score
 // What graders and their programs write where there's no score.
 const blank_marks: List<Text> = ["", "-", "?", "na", "n/a"]
 
+// The names of rows that sum up the batches.
+const summary_names: List<Text> = ["total", "totals", "sum", "average", "avg", "mean"]
+
 // What follows the number in a percentage. Spreadsheets often make the space a non-breaking one.
 const percent_signs: List<Text> = [" %", "\u{a0}%", "\u{202f}%", "%"]
 
@@ -33,6 +36,7 @@ pub type Problem =
   | scale_not_rising(heading: Text)
   | scale_too_wide(heading: Text)
   | wrong_cell_count(line: Int, found: Int, expected: Int)
+  | summary_row(line: Int, name: Text)
   | unnamed_batch(line: Int)
   | repeated_batch(line: Int, name: Text)
   | not_a_score(line: Int, quality: Text, cell: Text)
@@ -56,6 +60,7 @@ Problem is Shown {
       :scale_too_wide(heading) => "the scale in {heading} has to be within 9 billion of 0"
       :wrong_cell_count(line, found, expected) =>
         "line {line}: expected {expected} cells like the first row, but found {found}"
+      :summary_row(line, name) => "line {line}: {name} looks like a summary. Remove or rename it"
       :unnamed_batch(line) => "line {line}: the batch has no name"
       :repeated_batch(line, name) => "line {line}: there's already a batch called {name}"
       :not_a_score(line, quality, cell) =>
@@ -265,6 +270,13 @@ fn check_quotes(rows: [Row], heading_count: Size, separator: csv.Separator) {
   }
 }
 
+fn check_no_summary(rows: [Row]) {
+  for row in rows {
+    name = row.cells[0]
+    if summary_names.has(name.lower_ascii()) { fail Problem.summary_row(row.line, name) }
+  }
+}
+
 // A short row isn't padded with blanks, since there's no telling which score is missing.
 fn check_row_lengths(rows: [Row], expected: Size) {
   if rows.first_where(row => row.cells.size != expected) is some(row) {
@@ -371,6 +383,9 @@ pub fn parse(text: Str) -> Sheet {
   headings: List<Text> = header.cells.map(cell => cell.lines().join(" "))
   labels = headings.map(heading => label_of(heading, separator))
   var rows = copy all_rows[1..]
+
+  // A summary is named first, since there's no point in mending its cells.
+  check_no_summary(rows)
   check_row_lengths(rows, headings.size)
 
   // A row that has only skipped cells would be empty without them.
