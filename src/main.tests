@@ -293,3 +293,19 @@ test "a name that only begins like a summary's is a batch" with scenarios {
     expect opening.contains("5 batches in 2 groups")
   })
 }
+
+test "the first column that isn't skipped names the batches" with scenarios {
+  (text, lower, higher) = each(
+    ("Vat (skip),Batch,Salt\n1,101,1\n2,150,2\n3,102,8\n4,151,9", "101 150", "102 151"),
+    ("Vat (SKIP),Day (skip),Batch,Salt\n1,,A,1\n1,Mon,B,2\n,Mon,C,8\n2,Tue,D,9", "A B", "C D"),
+  )
+  on_machine(() => {
+    expect not open_and_save(text, "13%").contains("left out")
+    expect saved_groups() == ["{lower}: lower Salt", "{higher}: higher Salt"]
+  })
+}
+
+test "a table whose columns are all skipped has no scores" with scenarios {
+  reason = "it has no scores. Each row needs a batch's name and then its scores"
+  on_machine(() => expect_refusal("Vat (skip),Salt (skip)\n1,2", reason))
+}
