@@ -320,7 +320,7 @@ test "a table reads the same without a skipped column, whatever that holds" (
 ) {
   separator = each(",", ";", "\t")
   heading = each("(skip)", "Salt(Skip)", "Vat (9-1){ending.words} (sKIP)")
-  at = each(1, 2)
+  at = each(0, 1, 2)
   var rows: List<List<Text>> = [["Batch", "Salt"], ["Z", "0"], ["", ""]]
   var skipped: List<Text> = [heading, "", stray.cell]
   for i, (salt, clutter) in cells {
@@ -331,6 +331,38 @@ test "a table reads the same without a skipped column, whatever that holds" (
   without = parse(table_of(rows, separator))
   for i in 0..rows.size { rows[i].insert(at, skipped[i]) }
   expect parse(table_of(rows, separator)) == without
+}
+
+// A skipped column with the same in every row, so that the table can line up at another separator.
+type Skipped { place: u8, ending: Ending, clutter: Clutter? }
+type SkippedColumns = List<Skipped> where it.size <= 4
+
+// With no clutter, it has a number after each separator that its heading has.
+fn Skipped.cell(self) -> Text {
+  if @clutter is some(clutter) { return clutter.cell }
+  @ending.words.char_list().filter(c => ",;\t|".contains("{c}")).map(c => "{c}3").join("")
+}
+
+// Returns what's read from a table, or else why it's refused.
+fn outcome_of(text: Str) -> (Sheet?, Problem?) {
+  sheet = parse(text) catch problem { return (none, problem) }
+  (sheet, none)
+}
+
+test "with any columns skipped, a table is read or refused as it is without them" (
+  columns: SkippedColumns,
+) {
+  separator = each(",", ";", "\t")
+  name = each("C", "103", "a", "", "Total")
+  var rows: List<List<Text>> = [["Batch", "Salt"], ["A", "1"], ["B", ""], [name, "9"]]
+  without = outcome_of(table_of(rows, separator))
+  for column in columns {
+    at = Int(column.place) % (rows[0].size + 1)
+    rows[0].insert(at, "Vat{column.ending.words} (skip)")
+    for edit row in rows[1..] { row.insert(at, column.cell()) }
+  }
+
+  expect outcome_of(table_of(rows, separator)) == without
 }
 
 // Returns the name and the scale that are read from a heading, over a score of 1.
