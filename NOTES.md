@@ -18,8 +18,8 @@
 5. Saving never replaces or changes a file that I already have.
 6. In a table with no blanks, two branches are as far apart as the plain average of their gaps.
 7. No score is estimated, and no batch that has a score in a quality that's on is set aside.
-8. With columns skipped or switched off, I get exactly the tree, figures, groups and descriptions of
-   the table without those columns, whatever I switched before.
+8. With any columns skipped, even the first, or switched off, I get exactly the tree, figures, groups
+   and descriptions of the table without those columns, whatever I switched before.
 9. A table with no stated scale, and nothing skipped or off, is grouped by the ranges of its scores
    and saved in four columns.
 10. A digit never changes the tree, its figures, or which qualities are on.
@@ -53,8 +53,8 @@
 - A decimal comma is read only in a file that's separated by semicolons. If its scores have both
   points and commas, one that may be in thousands, such as `1.200`, is refused.
 - The separator is the one that gives the most scores, of those that the first row has.
-  A percentage counts as a score if it has a heading above it. But one that gives a `(skip)` heading
-  and rows of equal length comes before any that doesn't.
+  A percentage counts as a score if it has a heading above it, and nothing in a skipped column does.
+  But of those that give scores and rows of equal length, one with more `(skip)` headings comes first.
 - The rule on quotes that run on covers the row of headings too. A table that isn't valid CSV, as with
   an odd number of ditto marks, is refused for that instead.
 - A summary is refused as one even if it has no scores, or cells that would be refused anyway.

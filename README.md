@@ -80,6 +80,7 @@ between digits. Any other bracket, such as `Age (months)` or `Acid (0.5 ml)`, st
 column that's skipped or left out is never refused for its brackets.
 
 To leave a column out, such as vat numbers or remarks, end its heading with `(skip)`, in any case.
+That goes for the first column too, and the first that isn't skipped then names the batches.
 
 A row whose whole name is Total, Totals, Sum, Average, Avg or Mean, in any case, is refused as a summary.
 
@@ -176,7 +177,8 @@ Indexes and arithmetic that the compiler couldn't prove safe are checked at run 
 - A summary under any other name, such as `Grand total`, `Total:` or `Summe`, is taken for a batch.
 - A column of `7/10`, or of `5,1` in a table without semicolons, is left out with a warning.
 - The separator is a guess, which goes by how many scores each would give. A table can be split
-  wrongly if its headings have another separator in them, and its remarks are full of numbers.
+  wrongly if its headings have another separator in them, and its remarks are full of numbers. That
+  can happen even if the remarks are skipped, as in `Batch;Salt;Notes, tasters, scores (skip)`.
 - A skipped column still has to be valid CSV, so one stray `"` that's typed into it by hand is refused.
 - The rule on quotes only counts cells. A real remark of several lines is refused if it has enough
   separators in it. And a row that's short of cells can still be taken into a remark, or take another

@@ -87,6 +87,11 @@ fn is_blank(cell: Str) -> Bool { blank_marks.has(cell.lower_ascii()) }
 
 fn is_skipped(heading: Str) -> Bool { heading.lower_ascii().ends_with("(skip)") }
 
+// Returns the columns that aren't skipped. The first of them names the batches.
+fn kept_columns(headings: [Text]) -> List<Int> {
+  List.filled_by(headings.size, column => column).filter(column => not is_skipped(headings[column]))
+}
+
 // Spreadsheets separate cells by semicolons in the countries that write 7,5 for 7.5.
 fn with_decimal_point(cell: Str, separator: csv.Separator) -> Text {
   if separator == ';' { cell.replace(",", ".") } else { cell }
@@ -207,22 +212,22 @@ fn read_rows(text: Str, separator: csv.Separator) -> List<Row> {
 }
 
 // A percentage past the last heading is likelier to be cut out of a remark than to be a score.
-fn numbers_in(row: Row, heading_count: Size) -> List<Str> {
-  var numbers = List<Str>()
-  for column in 1..row.cells.size {
-    cell = row.cells[column][..]
-    number = if column < heading_count { without_percent_sign(cell) } else { cell }
-    if is_number(number, ';') { numbers.push(number) }
+fn numbers_in(row: Row, columns: [Int], heading_count: Size) -> List<Str> {
+  var cells = List<Str>()
+  for column in columns {
+    if column < row.cells.size { cells.push(without_percent_sign(row.cells[column])) }
   }
 
-  numbers
+  for column in heading_count..row.cells.size { cells.push(row.cells[column]) }
+
+  cells.filter(cell => is_number(cell, ';'))
 }
 
 // How well a table splits at some separator. The earlier fields matter more.
 type Fit {
-  // It has a skipped column and rows of equal length. This comes first, since that column may hold
-  // any number of numbers for another separator to find.
-  skips_cleanly: Bool = false,
+  // How many columns it skips, if its rows are of equal length. This comes first, since those
+  // columns may hold any number of numbers for another separator to find.
+  skipped: Int = 0,
   scores: Int = 0,
   headings: Int = 0,
 }
@@ -234,11 +239,13 @@ Fit is Ordered
 fn fit_of(text: Str, separator: csv.Separator) -> Fit {
   rows = read_rows(text, separator) catch _ { return Fit {} }
   header = rows.first() else return Fit {}
-  if header.cells.size == 1 { return Fit {} }
-  numbers = rows[1..].flat_map(row => numbers_in(row, header.cells.size))
+  columns = kept_columns(header.cells)
+  if columns.size < 2 { return Fit {} }
+  numbers = rows[1..].flat_map(row => numbers_in(row, columns[1..], header.cells.size))
+  if numbers.is_empty() { return Fit {} }
+  is_even = rows.all(row => row.cells.size == header.cells.size)
   Fit {
-    skips_cleanly: header.cells[1..].any(heading => is_skipped(heading))
-      and rows.all(row => row.cells.size == header.cells.size),
+    skipped: if is_even { header.cells.size - columns.size } else { 0 },
     scores: numbers.sum(number => if number.trim_suffix(",").contains(",") { 2 } else { 1 }),
     headings: header.cells.size,
   }
@@ -270,9 +277,9 @@ fn check_quotes(rows: [Row], heading_count: Size, separator: csv.Separator) {
   }
 }
 
-fn check_no_summary(rows: [Row]) {
+fn check_no_summary(rows: [Row], name_column: Int) {
   for row in rows {
-    name = row.cells[0]
+    name = row.cells.get(name_column) else continue  // It'll be refused as a short row.
     if summary_names.has(name.lower_ascii()) { fail Problem.summary_row(row.line, name) }
   }
 }
@@ -310,10 +317,10 @@ fn check_headings(
   }
 }
 
-fn check_batch_names(rows: [Row]) {
+fn check_batch_names(rows: [Row], name_column: Int) {
   var seen = Set<Text>()
   for row in rows {
-    name = row.cells[0]
+    name = row.cells[name_column]
     if name.is_empty() { fail Problem.unnamed_batch(row.line) }
     if not seen.add(unicode.name_key(name)) { fail Problem.repeated_batch(row.line, name) }
   }
@@ -372,7 +379,7 @@ fn check_scales(batch: Batch, line: Int, qualities: [Quality]) {
   }
 }
 
-// The first row names the qualities, and the first column names the batches.
+// The first row names the qualities, and the first column that isn't skipped names the batches.
 pub fn parse(text: Str) -> Sheet {
   separator = separator_of(text)
   all_rows = read_rows(text, separator)
@@ -382,16 +389,15 @@ pub fn parse(text: Str) -> Sheet {
   // A heading may be wrapped.
   headings: List<Text> = header.cells.map(cell => cell.lines().join(" "))
   labels = headings.map(heading => label_of(heading, separator))
+  columns = kept_columns(headings)
+  name_column = columns.first() else fail Problem.no_scores
   var rows = copy all_rows[1..]
 
   // A summary is named first, since there's no point in mending its cells.
-  check_no_summary(rows)
+  check_no_summary(rows, name_column)
   check_row_lengths(rows, headings.size)
 
   // A row that has only skipped cells would be empty without them.
-  columns = List
-    .filled_by(headings.size, column => column)
-    .filter(column => column == 0 or not is_skipped(headings[column]))
   rows.retain(row => columns.any(column => not row.cells[column].is_empty()))
 
   var score_columns = List<Int>(), percent_columns = List<Int>(), ignored_columns = List<Text>()
@@ -411,9 +417,9 @@ pub fn parse(text: Str) -> Sheet {
   }
 
   check_headings(headings, score_columns, percent_columns, separator)
-  check_batch_names(rows)
+  check_batch_names(rows, name_column)
   batches = rows.map(row => Batch {
-    name: row.cells[0],
+    name: row.cells[name_column],
     scores: score_columns.map(column => read_score(row, column, labels[column].name, separator)),
   })
 

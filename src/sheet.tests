@@ -288,15 +288,30 @@ test "a skipped column is ignored without a warning" {
   expect parse(skipping) == parse("Batch,Salt (1-9),Acidity (1-9)\nA,2,5\nB,3,6\nC,7,5\nD,8,6")
 }
 
-test "only the end of a heading skips its column, and never the first" {
-  expect parse("Batch (skip),Salt (skip) dry,Skip\nA,1,2")
+test "only the end of a heading skips its column" {
+  expect parse("Vat (skip),Batch (skip) no,Salt (skip) dry,Skip\n7,A,1,2")
     == parse("Batch,Salt (skip) dry,Skip\nA,1,2")
-  expect scores_of("Batch (skip),Salt (skip) dry,Skip\nA,1,2", "A") == [1, 2]
+  expect scores_of("Batch (skip) no,Salt (skip) dry,Skip\nA,1,2", "A") == [1, 2]
 }
 
 expect parse("Batch,Vat (skip)\nA,1\n") fails Problem.no_scores
+expect parse("Vat (skip),Batch\n1,101\n") fails Problem.no_scores
+expect parse("Vat (skip),Batch,Salt,\n1,A,2,3\n") fails Problem.unnamed_quality(4)
+expect parse("Vat (skip),Batch,Salt\n1,A,2\n1\n") fails Problem.wrong_cell_count(3, 1, 3)
 expect parse("Batch,Vat (skip),Salt,\nA,1,2,3\n") fails Problem.unnamed_quality(4)
 expect parse("Batch,Salt,Vat (skip)\nA,1\n") fails Problem.wrong_cell_count(2, 2, 3)
+
+test "a (skip) doesn't choose a separator that gives no scores" {
+  expect scores_of("Batch,Salt,Notes (skip);;;\nA,1,mild;;;", "A") == [1]
+}
+
+test "the numbers in a skipped column don't choose the separator" {
+  text = each(
+    "Batch;Salt;Notes, day (skip)\nA;1;mild, 3\nB;;ok, 4",
+    "Vat (skip);Batch;Salt;Notes, day, hour (skip)\n1;A;1;mild, 3, 9\n2;B;;ok, 4, 9",
+  )
+  expect parse(text) == parse("Batch;Salt\nA;1\nB;")
+}
 
 // Each of these could get a table refused, or split elsewhere, if it were read.
 table Clutter | cell: Str {
@@ -362,7 +377,15 @@ test "with any columns skipped, a table is read or refused as it is without them
     for edit row in rows[1..] { row.insert(at, column.cell()) }
   }
 
-  expect outcome_of(table_of(rows, separator)) == without
+  // This is also a good table at its commas, with the same one column skipped. See the next test.
+  is_ambiguous = columns.size == 1 and separator != "," and rows[1][2] == ",3,3"
+  if not is_ambiguous { expect outcome_of(table_of(rows, separator)) == without }
+}
+
+test "if two separators each skip the last column, the one with more scores is chosen" {
+  (salt, quality) = each(("2", "Salt"), ("", "low"))
+  text = "Batch;Salt;Vat, low, high (skip)\nA;1;,3,3\nB;{salt};,3,3\nC;9;,3,3"
+  expect parse(text).tasting.quality_names() == [quality]
 }
 
 // Returns the name and the scale that are read from a heading, over a score of 1.
