@@ -65,6 +65,14 @@ test "it says why it can't start" with scenarios {
   })
 }
 
+test "whenever reading the table is denied, it suggests the real path" with scenarios {
+  advice = "If the path goes through a link, give the table's real path"
+  on_machine(() => {
+    main_host().edit_disk(disk => { disk.denied = ["may.csv"] })
+    expect run_command("may.csv") == refusal("\"may.csv\": access is denied. {advice}")
+  })
+}
+
 test "it refuses a score outside its scale, and a scale that can't be used" with scenarios {
   (headings, salt, reason) = each(
     ("Salt (1-9),Acidity (1-9)", 77, `line 4: 77 under Salt is outside its scale of "1 to 9"`),

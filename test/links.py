@@ -20,6 +20,15 @@ os.mkdir("drive")
 Path("drive/may.csv").write_text("Batch,Salt\nA,1\nB,2\nC,9\n")
 os.chdir("work")
 os.symlink("../drive", "tastings")
+os.symlink("../drive/may.csv", "latest.csv")
+os.symlink(os.path.abspath("../drive"), "shared")
 
-assert refusal_of("tastings/may.csv").endswith(ADVICE)
+for path in ["tastings/may.csv", "latest.csv", "shared/may.csv"]:
+    assert refusal_of(path).endswith(ADVICE), path
+    assert refusal_of(os.path.abspath(path)).endswith(ADVICE), path
+
+# The advice works: the table is read, and the program goes on to look for a terminal.
+for path in ["../drive/may.csv", os.path.realpath("tastings/may.csv")]:
+    assert refusal_of(path).startswith("cheese-tree: can't use the terminal"), path
+
 assert "link" not in refusal_of("june.csv")
