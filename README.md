@@ -187,6 +187,8 @@ Indexes and arithmetic that the compiler couldn't prove safe are checked at run 
 - Scores have nine decimal places, so a quality that's scored in less than billionths is rounded away.
 - A table whose only quality is called `Na` is refused, and one whose file name is about 250 bytes
   long can't be saved. Each fails with a message.
+- A table can't be opened through a link in the working folder that leads out of it, since the program
+  isn't given that access. Give the table's real path, as the message's last line says.
 - There's no limit on a table's size, and no sign of progress while it opens, switches or saves.
 
 Memory grows with the square of the number of batches. With 12 qualities and a tenth of the scores

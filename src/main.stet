@@ -55,6 +55,10 @@ fn main() -> u8 {
     return match e {
       io.Error { reason: :not_utf8, .. } =>
         io.report(1, "cheese-tree: can't read the table. Save it as CSV, in UTF-8")
+      io.Error(error) if error.reason is :denied => io.report(
+        1,
+        "cheese-tree: {error}. If the path goes through a link, give the table's real path",
+      )
       io.Error(error) => io.report(1, "cheese-tree: {error}")
       sheet.Problem(problem) => io.report(1, "cheese-tree: can't use the table: {problem}")
     }
