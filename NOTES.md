@@ -1,10 +1,9 @@
 # Notes
 
 ## Open questions
-1. What should a digit do when tied joins skip its number? Salt scores of 1, 2, 8 and 9 give 4 groups
-   or 2, and no line gives 3. Exactly 3 would mean splitting one of two equally close pairs, which
-   breaks rule 1. So for now the line stays, and the screen says `Tied joins give 2 or 4 groups, but
-   not 3` until the next key. Would you rather that it moved to one of those two?
+1. Should one full line in the middle of a quoted cell refuse the table? The rule on quotes needs two,
+   so rule 12 holds only if the rows with the quotes have all their cells. With rows separated by ` / `,
+   `Batch,Notes,Salt / A,ok,1 / B," / C,ok,8 / ",2` opens without C, as a remark of three lines would.
 2. Should `Acid [1-9]` be refused as looking like a scale? I took "brackets" to mean round ones, as it
    does for a scale. So square ones stay in the name, and the quality has the range of its scores.
 

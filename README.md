@@ -51,6 +51,9 @@ A tree that's wider than the screen scrolls as you move. The saved file gives ea
 what sets that group apart, and the qualities that the batch was left blank on. While any qualities
 are switched off, a fifth column lists them.
 
+The line starts in the widest gap between joins. If all the joins are at one height, it starts above
+them, so the table opens as one group.
+
 A digit leaves the cursor on its batch. If the tree has too few batches, the line stays and the screen
 says so. It also stays if joins that tie skip the number, since they cross the line together. The
 screen then gives the nearest numbers that you can have: `Tied joins give 2 or 4 groups, but not 3`.
@@ -112,6 +115,7 @@ that were placed on fewer than half of their scores.
 
 ▲ and ▼ mark a quality in which the group's average is at least 15% of the range above or below that
 of the other batches. ◆ marks one in which the group sits between the others, that far from them all.
+A description is of the group, so it's saved even beside a batch that was left blank on that quality.
 
 ## What's proved, and what's tested
 
@@ -149,8 +153,9 @@ Proved:
 
 Only tested:
 - Reading the table: finding its separator, cells and columns, and reading numbers, percentages,
-  scales and marks like `NA`. So is refusing a table, and that a skipped column changes nothing.
-- That two stray quotes lose no batch, wherever they fall in a table whose rows have all their cells.
+  scales and marks like `NA`. So is refusing a table, that skipped columns change nothing but at times
+  the guessed separator, and the advice on links.
+- That two stray quotes lose no batch, at every pair of places in a small table with no short rows.
 - That a good batch seldom opens alone for having its faults left blank: in at most 8 of 500 drawn
   tastings.
 - That where joins tie, the batches with the lower scores join first. Whole trees are compared with
