@@ -317,3 +317,100 @@ test "a table whose columns are all skipped has no scores" with scenarios {
   reason = "it has no scores. Each row needs a batch's name and then its scores"
   on_machine(() => expect_refusal("Vat (skip),Salt (skip)\n1,2", reason))
 }
+
+test "a table with bars or tabs is saved with the same" with scenarios {
+  (separator, saved_row) = each(("|", `"A"|"1"|"lower Salt"|""`), ("\t", "A\t1\tlower Salt\t"))
+  on_machine(() => {
+    opening = open_and_save("Batch,Salt\nA,1\nB,2\nC,9".replace(",", separator), "13%")
+    expect opening.contains("3 batches in 2 groups") and saved_lines()[1] == saved_row
+  })
+}
+
+fn saved_lines() -> List<Text> {
+  text = read_file("table-groups-1.csv") else panic("it was saved")
+  text.lines().map(line => copy line)
+}
+
+// Opens a table, types the keys and saves. Returns the screen as it is then.
+fn save_after(text: Str, keys: Str) -> Text {
+  write_file("table.csv", text)
+  program = start_command("table.csv", has_terminal: true)
+  press(program, keys + "s", "Saved as table-groups-1.csv")
+  screen(program)
+}
+
+test "a group between the others is shown and saved as in-between" with scenarios {
+  on_machine(() => {
+    shown = save_after("Batch,Salt\nA,1\nB,5\nC,9", "3l")
+    expect shown.contains("│2 (1)  ◆Salt ") and shown.contains("│◆ Salt                 5.0   5.0│")
+    expect saved_lines()[2] == "B,2,in-between Salt,"
+  })
+}
+
+test "a group in which nothing stands out says so, and is saved with no description"
+    with scenarios {
+  on_machine(() => {
+    shown = save_after("Batch,Salt (1-9)\nA,5\nB,6", "2")
+    expect shown.contains("│Nothing stands out ")
+    expect shown.contains("│  Salt                 5.0   6.0│")
+    expect saved_lines()[1..] == ["A,1,,", "B,2,,"]
+  })
+}
+
+test "a group has no average for a quality that it was left blank on" with scenarios {
+  on_machine(() => {
+    shown = save_after("Batch,Salt,Rind\nA,,1\nB,8,2\nC,9,2", "")
+    (above, some(below)) =
+      shown.cut_text("│▼ Rind                1.00  2.00│") else panic("no Rind")
+    expect above.contains("╭ 1 batch ") and above.contains("│A  ")
+    expect below.contains("│  Salt                   -  8.50│")
+    expect saved_lines()[1] == "A,1,lower Rind,Salt"
+  })
+}
+
+test "a save is named after the table's file, and goes in the working folder" with scenarios {
+  (path, title, saved) = each(
+    ("old/may.2026.csv", "may.2026.csv", "may.2026-groups-1.csv"),
+    ("may", "may", "may-groups-1.csv"),
+  )
+  on_machine(() => {
+    write_file(path, may_scores)
+    program = start_command(path, has_terminal: true)
+    press(program, "", " groups  {title} ")
+    press(program, "s", "Saved as {saved}")
+    expect read_file(saved) == two_groups
+    main_host().edit_disk(disk => {
+      expect disk.files.keys().all(name => name == path or not name.contains("old/"))
+    })
+  })
+}
+
+test "a wrong command line exits with 2, and asking for help with 0" with scenarios {
+  on_machine(() => {
+    unknown = run_command("--nope")
+    expect unknown.exit_code == 2 and unknown.stderr.contains("unknown option --nope")
+    expect run_command("may.csv may.csv").exit_code == 2
+
+    help = run_command("--help")
+    expect help.exit_code == 0 and help.stdout.starts_with("usage: cheese-tree [FILE]")
+  })
+}
+
+test "a screen that's too short for the tree still counts and saves the groups" with scenarios {
+  on_machine(() => {
+    program = start_command("", has_terminal: true)
+    press(program, "s", "Saved as sample-groups-1.csv")
+    program.resize(80, 8)
+    press(program, "", "Too small")
+    press(program, "s", "Saved as sample-groups-2.csv")
+    expect screen(program).contains("16 batches in 5 groups")
+      and not screen(program).contains("cut╌")
+    saved = read_file("sample-groups-2.csv") else panic("it was saved")
+    expect csv.rows(saved, ',')[1..].group_by(row => row[1]).size == 5
+    expect read_file("sample-groups-1.csv") == saved
+
+    program.resize(80, 9)
+    press(program, "", "cut╌")
+    expect not screen(program).contains("Too small")
+  })
+}

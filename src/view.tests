@@ -9,6 +9,8 @@ const up = "\x1b[A"
 const down = "\x1b[B"
 const right = "\x1b[C"
 const left = "\x1b[D"
+const page_up = "\x1b[5~"
+const page_down = "\x1b[6~"
 const escape = "\x1b"
 
 // Returns the screen after these keys are typed.
@@ -34,6 +36,14 @@ test "the line joins and separates groups, and stops at each end" {
   expect sample_after(down).contains("in 6 groups") and sample_after("j").contains("in 6 groups")
   expect sample_after("KK").contains("in 1 group ") and sample_after("KKj").contains("in 2 groups")
   expect sample_after("JJJ").contains("in 16 groups")
+}
+
+test "PgDn and PgUp move the line by ten joins, and stop at each end" {
+  bottom = "1" + page_down + page_down
+  expect sample_after("1" + page_down).contains("in 11 groups")
+  expect sample_after(bottom).contains("in 16 groups")
+  expect sample_after(bottom + page_up).contains("in 6 groups")
+  expect sample_after(bottom + page_up + page_up).contains("in 1 group ")
 }
 
 test "moving onto a group shows its batches and what sets it apart" {
