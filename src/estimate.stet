@@ -37,10 +37,19 @@ pub fn finest_resolution(scales: [Scale], batch_count: Size) -> Resolution {
 // The part of each quality's range that a batch is in, or none for a blank.
 type Positions = List<Size?>
 
+// Each score is at its share of the range, rounded down. A blank stays blank, so it's never a zero,
+// and a score never turns into a blank.
+spec fn are_positions(row: [Size?], scales: [Scale], batch: Size, resolution: Resolution) -> Bool {
+  row.size == scales.size and every quality, scale in scales {
+    if scale.steps.get(batch) is some(some(step)) {
+      row[quality] is some(position) and position == step * resolution / scale.range
+    } else {
+      row[quality] is none
+    }
+  }
+}
+
 fn positions(scales: [Scale], batch: Size, resolution: Resolution) -> Positions {
-  // A blank stays blank, and a score never turns into one.
-  claim result.size == scales.size
-  claim every quality, scale in scales { (result[quality] is none) == (scale.steps[batch] is none) }
   claim are_positions(result, scales, batch, resolution)
 
   scales.map(scale => scale.steps[batch].map(step => Size(i128(step) * resolution / scale.range)))
@@ -97,13 +106,9 @@ fn difference(scales: [Scale], a: [Size?], b: [Size?]) -> Difference {
   require a.size == b.size == scales.size
 
   // Only the qualities that both batches were scored on count, and their gaps all count alike.
+  // So a blank is never compared as a zero, and can't make two batches look different.
   claim result.weight == range_list(0, a.size).sum(quality => weight_in(scales, a, b, quality))
   claim result.total == range_list(0, a.size).sum(quality => distance_in(a, b, quality))
-
-  // Blanks can't make two batches look different.
-  claim if every i in 0..a.size { a[i] is none or b[i] is none or a[i] == b[i] } {
-    result.total == 0
-  }
 
   var total = 0, weight = 0
   for quality in 0..a.size {

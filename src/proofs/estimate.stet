@@ -1,16 +1,6 @@
 // Why an estimate is close to the exact distance.
 part of estimate
 
-spec fn are_positions(row: [Size?], scales: [Scale], batch: Size, resolution: Resolution) -> Bool {
-  row.size == scales.size and every quality, scale in scales {
-    if scale.steps.get(batch) is some(some(step)) {
-      row[quality] is some(position) and position == step * resolution / scale.range
-    } else {
-      row[quality] is none
-    }
-  }
-}
-
 spec fn is_close(total: Int, exact: Comparison, resolution: Resolution) -> Bool {
   error = total * exact.whole - exact.total * resolution
   total >= 0 and -exact.weight * exact.whole <= error <= exact.weight * exact.whole
