@@ -32,7 +32,7 @@ pub type App {
   // How the last save, switch or digit went. It's shown until the next key.
   pub notice: Notice? = none,
 }
-  claim @cut <= @tree.heights.size and @cursor < @tree.batches.size
+  claim @cut <= @tree.rounded_heights.size and @cursor < @tree.batches.size
   claim @is_on.size == @sheet.tasting.qualities.size and @is_on.has(true)
   claim if @chosen_quality is some(quality) { quality < @is_on.size }
   // The tree is the one that the scores give in the qualities that are on, whatever keys have been
@@ -161,7 +161,7 @@ pub fn App.move_line(edit self, levels: i8) { @cut = (@cut + levels).clamp(0, @t
 pub fn App.split_into(edit self, count: Size) {
   require count > 0
 
-  spec can_be_had = any cut in 0..=(old @tree).heights.size {
+  spec can_be_had = any cut in 0..=(old @tree).rounded_heights.size {
     (old @tree).group_count(cut) == count
   }
 

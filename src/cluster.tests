@@ -2,6 +2,7 @@ import random
 import ./drawing
 import ./model { Ladder }
 import ./sample
+import ./shares { full_range }
 import ./sheet
 import ./tastings { Panel, csv_rows, sheet_of }
 
@@ -28,7 +29,7 @@ fn expect_tree_to_match_model(
   tree = build_tree(tasting)
   cuts = model.cuts(rows, measure, scales)
   expect every_grouping(tasting) == cuts.map(cut => cut.groups)
-  expect tree.heights.map(height => Int(height)) == cuts[1..].map(cut => cut.shown_height)
+  expect tree.rounded_heights.map(height => Int(height)) == cuts[1..].map(cut => cut.shown_height)
 
   // Rougher estimates leave more joins to be decided exactly, and change nothing else.
   for multiple in [1, 7, 100] {
@@ -98,7 +99,7 @@ test "the estimates fit when every gap is between the last two branches, and is 
   resolution = estimate.finest_resolution(scales_of(tasting), rows.size)
   differences = estimate.all_differences(scales_of(tasting), rows.size, resolution)
   expect differences.sum(row => row.sum(entry => i128(entry.total))) <= Int.max_value()
-  expect build_tree(tasting).heights.last() == likeness.full_range
+  expect build_tree(tasting).rounded_heights.last() == full_range
 }
 
 test "shuffling the rows changes nothing" (panel: Panel, seed: u32) {
@@ -137,7 +138,7 @@ test "a blank keeps a good batch with its kind, where a zero would leave it alon
 test "batches with no quality in common join last" {
   tasting = sheet.parse("Batch,Salt,Acid\nA,1,\nB,9,\nC,,1\nD,,9\n").tasting
   expect every_grouping(tasting) == [["A", "B", "C", "D"], ["A B", "C D"], ["A B C D"]]
-  expect build_tree(tasting).heights == [likeness.full_range, tree.incomparable]
+  expect build_tree(tasting).rounded_heights == [full_range, tree.incomparable]
 }
 
 test "the sample's clearest cut finds its four styles and the odd batch" {
@@ -194,8 +195,9 @@ const faults_left_blank = """
 fn joins_of(text: Str) -> List<Text> {
   tasting = sheet.parse(text).tasting
   tree = build_tree(tasting)
-  List.filled_by(tree.heights.size, level => {
-    "{drawing.height_text(tree.heights[level])} {groups_at(tasting, tree, level + 1).join(", ")}"
+  List.filled_by(tree.rounded_heights.size, level => {
+    height = drawing.height_text(tree.rounded_heights[level])
+    "{height} {groups_at(tasting, tree, level + 1).join(", ")}"
   })
 }
 

@@ -3,8 +3,8 @@ import unicode
 import extra/tui { Color, Frame, Style }
 import ./app { App }
 import ./layout { Columns, Rows, min_tree_rows }
+import ./shares
 import ./tree { Branch, Height, incomparable }
-import ./likeness
 
 // The heights are written down the left side, as in "100%".
 const gutter_width = 4
@@ -34,7 +34,7 @@ fn Pen.draw(self, edit frame: Frame, column: Int, row: Int, stroke: Stroke) {
 }
 
 pub fn height_text(height: Height) -> Text {
-  if height == incomparable { "?" } else { "{likeness.percent(height)}%" }
+  if height == incomparable { "?" } else { "{shares.percent(height)}%" }
 }
 
 pub fn draw(edit frame: Frame, app: App, colors: [Color]) {
@@ -57,7 +57,7 @@ pub fn draw(edit frame: Frame, app: App, colors: [Color]) {
   names = name_lines(app, columns, (frame.rows - scroll_rows) / 4)
   name_rows = names.map(lines => lines.size).max() else panic("some leaf is shown")
   tree_rows = frame.rows - scroll_rows - name_rows - 1
-  rows = layout.place_rows(tree.heights, app.cut, tree_rows)
+  rows = layout.place_rows(tree.rounded_heights, app.cut, tree_rows)
 
   // The picture has a frame of its own, which clips the branches that are scrolled out of view.
   var picture = Frame.new((width, frame.rows))
@@ -73,7 +73,7 @@ pub fn draw(edit frame: Frame, app: App, colors: [Color]) {
     frame.put(
       0,
       tree_rows - 1 - row,
-      height_text(tree.heights[level]).pad_start(3).pad_end(4),
+      height_text(tree.rounded_heights[level]).pad_start(3).pad_end(4),
       muted,
     )
   }

@@ -9,12 +9,6 @@ import ./scale { Scale }
 
 part proofs/likeness
 
-// A share of a quality's range is shown in this many parts. Nothing is grouped by them.
-pub const full_range = 3_603_600
-
-// Returns a number of those parts as a whole percentage of the range.
-pub fn percent(distance: Int) -> Int { (distance * 100 + full_range / 2) / full_range }
-
 // How many ranges apart two branches are taken to be if they have no scored quality in common. No
 // others are more than one apart.
 pub const incomparable_ranges = 2

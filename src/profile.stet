@@ -1,10 +1,13 @@
 // Works out which qualities set a group apart from the rest of the batches.
-import ./likeness { full_range }
-import ./scale { Scale, ends_of }
-import ./scores { Tasting }
+import ./scale { Scale, quality_ends }
+import ./scores { Tasting, units_per_point }
+import ./shares { full_range }
 
 // A smaller difference than this share of a quality's range isn't worth pointing out.
 const notable_distance = full_range * 15 / 100
+
+// Averages get enough decimal places to tell this many steps of a range apart.
+const steps_to_tell_apart = 20.0
 
 pub table Standing | mark: Str | word: Str    | is_distinct: Bool {
   higher           | "▲"       | "higher"     | true
@@ -48,16 +51,16 @@ fn standing_of(group: [i128], rest: [i128], range: i128) -> (Standing, Int) {
 fn average_score(tasting: Tasting, batches: [Size], quality: Size) -> F64? {
   given = batches.filter_map(batch => tasting.batches[batch].scores[quality])
   if given.is_empty() { return none }
-  given.sum(score => F64(score.units)) / 1e9 / F64(given.size)
+  given.sum(score => F64(score.units)) / units_per_point / F64(given.size)
 }
 
-// Returns enough places to tell a twentieth of the quality's range, or of its only score.
+// If all of the quality's scores are the same, that score stands in for its range.
 fn places_for(tasting: Tasting, quality: Size) -> Int {
-  (lowest, highest) = ends_of(tasting.column(quality), tasting.qualities[quality].stated)
-    else panic("every quality has a score")
+  (lowest, highest) = quality_ends(tasting, quality)
   range = if lowest == highest { F64(lowest.units) } else { F64(highest.units) - F64(lowest.units) }
+  wanted_range = steps_to_tell_apart * units_per_point
   var places = 0
-  while range != 0.0 and range.abs() * F64(10).powi(places) < 20e9 { places += 1 }
+  while range != 0.0 and range.abs() * F64(10).powi(places) < wanted_range { places += 1 }
   places
 }
 

@@ -5,7 +5,7 @@ import extra/tui { Style }
 import ./app { App }
 import ./layout { first_shown }
 import ./panels { shortened }
-import ./scale { ends_of }
+import ./scale { quality_ends }
 import ./scores { range_text }
 
 // The room for "on" or "off" before each name.
@@ -17,8 +17,7 @@ fn entries_of(app: App) -> List<Entry> {
   tasting = app.sheet.tasting
   List.filled_by(tasting.qualities.size, i => {
     quality = tasting.qualities[i]
-    (lowest, highest) =
-      ends_of(tasting.column(i), quality.stated) else panic("every quality has a score")
+    (lowest, highest) = quality_ends(tasting, i)
     source = if quality.stated is none { " as scored" } else { "" }
     Entry { is_on: app.is_on[i], name: quality.name, scale: range_text(lowest, highest) + source }
   })

@@ -48,6 +48,12 @@ pub fn ends_of(column: [Score?], stated: StatedScale?) -> (Score, Score)? {
   if stated is some(scale) { (scale.lowest, scale.highest) } else { extremes(column) }
 }
 
+// The same, for a quality that was read from a table. A column of blanks isn't read as a quality.
+pub fn quality_ends(tasting: Tasting, quality: Size) -> (Score, Score) {
+  ends_of(tasting.column(quality), tasting.qualities[quality].stated)
+    else panic("every quality has a score")
+}
+
 // The steps have to land on the ends of a stated scale, as well as on every score.
 fn with_ends(column: [Score?], stated: StatedScale?) -> List<Score?> {
   scale = stated else return copy column

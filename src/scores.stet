@@ -4,6 +4,9 @@ part proofs/scores
 // Scores are exact, so that changing a quality's scale can't tip a tie by a rounding error.
 pub type Score = Decimal(9)
 
+// A Score's `units` count its last decimal place, so a score of 1 has this many.
+pub const units_per_point = 1e9
+
 pub fn score_text(score: Score) -> Text { score.text().without_trailing_zeros() }
 
 pub fn range_text(lowest: Score, highest: Score) -> Text {

@@ -3,7 +3,7 @@
 // The batches are the leaves, in a row. Every branch is a run of neighboring leaves, so the whole
 // tree is given by the height at which each leaf is first joined to the next.
 import ./fraction { Fraction }
-import ./likeness { full_range }
+import ./shares { full_range }
 
 // The height of a join between branches that have no scored quality in common. It's above the rest.
 pub const incomparable = full_range + 1
@@ -29,11 +29,11 @@ pub type Tree {
   // that tie share a level, since no line could pass between them.
   pub readonly exact_heights: List<Fraction>,
   // The same, rounded. Two levels may then look equally high.
-  pub readonly heights: List<Height>,
+  pub readonly rounded_heights: List<Height>,
   // The level at which each leaf is joined to the one on its right.
   pub readonly joins: List<Size>,
 }
-  claim @batches.size == @joins.size + 1 and @heights.size == @exact_heights.size
+  claim @batches.size == @joins.size + 1 and @rounded_heights.size == @exact_heights.size
   claim is_rising(@exact_heights)
 
 pub fn Tree.new(
@@ -44,12 +44,13 @@ pub fn Tree.new(
   require batches.size == joins.size + 1
   proved require is_rising(exact_heights)
 
-  heights: List<Height> = exact_heights.map(height => min(height.of(full_range), incomparable))
-  Tree { batches, exact_heights, heights, joins }
+  rounded_heights: List<Height> =
+    exact_heights.map(height => min(height.of(full_range), incomparable))
+  Tree { batches, exact_heights, rounded_heights, joins }
 }
 
 // A *cut* says where the line is, as the number of levels below it.
-pub fn Tree.highest_cut(self) -> Size { @heights.size }
+pub fn Tree.highest_cut(self) -> Size { @rounded_heights.size }
 
 // Two leaves hang from one branch below the line if every join between them is below it.
 spec fn Tree.hang_together(self, left: Int, right: Int, cut: Int) -> Bool {
@@ -102,11 +103,11 @@ pub fn Tree.groups(self, cut: Size) -> List<Branch> {
 pub fn Tree.cut_into(self, count: Size) -> Size {
   require count <= @batches.size
 
-  claim result <= @heights.size and @group_count(result) >= count
-  claim every higher in result + 1..=@heights.size { @group_count(higher) < count }
+  claim result <= @rounded_heights.size and @group_count(result) >= count
+  claim every higher in result + 1..=@rounded_heights.size { @group_count(higher) < count }
 
   // If any line gives exactly that many, this one does.
-  claim every other in 0..=@heights.size {
+  claim every other in 0..=@rounded_heights.size {
     if @group_count(other) == count { @group_count(result) == count }
   }
 
@@ -121,14 +122,16 @@ pub fn Tree.batches_in(self, branch: Branch) -> [Size] { @batches[branch.start..
 
 // Returns the cut in the widest gap between two levels, where the groups are most distinct.
 pub fn Tree.clearest_cut(self) -> Size {
-  claim result <= @heights.size
+  claim result <= @rounded_heights.size
 
-  var best = min(1, @heights.size), widest = Fraction.whole(0)
-  for cut in 1..@heights.size {
+  var best = min(1, @rounded_heights.size), widest = Fraction.whole(0)
+  for cut in 1..@rounded_heights.size {
     gap = @exact_heights[cut].minus(@exact_heights[cut - 1])
 
     // The height of an incomparable join isn't a measurement, so nor is the gap below it.
-    if widest.is_below(gap) and @heights[cut] != incomparable { (best, widest) = (cut, gap) }
+    if widest.is_below(gap) and @rounded_heights[cut] != incomparable {
+      (best, widest) = (cut, gap)
+    }
   }
 
   best

@@ -19,8 +19,8 @@ test "a single batch is a single group" {
 
 test "a join's level has its height" (heights: List<Height>) {
   tree = with_joins(heights)
-  expect tree.joins.map(level => tree.heights[level]) == heights
-  expect tree.heights == Set.of(heights).keys().sorted()
+  expect tree.joins.map(level => tree.rounded_heights[level]) == heights
+  expect tree.rounded_heights == Set.of(heights).keys().sorted()
 }
 
 expect with_joins([10, 70, 10, 25]).clearest_cut() == 2

@@ -1,7 +1,7 @@
 // Made-up trees, which several modules' tests share.
 import big { Integer }
 import ./fraction { Fraction }
-import ./likeness { full_range }
+import ./shares { full_range }
 import ./tree { Height, Tree }
 
 // Returns a tree whose leaves are each joined to the next at these heights.

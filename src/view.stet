@@ -134,7 +134,7 @@ fn heading(app: App) {
 // Says what the highest join below the line means.
 fn cut_text(app: App) -> Text {
   if app.cut == 0 { return "nothing is joined" }
-  height = app.tree.heights[app.cut - 1]
+  height = app.tree.rounded_heights[app.cut - 1]
   if height == tree.incomparable { return "joined without shared scores" }
   "joined up to {drawing.height_text(height)} apart"
 }
