@@ -37,8 +37,8 @@ pub type App {
   claim if @chosen_quality is some(quality) { quality < @is_on.size }
   // The tree is the one that the scores give in the qualities that are on, whatever keys have been
   // pressed.
-  claim switched_on(@sheet.tasting, @is_on) returns _
-    and @tasting.value == switched_on(@sheet.tasting, @is_on)
+  claim tasting_of_on(@sheet.tasting, @is_on) returns _
+    and @tasting.value == tasting_of_on(@sheet.tasting, @is_on)
   claim scales_of(@tasting.value) returns _ and @scales.value == scales_of(@tasting.value)
   claim cluster.build_tree(@tasting.value) returns _
     and @tree.value == cluster.build_tree(@tasting.value)
@@ -56,14 +56,14 @@ pub fn positions_of_on(is_on: [Bool]) -> List<Size> {
   List.filled_by(is_on.size, quality => Size(quality)).filter(quality => is_on[quality])
 }
 
-fn switched_on(tasting: Tasting, is_on: [Bool]) -> Tasting {
-  tasting.keeping(positions_of_on(is_on))
+fn tasting_of_on(tasting: Tasting, is_on: [Bool]) -> Tasting {
+  tasting.narrowed_to(positions_of_on(is_on))
 }
 
 fn App.opening(title: Str, take sheet: Frozen<Sheet>, take is_on: List<Bool>) -> App {
   require is_on.size == sheet.tasting.qualities.size, is_on.has(true)
 
-  tasting = switched_on(sheet.tasting, is_on)
+  tasting = tasting_of_on(sheet.tasting, is_on)
   tree = cluster.build_tree(tasting)
   App {
     title,
@@ -119,7 +119,7 @@ pub fn App.switch_quality(edit self, quality: Size) {
 }
 
 // Returns the names of the qualities that are off, in the table's order.
-pub fn App.switched_off(self) -> List<Text> {
+pub fn App.names_of_off(self) -> List<Text> {
   var names = List<Text>()
   for i, quality in @sheet.tasting.qualities {
     if not @is_on[i] { names.push(quality.name) }
@@ -238,8 +238,8 @@ pub proof fn switching_off_is_leaving_out(
   fewer: [Quality],
   shorter: [Batch],
 ) {
-  require scores.are_kept(qualities, fewer, positions_of_on(a.is_on))
-  require scores.are_cut_down(rows, shorter, positions_of_on(a.is_on))
+  require scores.are_qualities_narrowed(qualities, fewer, positions_of_on(a.is_on))
+  require scores.are_narrowed(rows, shorter, positions_of_on(a.is_on))
   require a.sheet.tasting == Tasting.new(qualities, rows)
   require b.sheet.tasting == Tasting.new(fewer, shorter), not b.is_on.has(false)
 
@@ -280,11 +280,11 @@ pub proof fn scale_changes_no_group(
   claim a.groups_like(b)
   claim if a.cut == b.cut { a.groups() == b.groups() }
 
-  spec kept = positions_of_on(a.is_on)
-  scores.keeping_keeps_rescaling(qualities, rows, new_qualities, rescaled, rescalings, kept)
+  spec on = positions_of_on(a.is_on)
+  scores.narrowing_preserves_rescaling(qualities, rows, new_qualities, rescaled, rescalings, on)
   scale.every_scale_is_forgotten(
     a.tasting.value,
     b.tasting.value,
-    scores.kept_rescalings(rescalings, kept),
+    scores.narrowed_rescalings(rescalings, on),
   )
 }

@@ -56,8 +56,8 @@ test "a quality that's off doesn't decide a tie" {
 
 test "the qualities that are off are named in the table's order" {
   var app = App.new("", sheet.parse("Batch,Vat,Notes,Acid,Salt (1-9)\nA,1,mild,2,3"))
-  expect app.switched_off().is_empty()
+  expect app.names_of_off().is_empty()
   app.switch_quality(2)
   app.switch_quality(0)
-  expect app.switched_off() == ["Vat", "Salt"]
+  expect app.names_of_off() == ["Vat", "Salt"]
 }

@@ -33,7 +33,7 @@ fn grouping_csv(app: App) -> Text {
 
   for name in app.tasting.unscored { rows.push([name, "", "not scored", qualities.join(", ")]) }
 
-  off = app.switched_off()
+  off = app.names_of_off()
   if not off.is_empty() {
     rows[0].push("Switched off")
     for edit row in rows[1..] { row.push(off.join(", ")) }

@@ -158,7 +158,7 @@ pub proof fn scale_is_forgotten(
       gcd_of_rises_is_rescaled(marks, new_marks, lowest, new_lowest, rescaling)
       spec length = gcd_of_rises(marks, lowest)
       spec new_length = gcd_of_rises(new_marks, new_lowest)
-      step_is_kept(lowest, highest, length, new_lowest, new_highest, new_length, rescaling)
+      step_is_unchanged(lowest, highest, length, new_lowest, new_highest, new_length, rescaling)
       prove every i in 0..before.size {
         if before[i] is some(score) and after[i] is some(new_score) {
           (score.units - lowest.units) / max(length, 1)
@@ -166,7 +166,7 @@ pub proof fn scale_is_forgotten(
         }
       } by {
         if before[i] is some(score) and after[i] is some(new_score) {
-          step_is_kept(lowest, score, length, new_lowest, new_score, new_length, rescaling)
+          step_is_unchanged(lowest, score, length, new_lowest, new_score, new_length, rescaling)
         }
       }
     }

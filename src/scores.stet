@@ -25,13 +25,13 @@ pub data Batch { name: Text, scores: List<Score?> }
 
 pub fn Batch.is_scored(self) -> Bool { @scores.any(score => score is not none) }
 
-fn Batch.keeping(self, kept: [Size]) -> Batch {
-  require every quality in kept { quality < @scores.size }
+fn Batch.narrowed_to(self, on: [Size]) -> Batch {
+  require every quality in on { quality < @scores.size }
 
   claim never panics
-  claim is_cut_down(self, result, kept)
+  claim is_narrowed(self, result, on)
 
-  Batch { name: @name, scores: kept.map(quality => @scores[quality]) }
+  Batch { name: @name, scores: on.map(quality => @scores[quality]) }
 }
 
 // Blanks sort first.
@@ -66,7 +66,7 @@ pub type Tasting {
   pub readonly batches: List<Batch>,
   // The names of the batches that have none.
   pub readonly unscored: List<Text>,
-  // Both kinds together, for `keeping` to start again from.
+  // Both kinds together, for `narrowed_to` to start again from.
   rows: List<Batch>,
 }
 
@@ -92,14 +92,14 @@ pub fn Tasting.new(qualities: [Quality], rows: [Batch]) -> Tasting {
   }
 }
 
-// Returns the tasting with only these qualities. The others leave no trace, even in the order of
-// the batches, which decides ties.
-pub fn Tasting.keeping(self, kept: [Size]) -> Tasting {
-  require every quality in kept { quality < @qualities.size }
+// Returns the tasting with only the qualities that are on, given by their positions. The others
+// leave no trace, even in the order of the batches, which decides ties.
+pub fn Tasting.narrowed_to(self, on: [Size]) -> Tasting {
+  require every quality in on { quality < @qualities.size }
 
-  claim are_kept(@qualities, result.qualities, kept)
+  claim are_qualities_narrowed(@qualities, result.qualities, on)
 
-  Tasting.new(kept.map(quality => @qualities[quality]), @rows.map(row => row.keeping(kept)))
+  Tasting.new(on.map(quality => @qualities[quality]), @rows.map(row => row.narrowed_to(on)))
 }
 
 pub fn Tasting.quality_names(self) -> List<Text> { @qualities.map(quality => quality.name) }
@@ -121,43 +121,43 @@ pub fn Tasting.thinly_scored(self) -> List<Text> {
     .sorted()
 }
 
-// The batch has the same name, and only its scores in the qualities that are kept.
-pub spec fn is_cut_down(before: Batch, after: Batch, kept: [Size]) -> Bool {
-  before.name == after.name and after.scores.size == kept.size and every at, quality in kept {
+// The batch has the same name, and only its scores in the qualities that are on.
+pub spec fn is_narrowed(before: Batch, after: Batch, on: [Size]) -> Bool {
+  before.name == after.name and after.scores.size == on.size and every at, quality in on {
     quality < before.scores.size and after.scores[at] == before.scores[quality]
   }
 }
 
-pub spec fn are_cut_down(before: [Batch], after: [Batch], kept: [Size]) -> Bool {
-  before.size == after.size and every i in 0..before.size { is_cut_down(before[i], after[i], kept) }
+pub spec fn are_narrowed(before: [Batch], after: [Batch], on: [Size]) -> Bool {
+  before.size == after.size and every i in 0..before.size { is_narrowed(before[i], after[i], on) }
 }
 
-pub spec fn are_kept(before: [Quality], after: [Quality], kept: [Size]) -> Bool {
-  after.size == kept.size
-    and every at, quality in kept { quality < before.size and after[at] == before[quality] }
+pub spec fn are_qualities_narrowed(before: [Quality], after: [Quality], on: [Size]) -> Bool {
+  after.size == on.size
+    and every at, quality in on { quality < before.size and after[at] == before[quality] }
 }
 
 // Keeping some qualities gives just the tasting that a table without the others would.
 pub proof fn other_qualities_are_forgotten(
   qualities: [Quality],
   rows: [Batch],
-  kept: [Size],
+  on: [Size],
   fewer: [Quality],
   shorter: [Batch],
 ) {
-  require are_kept(qualities, fewer, kept), are_cut_down(rows, shorter, kept)
-  require Tasting.new(qualities, rows).keeping(kept) returns _
+  require are_qualities_narrowed(qualities, fewer, on), are_narrowed(rows, shorter, on)
+  require Tasting.new(qualities, rows).narrowed_to(on) returns _
 
-  claim Tasting.new(qualities, rows).keeping(kept) == Tasting.new(fewer, shorter)
+  claim Tasting.new(qualities, rows).narrowed_to(on) == Tasting.new(fewer, shorter)
 
   spec ordered = in_standard_order(rows)
   spec partners = ordered.map(row => partner(rows, shorter, row))
-  partners_are_cut_down(rows, shorter, kept, ordered)
+  partners_are_narrowed(rows, shorter, on, ordered)
   prove every i in 0..ordered.size {
-    ordered[i].keeping(kept) returns _ and ordered[i].keeping(kept) == partners[i]
+    ordered[i].narrowed_to(on) returns _ and ordered[i].narrowed_to(on) == partners[i]
   }
 
-  prove kept.map(quality => qualities[quality]) == fewer
+  prove on.map(quality => qualities[quality]) == fewer
   row_order_is_forgotten(fewer, partners, shorter)
 }
 
@@ -214,7 +214,7 @@ pub spec fn are_rescaled(before: [Batch], after: [Batch], rescalings: [Rescaling
 }
 
 // Ties go by the standard order, so rescaling mustn't change that either.
-pub proof fn rescaling_keeps_order(
+pub proof fn rescaling_preserves_order(
   qualities: [Quality],
   rows: [Batch],
   new_qualities: [Quality],
@@ -237,50 +237,56 @@ pub proof fn rescaling_keeps_order(
   prove every i in 1..ordered.size {
     sorts_before(partners[i - 1], partners[i]) or partners[i - 1] == partners[i]
   } by {
-    order_is_kept(ordered[i - 1], ordered[i], partners[i - 1], partners[i], rescalings)
+    rescaled_pair_sorts_alike(ordered[i - 1], ordered[i], partners[i - 1], partners[i], rescalings)
   }
 
   permutation_sorted(in_standard_order(rescaled), partners, (a, b) => sorts_before(a, b))
-  scored_rows_are_kept(ordered, partners, rescalings)
+  scored_rows_are_rescaled(ordered, partners, rescalings)
 }
 
-pub spec fn kept_rescalings(rescalings: [Rescaling], kept: [Size]) -> [Rescaling] {
-  kept.map(quality => rescalings.get(quality) else Rescaling { factor: 1, divisor: 1, offset: 0 })
+pub spec fn narrowed_rescalings(rescalings: [Rescaling], on: [Size]) -> [Rescaling] {
+  on.map(quality => rescalings.get(quality) else Rescaling { factor: 1, divisor: 1, offset: 0 })
 }
 
 // Two tables that are rescalings of each other still are with only some of their qualities.
-pub proof fn keeping_keeps_rescaling(
+pub proof fn narrowing_preserves_rescaling(
   qualities: [Quality],
   rows: [Batch],
   new_qualities: [Quality],
   rescaled: [Batch],
   rescalings: [Rescaling],
-  kept: [Size],
+  on: [Size],
 ) {
   require are_scales_rescaled(qualities, new_qualities, rescalings)
   require are_rescaled(rows, rescaled, rescalings)
-  require every quality in kept { quality < qualities.size }
-  require Tasting.new(qualities, rows).keeping(kept) returns _
-  require Tasting.new(new_qualities, rescaled).keeping(kept) returns _
+  require every quality in on { quality < qualities.size }
+  require Tasting.new(qualities, rows).narrowed_to(on) returns _
+  require Tasting.new(new_qualities, rescaled).narrowed_to(on) returns _
 
   claim are_scales_rescaled(
-    Tasting.new(qualities, rows).keeping(kept).qualities,
-    Tasting.new(new_qualities, rescaled).keeping(kept).qualities,
-    kept_rescalings(rescalings, kept),
+    Tasting.new(qualities, rows).narrowed_to(on).qualities,
+    Tasting.new(new_qualities, rescaled).narrowed_to(on).qualities,
+    narrowed_rescalings(rescalings, on),
   )
   claim are_rescaled(
-    Tasting.new(qualities, rows).keeping(kept).batches,
-    Tasting.new(new_qualities, rescaled).keeping(kept).batches,
-    kept_rescalings(rescalings, kept),
+    Tasting.new(qualities, rows).narrowed_to(on).batches,
+    Tasting.new(new_qualities, rescaled).narrowed_to(on).batches,
+    narrowed_rescalings(rescalings, on),
   )
 
-  spec fewer = kept.map(quality => qualities[quality])
-  spec new_fewer = kept.map(quality => new_qualities[quality])
-  all_are_cut_down(rows, kept)
-  all_are_cut_down(rescaled, kept)
-  spec shorter = rows.map(row => row.keeping(kept))
-  spec new_shorter = rescaled.map(row => row.keeping(kept))
-  other_qualities_are_forgotten(qualities, rows, kept, fewer, shorter)
-  other_qualities_are_forgotten(new_qualities, rescaled, kept, new_fewer, new_shorter)
-  rescaling_keeps_order(fewer, shorter, new_fewer, new_shorter, kept_rescalings(rescalings, kept))
+  spec fewer = on.map(quality => qualities[quality])
+  spec new_fewer = on.map(quality => new_qualities[quality])
+  all_are_narrowed(rows, on)
+  all_are_narrowed(rescaled, on)
+  spec shorter = rows.map(row => row.narrowed_to(on))
+  spec new_shorter = rescaled.map(row => row.narrowed_to(on))
+  other_qualities_are_forgotten(qualities, rows, on, fewer, shorter)
+  other_qualities_are_forgotten(new_qualities, rescaled, on, new_fewer, new_shorter)
+  rescaling_preserves_order(
+    fewer,
+    shorter,
+    new_fewer,
+    new_shorter,
+    narrowed_rescalings(rescalings, on),
+  )
 }

@@ -159,7 +159,7 @@ fn thinly_scored_lines(app: App) {
 }
 
 fn switched_off_lines(app: App) {
-  qualities = app.switched_off()
+  qualities = app.names_of_off()
   warning("{qualities.size.with_noun("quality", "qualities")} switched off", qualities)
 }
 

@@ -130,7 +130,7 @@ proof fn factor_cancels(part: Int, whole: Int, factor: Int) {
   claim part * factor / (whole * factor) == part / whole
 }
 
-proof fn step_is_kept(
+proof fn step_is_unchanged(
   lowest: Score,
   score: Score,
   length: Int,
