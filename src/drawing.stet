@@ -3,13 +3,13 @@ import unicode
 import extra/tui { Color, Frame, Style }
 import ./app { App }
 import ./layout { Columns, Rows, min_tree_rows }
+import ./look { muted }
 import ./shares
 import ./tree { Branch, Height, incomparable }
 
 // The heights are written down the left side, as in "100%".
 const gutter_width = 4
 
-const muted = Style { dim: true }
 const line_style = Style { color: :red, bold: true }
 
 // The group under the cursor is drawn in heavy strokes, so it shows up without color too.

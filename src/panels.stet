@@ -4,12 +4,9 @@ import extra/term_ui as ui
 import extra/tui { Color, Frame, Style }
 import ./app { App }
 import ./layout { first_shown }
+import ./look { batch_count, border_cells, muted, shortened }
 import ./profile { Contrast }
 import ./tree { Branch }
-
-const muted = Style { dim: true }
-
-pub fn batch_count(count: Int) -> Text { count.with_noun("batch", "batches") }
 
 // Returns how wide the boxes have to be to show every name whole.
 pub fn wanted_width(app: App) -> Int {
@@ -17,20 +14,7 @@ pub fn wanted_width(app: App) -> Int {
   batches = tasting.batches.map(batch => tui.display_width(batch.name))
   qualities = tasting.quality_names().map(name => tui.display_width("▲ {name}{averages("", "")}"))
   longest = (batches + qualities).max() else panic("there's a batch")
-  longest + 2  // The border takes a column on each side.
-}
-
-// A long name loses its middle, since names tend to differ at one end.
-pub fn shortened(name: Str, columns: Size) -> Text {
-  if tui.display_width(name) <= columns { return name }
-  var ending = ""
-  for letter in reverse unicode.graphemes(name).list() {
-    longer = "{letter}{ending}"
-    if tui.display_width(longer) > (columns - 1) / 2 { break }
-    ending = longer
-  }
-
-  tui.truncate(name, columns - tui.display_width(ending)) + ending
+  longest + border_cells
 }
 
 pub fn group_list(app: App, colors: [Color], height: Size) {
@@ -58,8 +42,7 @@ pub fn group_details(app: App, color: Color) {
   group = app.groups()[app.selected()]
   contrasts = app.contrasts(group)
   ui.with_size((box_columns, box_rows) => {
-    // The border takes a cell on each side.
-    (columns, rows) = (max(box_columns - 2, 0), max(box_rows - 2, 0))
+    (columns, rows) = (max(box_columns - border_cells, 0), max(box_rows - border_cells, 0))
 
     // The batches get the rows that the qualities leave, and at least a third.
     name_rows = max(rows - contrasts.size - 2, rows / 3)

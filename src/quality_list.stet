@@ -4,12 +4,15 @@ import extra/term_ui as ui
 import extra/tui { Style }
 import ./app { App }
 import ./layout { first_shown }
-import ./panels { shortened }
+import ./look { border_cells, shortened }
 import ./scale { quality_ends }
 import ./scores { range_text }
 
 // The room for "on" or "off" before each name.
 const state_width = 4
+
+// The least room between a name and its scale.
+const scale_gap = 2
 
 type Entry { is_on: Bool, name: Text, scale: Text }
 
@@ -25,12 +28,13 @@ fn entries_of(app: App) -> List<Entry> {
 
 // Returns the width at which each entry fits whole in one row.
 fn widest(entries: [Entry]) -> Int {
-  entries.map(entry => state_width + tui.display_width(entry.name) + 2 + entry.scale.size).max()
+  entries
+      .map(entry => state_width + tui.display_width(entry.name) + scale_gap + entry.scale.size)
+      .max()
     else panic("there's a quality")
 }
 
-// The border takes a column on each side.
-pub fn wanted_width(app: App) -> Int { widest(entries_of(app)) + 2 }
+pub fn wanted_width(app: App) -> Int { widest(entries_of(app)) + border_cells }
 
 // Returns the entry's rows. With two, the scale goes under the name.
 fn Entry.rows(self, row_count: Int, columns: Size) -> List<Text> {

@@ -3,15 +3,21 @@ import extra/term_ui as ui
 import extra/tui { Key, Run, Style }
 import ./app { App, Notice }
 import ./drawing
+import ./look { batch_count, border_cells, muted }
 import ./palette
-import ./panels { batch_count }
+import ./panels
 import ./quality_list
 import ./saving
 import ./scores { score_text }
 import ./tree
 
-const panel_width = 34     // It's wider for long names, up to half the screen.
-const min_list_height = 3  // Its border and the chosen group.
+// The boxes are wider for long names, up to half the screen.
+const panel_width = 34
+
+// The list of groups gets this much of the height, and at least a row for the chosen group.
+const list_height_percent = 33
+const min_list_height = border_cells + 1
+
 const long_step = 10
 
 const tree_help: List<(Text, Text)> = [
@@ -57,7 +63,7 @@ fn tree_and_panels(app: App) {
       beside_tree(quality_list.wanted_width(app), columns, () => quality_list.show(app, chosen))
     } else {
       beside_tree(panels.wanted_width(app), columns, () => {
-        panels.group_list(app, colors, max(rows * 33 / 100, min_list_height))
+        panels.group_list(app, colors, max(rows * list_height_percent / 100, min_list_height))
         panels.group_details(app, colors[app.selected()])
       })
     }
@@ -127,7 +133,7 @@ fn heading(app: App) {
   ui.row(gap: 1, () => {
     ui.label(summary, style: Style { bold: true, reverse: true })
     ui.label(app.title, width: :fill)
-    ui.label(cut_text(app), style: Style { dim: true }, align: :right, width: :fill)
+    ui.label(cut_text(app), style: muted, align: :right, width: :fill)
   })
 }
 
@@ -144,7 +150,7 @@ fn batch_line(app: App) {
   batch = app.batch_at(app.cursor)
   var runs: List<Run> = [Run { text: batch.name, style: Style { bold: true } }]
   for quality, name in app.tasting.quality_names() {
-    runs.push(Run { text: "  {name} ", style: Style { dim: true } })
+    runs.push(Run { text: "  {name} ", style: muted })
     score = batch.scores[quality].map(given => score_text(given))
     runs.push(Run { text: score else "blank" })
   }
@@ -211,9 +217,9 @@ fn tree_help_for(columns: Size) -> List<(Text, Text)> {
 fn help_runs(key_help: [(Text, Text)]) -> List<Run> {
   var runs = List<Run>()
   for (keys, action) in key_help {
-    if not runs.is_empty() { runs.push(Run { text: "  ", style: Style { dim: true } }) }
+    if not runs.is_empty() { runs.push(Run { text: "  ", style: muted }) }
     runs.push(Run { text: keys, style: Style { bold: true } })
-    runs.push(Run { text: " {action}", style: Style { dim: true } })
+    runs.push(Run { text: " {action}", style: muted })
   }
 
   runs
