@@ -2,13 +2,22 @@
 import unicode
 import extra/tui { Color, Frame, Style }
 import ./app { App }
-import ./layout { Columns, Rows, min_tree_rows }
+import ./layout { Columns, Rows, min_pitch, min_tree_rows }
 import ./look { muted }
 import ./shares
 import ./tree { Branch, Height, incomparable }
 
 // The heights are written down the left side, as in "100%".
 const gutter_width = 4
+
+// This keeps the line apart from the boxes beside it.
+const right_margin = 1
+
+// Under the tree come the groups' bars, the names and, if it scrolls, the counts of hidden batches.
+const bar_rows = 1
+const min_name_rows = 1
+const hidden_count_rows = 1
+const min_rows = min_tree_rows + bar_rows + min_name_rows + hidden_count_rows
 
 const line_style = Style { color: :red, bold: true }
 
@@ -37,69 +46,86 @@ pub fn height_text(height: Height) -> Text {
   if height == incomparable { "?" } else { "{shares.percent(height)}%" }
 }
 
-pub fn draw(edit frame: Frame, app: App, colors: [Color]) {
-  width = frame.columns - gutter_width - 1
-  if width < 2 or frame.rows < min_tree_rows + 3 { return frame.put(0, 0, "Too small", muted) }
+// Where everything goes in the picture.
+type Plan {
+  columns: Columns,
+  rows: Rows,
+  // How many rows the branches and the line have, at the top of the picture.
+  tree_rows: Int,
+  // The lines of each name that's shown.
+  names: List<List<Text>>,
+}
 
-  tree = app.tree.value
+fn Plan.new(app: App, selected: Branch, width: Int, height: Int) -> Plan {
+  leaf_count = app.tree.batches.size
+  columns = layout.place_columns(leaf_count, selected, app.cursor, width)
+  room = if columns.shown.size() < leaf_count { height - hidden_count_rows } else { height }
+
+  // The names get up to a quarter of the rows, and the tree gets what's left.
+  names = name_lines(app, columns, room / 4)
+  name_rows = names.map(lines => lines.size).max() else panic("some leaf is shown")
+  tree_rows = room - name_rows - bar_rows
+  rows = layout.place_rows(app.tree.rounded_heights, app.cut, tree_rows)
+  Plan { columns, rows, tree_rows, names }
+}
+
+// The tree's rows count up from the leaves, and the screen's count down from the top.
+fn Plan.screen_row(self, row: Int) -> Int { @tree_rows - 1 - row }
+
+pub fn draw(edit frame: Frame, app: App, colors: [Color]) {
+  width = frame.columns - gutter_width - right_margin
+  if width < min_pitch or frame.rows < min_rows { return frame.put(0, 0, "Too small", muted) }
+
   groups = app.groups()
   selected = app.selected()
-  columns = layout.place_columns(tree.batches.size, groups[selected], app.cursor, width)
-  var pens = List<Pen>()  // One for each leaf.
-  for index, group in groups {
-    pens.grow_to(group.end, Pen {
-      style: Style { color: colors[index] },
-      is_heavy: index == selected,
-    })
-  }
-
-  scroll_rows = if columns.shown.size() < tree.batches.size { 1 } else { 0 }
-  names = name_lines(app, columns, (frame.rows - scroll_rows) / 4)
-  name_rows = names.map(lines => lines.size).max() else panic("some leaf is shown")
-  tree_rows = frame.rows - scroll_rows - name_rows - 1
-  rows = layout.place_rows(tree.rounded_heights, app.cut, tree_rows)
+  plan = Plan.new(app, groups[selected], width, frame.rows)
+  pens = leaf_pens(groups, colors, selected)
 
   // The picture has a frame of its own, which clips the branches that are scrolled out of view.
   var picture = Frame.new((width, frame.rows))
-  picture.put(0, tree_rows - 1 - rows.line, "╌".repeat(width), line_style)
-  draw_branches(edit picture, tree.joins, rows, tree_rows, columns, pens)
-  draw_group_bars(edit picture, tree_rows, groups, colors, columns)
-  draw_names(edit picture, tree_rows + 1, names, columns, pens, app.cursor)
-  draw_hidden_counts(edit picture, columns.shown, tree.batches.size)
+  picture.put(0, plan.screen_row(plan.rows.line), "╌".repeat(width), line_style)
+  draw_branches(edit picture, plan, app.tree.joins, pens)
+  draw_group_bars(edit picture, plan, groups, colors)
+  draw_names(edit picture, plan, pens, app.cursor)
+  draw_hidden_counts(edit picture, plan.columns.shown, app.tree.batches.size)
   frame.put_frame(gutter_width, 0, picture)
+  draw_gutter(edit frame, plan, app.tree.rounded_heights)
+}
 
-  // Where levels share a row, the highest is written last.
-  for level, row in rows.of_level {
-    frame.put(
-      0,
-      tree_rows - 1 - row,
-      height_text(tree.rounded_heights[level]).pad_start(3).pad_end(4),
-      muted,
-    )
+// Returns a pen for each leaf.
+fn leaf_pens(groups: [Branch], colors: [Color], selected: Size) -> List<Pen> {
+  var pens = List<Pen>()
+  for index, group in groups {
+    pen = Pen { style: Style { color: colors[index] }, is_heavy: index == selected }
+    pens.grow_to(group.end, pen)
   }
 
-  frame.put(0, tree_rows - 1 - rows.line, "cut╌", line_style)
+  pens
+}
+
+fn draw_gutter(edit frame: Frame, plan: Plan, heights: [Height]) {
+  // Where levels share a row, the highest is written last.
+  for level, row in plan.rows.of_level {
+    figure = height_text(heights[level]).pad_start(gutter_width - 1).pad_end(gutter_width)
+    frame.put(0, plan.screen_row(row), figure, muted)
+  }
+
+  frame.put(0, plan.screen_row(plan.rows.line), "cut╌", line_style)
 }
 
 // Works up from the leaves. In each row, the stems that are joined there become one.
-fn draw_branches(
-  edit frame: Frame,
-  joins: [Size],
-  rows: Rows,
-  row_count: Int,
-  columns: Columns,
-  pens: [Pen],
-) {
+fn draw_branches(edit frame: Frame, plan: Plan, joins: [Size], pens: [Pen]) {
+  rows = plan.rows
   var stems = List.filled_by(pens.size, leaf => Stem {
     leaves: Branch { start: leaf, end: leaf + 1 },
-    column: columns.of_leaf(leaf),
+    column: plan.columns.of_leaf(leaf),
   })
 
-  for row in 0..row_count {
+  for row in 0..plan.tree_rows {
     is_above_line = row > rows.line
     if is_above_line and stems.size == 1 { break }
 
-    screen_row = row_count - 1 - row
+    screen_row = plan.screen_row(row)
     var next = List<Stem>(), first = 0
     for last, stem in stems {
       if last + 1 < stems.size and rows.of_level[joins[stem.leaves.end - 1]] == row { continue }
@@ -150,20 +176,15 @@ fn draw_join(edit frame: Frame, row: Int, stems: [Stem], pen: Pen, is_top: Bool)
 }
 
 // Each bar spans its group's leaves, and has the group's number if that fits.
-fn draw_group_bars(
-  edit frame: Frame,
-  row: Int,
-  groups: [Branch],
-  colors: [Color],
-  columns: Columns,
-) {
+fn draw_group_bars(edit frame: Frame, plan: Plan, groups: [Branch], colors: [Color]) {
+  columns = plan.columns
   for index, group in groups {
     start = columns.slot_start(max(group.start, columns.shown.start))
     width = columns.slot_start(min(group.end, columns.shown.end)) - 1 - start
     if width <= 0 { continue }
     number = "{index + 1}"
     label = unicode.center(if number.size <= width { number } else { "" }, width)
-    frame.put(start, row, label, Style { color: colors[index], reverse: true })
+    frame.put(start, plan.tree_rows, label, Style { color: colors[index], reverse: true })
   }
 }
 
@@ -186,15 +207,10 @@ fn stacked(name: Str, max_rows: Int) -> List<Text> {
   kept + letters.last_items(max_rows - kept.size)
 }
 
-fn draw_names(
-  edit frame: Frame,
-  top: Int,
-  names: [List<Text>],
-  columns: Columns,
-  pens: [Pen],
-  cursor: Size,
-) {
-  for index, lines in names {
+fn draw_names(edit frame: Frame, plan: Plan, pens: [Pen], cursor: Size) {
+  columns = plan.columns
+  top = plan.tree_rows + bar_rows
+  for index, lines in plan.names {
     leaf = columns.shown.start + index
     style = Style { ..pens[leaf].style, bold: pens[leaf].is_heavy, reverse: leaf == cursor }
     for row, line in lines {

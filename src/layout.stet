@@ -5,7 +5,7 @@ import ./tree { Branch, Height }
 pub const min_tree_rows = 3
 
 // A leaf needs a column, and one to keep it apart from the next.
-const min_pitch = 2
+pub const min_pitch = 2
 const max_pitch = 14
 
 // Rows count upward from 0, which is just above the leaves.

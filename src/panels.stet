@@ -8,6 +8,15 @@ import ./look { batch_count, border_cells, muted, shortened }
 import ./profile { Contrast }
 import ./tree { Branch }
 
+// The room between two names in a row.
+const name_gap = 2
+
+// The table of qualities begins with an empty row and its heading.
+const table_heading_rows = 2
+
+// The room for a mark such as ▲ before a quality's name.
+const mark_width = 2
+
 // Returns how wide the boxes have to be to show every name whole.
 pub fn wanted_width(app: App) -> Int {
   tasting = app.tasting
@@ -41,33 +50,55 @@ fn group_line(app: App, group: Branch, number: Str) -> Text {
 pub fn group_details(app: App, color: Color) {
   group = app.groups()[app.selected()]
   contrasts = app.contrasts(group)
+  heading = table_heading(contrasts, group.size() == app.tree.batches.size)
   ui.with_size((box_columns, box_rows) => {
     (columns, rows) = (max(box_columns - border_cells, 0), max(box_rows - border_cells, 0))
-
-    // The batches get the rows that the qualities leave, and at least a third.
-    name_rows = max(rows - contrasts.size - 2, rows / 3)
-    grid = NameGrid.new(app, group, columns, max(name_rows, 1))
-
-    // If only some names are shown, the line under them says which. With one row, the title does.
-    count = batch_count(group.size())
-    title = if grid.is_cut_short() and rows == 1 { "{grid.shown_text()} of {count}" } else { count }
-    has_range_line = grid.is_cut_short() and rows > 1
-    ui.panel(title, height: :fill, border_style: Style { color }, () => {
-      if rows == 0 { return }
-      grid.show(color, columns)
-      if has_range_line {
-        ui.label("{grid.shown_text()} of {group.size()}, n/p for more", style: muted)
-      }
-
-      // An overflow would end in an ellipsis, which could cover a name.
-      used = if has_range_line { grid.rows + 1 } else { grid.rows }
-      if rows - used < 2 { return }
-      ui.label("")
-      heading = table_heading(contrasts, group.size() == app.tree.batches.size)
-      ui.label(table_row(heading, "group", "rest", columns), style: Style { underline: true })
-      ui.canvas((edit frame) => draw_contrasts(edit frame, contrasts))
+    plan = plan_details(app, group, columns, rows)
+    ui.panel(plan.title(), height: :fill, border_style: Style { color }, () => {
+      if plan.listing.has_names { plan.grid.show(color, columns) }
+      if plan.listing is :range_below { ui.label(plan.range_line(), style: muted) }
+      if plan.has_table { show_table(heading, contrasts, columns) }
     })
   })
+}
+
+// How the box lists a group's batches. If it shows only a range of them, it says which.
+table Listing    | has_names: Bool | range_rows: Int {
+  no_room        | false           | 0
+  whole          | true            | 0
+  range_in_title | true            | 0
+  range_below    | true            | 1
+}
+
+table listing_for(rows: Size, is_cut_short: Bool) -> Listing {
+  0 | _     => :no_room
+  _ | false => :whole
+  1 | true  => :range_in_title
+  _ | true  => :range_below
+}
+
+// What there's room for in the box of a group's details.
+type DetailsPlan { grid: NameGrid, listing: Listing, has_table: Bool }
+
+// Shares out the rows inside the border.
+fn plan_details(app: App, group: Branch, columns: Size, rows: Size) -> DetailsPlan {
+  // The batches get the rows that the qualities leave, and at least a third.
+  name_rows = max(rows - table_heading_rows - app.tasting.qualities.size, rows / 3)
+  grid = NameGrid.new(app, group, columns, max(name_rows, 1))
+  listing = listing_for(rows, grid.is_cut_short())
+
+  // A heading that overflowed would end in an ellipsis, which could cover a name.
+  has_table = rows - grid.rows - listing.range_rows >= table_heading_rows
+  DetailsPlan { grid, listing, has_table }
+}
+
+fn DetailsPlan.title(self) -> Text {
+  count = batch_count(@grid.names.size)
+  if @listing is :range_in_title { "{@grid.shown_text()} of {count}" } else { count }
+}
+
+fn DetailsPlan.range_line(self) -> Text {
+  "{@grid.shown_text()} of {@grid.names.size}, n/p for more"
 }
 
 // A group's names in columns. Those from `first` up to but not including `end` are shown.
@@ -86,8 +117,8 @@ fn NameGrid.new(app: App, group: Branch, columns: Size, max_rows: Size) -> NameG
   names = List.filled_by(group.size(), i => app.batch_at(group.start + i).name)
   cursor = app.cursor - group.start
   longest = names.map(name => tui.display_width(name)).max() else panic("no group is empty")
-  pitch = longest + 2
-  per_row = max((columns + 2) / pitch, 1)
+  pitch = longest + name_gap
+  per_row = max((columns + name_gap) / pitch, 1)
   all_rows = names.size.ceil_div(per_row)
   rows = if all_rows > max_rows { max(max_rows - 1, 1) } else { all_rows }
   first = first_shown(all_rows, cursor / per_row, rows) * per_row
@@ -119,6 +150,12 @@ fn table_heading(contrasts: [Contrast], has_every_batch: Bool) -> Str {
   if is_distinct { "Sets it apart" } else { "Nothing stands out" }
 }
 
+fn show_table(heading: Str, contrasts: [Contrast], columns: Size) {
+  ui.label("")
+  ui.label(table_row(heading, "group", "rest", columns), style: Style { underline: true })
+  ui.canvas((edit frame) => draw_contrasts(edit frame, contrasts))
+}
+
 // If the qualities don't all fit, the last row counts the ones that are left, which stand out
 // least.
 fn draw_contrasts(edit frame: Frame, contrasts: [Contrast]) {
@@ -134,7 +171,7 @@ fn draw_contrasts(edit frame: Frame, contrasts: [Contrast]) {
   }
 
   if shown < contrasts.size {
-    frame.put(2, shown, "and {contrasts.size - shown} more", muted)
+    frame.put(mark_width, shown, "and {contrasts.size - shown} more", muted)
   }
 }
 
