@@ -1,23 +1,23 @@
 import random
 import ./drawing
+import ./groupings { group_texts }
 import ./model { Ladder }
 import ./sample
 import ./shares { full_range }
 import ./sheet
 import ./tastings { Panel, csv_rows, sheet_of }
 
-// A grouping is a sorted list of groups, each of which is its batches' sorted names.
-fn groups_at(tasting: Tasting, tree: Tree, cut: Size) -> List<Text> {
-  tree.groups(cut)
-    .map(
-      group => tree.batches_in(group).map(batch => tasting.batches[batch].name).sorted().join(" ")
-    )
-    .sorted()
-}
-
+// Returns the groups at each cut, from the bottom up. They're sorted, as the model's are.
 fn every_grouping(tasting: Tasting) -> List<List<Text>> {
   tree = build_tree(tasting)
-  List.filled_by(tree.highest_cut() + 1, cut => groups_at(tasting, tree, cut))
+  List.filled_by(
+    tree.highest_cut() + 1,
+    cut => group_texts(tasting, tree, tree.groups(cut)).sorted(),
+  )
+}
+
+fn opening_groups(tasting: Tasting) -> List<Text> {
+  every_grouping(tasting)[build_tree(tasting).clearest_cut()]
 }
 
 fn expect_tree_to_match_model(
@@ -142,9 +142,7 @@ test "batches with no quality in common join last" {
 }
 
 test "the sample's clearest cut finds its four styles and the odd batch" {
-  tasting = sample.load().tasting
-  tree = build_tree(tasting)
-  expect groups_at(tasting, tree, tree.clearest_cut())
+  expect opening_groups(sample.load().tasting)
     == ["V01 V05 V09 V13", "V02 V06 V10 V14", "V03 V07 V11 V15", "V04 V08 V12", "V16"]
 }
 
@@ -176,12 +174,6 @@ test "a branch keeps its place in a tie when a join gives it scores to compare" 
     == [["A", "B D", "C", "E"], ["A B D", "C", "E"]]
 }
 
-fn opening_groups(text: Str) -> List<Text> {
-  tasting = sheet.parse(text).tasting
-  tree = build_tree(tasting)
-  groups_at(tasting, tree, tree.clearest_cut())
-}
-
 const faults_left_blank = """
   Batch,Salt,Bitter,Mould,Rancid
   A,1,0,0,0
@@ -194,10 +186,10 @@ const faults_left_blank = """
 // Returns each height that has a join, as the screen shows it, and the groups just above it.
 fn joins_of(text: Str) -> List<Text> {
   tasting = sheet.parse(text).tasting
-  tree = build_tree(tasting)
-  List.filled_by(tree.rounded_heights.size, level => {
-    height = drawing.height_text(tree.rounded_heights[level])
-    "{height} {groups_at(tasting, tree, level + 1).join(", ")}"
+  heights = build_tree(tasting).rounded_heights
+  groups_by_cut = every_grouping(tasting)
+  List.filled_by(heights.size, level => {
+    "{drawing.height_text(heights[level])} {groups_by_cut[level + 1].join(", ")}"
   })
 }
 
@@ -206,7 +198,7 @@ fn usual_gaps(text: Str) -> List<Int> {
 }
 
 test "a batch in the middle isn't an outcast for having its faults left blank" {
-  expect opening_groups(faults_left_blank) == ["A B E", "C D"]
+  expect opening_groups(sheet.parse(faults_left_blank).tasting) == ["A B E", "C D"]
   expect usual_gaps(faults_left_blank) == [50, 1, 1, 1]
   expect joins_of(faults_left_blank) == ["6% A B, C D, E", "10% A B E, C D", "16% A B C D E"]
 }
@@ -224,7 +216,7 @@ test "a batch with half of its scores opens with its kind" {
   expect usual_gaps(text) == [54, 49, 1, 40]
   expect joins_of(text)
     == ["8% A B, C D, E, F", "23% A B E, C D, F", "29% A B E, C D F", "46% A B C D E F"]
-  expect opening_groups(text) == ["A B E", "C D F"]
+  expect opening_groups(sheet.parse(text).tasting) == ["A B E", "C D F"]
 }
 
 const beyond_the_range = "Batch,Salt,Acidity,Mould\nA,1,1,0\nB,1,1,0\nC,9,9,0\nD,9,9,0\nE,,,4"

@@ -1,3 +1,4 @@
+import ./groupings { names_by_group }
 import ./palette
 import ./pictures { branches_below_line }
 import ./sheet
@@ -22,8 +23,7 @@ test "the branches that are drawn below the line are the groups" (
   for _ in 0..=app.tree.highest_cut() {
     cells = lines_of(picture_of(app, (80, row_count))).map(line => line.char_list())
     seen = branches_below_line(cells).map(branch => branch.names)
-    expect seen == app.groups()
-      .map(group => app.tree.batches_in(group).map(batch => app.tasting.batches[batch].name))
+    expect seen == names_by_group(app.tasting.value, app.tree.value, app.groups())
     app.move_line(1)
   }
 }

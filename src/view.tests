@@ -1,4 +1,5 @@
 // A Session runs the view with no terminal.
+import ./groupings { group_texts }
 import ./model { Ladder }
 import ./pictures { DrawnBranch, branches_below_line }
 import ./sample
@@ -28,6 +29,10 @@ fn sample_after(keys: Str) -> Text {
 fn table_after(text: Str, keys: Str) -> Text {
   var app = App.new("table", sheet.parse(text))
   frame_after(edit app, keys).text()
+}
+
+fn groups_of(app: App) -> List<Text> {
+  group_texts(app.tasting.value, app.tree.value, app.groups())
 }
 
 test "the line joins and separates groups, and stops at each end" {
@@ -440,27 +445,21 @@ fn figures(screen: Str) -> List<Text> {
     .map(word => copy word)
 }
 
-fn group_names(app: App) -> List<Text> {
-  app.groups().map(group => {
-    app.tree.batches_in(group).map(batch => app.tasting.batches[batch].name).sorted().join(" ")
-  })
-}
-
 test "switching qualities off and on again redraws the tree each time" {
   var app = App.new("table", sheet.parse(with_vats))
   opening = frame_after(edit app, "").text()
-  expect figures(opening) == ["0%", "14%", "21%", "53%"] and group_names(app) == ["A C", "B D E"]
+  expect figures(opening) == ["0%", "14%", "21%", "53%"] and groups_of(app) == ["A C", "B D E"]
   expect opening.contains("1 batch placed on fewer than half of its scores: E")
   expect frame_after(edit app, "nn").text().contains("\nE  Vat 2")
 
   no_vat = frame_after(edit app, "c ").text()
-  expect figures(no_vat) == ["13%", "34%"] and group_names(app) == ["A B", "C D"]
+  expect figures(no_vat) == ["13%", "34%"] and groups_of(app) == ["A B", "C D"]
   expect no_vat.contains("\nA  Salt 2  Acidity 5") and not no_vat.contains("placed on")
   expect no_vat.contains("\n1 quality switched off: Vat")
   expect no_vat.contains("\n1 batch left out for having no scores: E")
 
   no_salt = frame_after(edit app, "j ").text()
-  expect figures(no_salt) == ["0%", "13%"] and group_names(app) == ["A C", "B D"]
+  expect figures(no_salt) == ["0%", "13%"] and groups_of(app) == ["A C", "B D"]
   expect no_salt.contains("\n2 qualities switched off: Vat, Salt")
   expect quality_rows(no_salt)
     == ["off Vat 1 to 2 as scored", "off Salt 1 to 9", "on Acidity 1 to 9"]
@@ -511,11 +510,11 @@ test "digits go straight to that many of the sample's groups, and 0 goes back" {
   opening = frame_after(edit app, "").text()
   four = frame_after(edit app, "4").text()
   expect four.contains("16 batches in 4 groups") and four.contains("joined up to 36% apart")
-  expect group_names(app)[..2] == ["V02 V04 V06 V08 V10 V12 V14", "V16"]
+  expect groups_of(app)[..2] == ["V02 V04 V06 V08 V10 V12 V14", "V16"]
 
   three = frame_after(edit app, "3").text()
   expect three.contains("in 3 groups") and three.contains("joined up to 41% apart")
-  expect group_names(app)[0] == "V02 V04 V06 V08 V10 V12 V14 V16"
+  expect groups_of(app)[0] == "V02 V04 V06 V08 V10 V12 V14 V16"
 
   nine = frame_after(edit app, "9").text()
   expect nine.contains("in 9 groups") and nine.contains("joined up to 11% apart")
@@ -558,7 +557,7 @@ test "the cursor stays on its batch at a digit, and the arrows go on from there"
   four = frame_after(edit app, "4").text()
   expect four.contains("╭ 1 batch ") and four.contains("│C  ") and four.contains("\nC  Salt 5")
   _ = frame_after(edit app, up)
-  expect group_names(app) == ["A B", "C", "D E"]
+  expect groups_of(app) == ["A B", "C", "D E"]
   expect frame_after(edit app, "0").text().contains("\nC  Salt 5")
 }
 
@@ -569,11 +568,11 @@ test "digits wait for the list to close, and then go by the qualities that are o
   expect table_after(five_scored, "4c{each(0..=9)}") == table_after(five_scored, "4c")
 
   expect frame_after(edit app, "c3").text().contains("joined up to 13% apart")
-  expect group_names(app) == ["A B C", "D", "E"]
+  expect groups_of(app) == ["A B C", "D", "E"]
 
   reset = frame_after(edit app, "0").text()
   expect reset.contains("joined up to 38% apart") and reset.contains("switched off: Salt")
-  expect group_names(app) == ["A B C", "D E"]
+  expect groups_of(app) == ["A B C", "D E"]
 }
 
 test "from anywhere, each digit gives the plain model's groups and changes nothing else" (
@@ -587,8 +586,8 @@ test "from anywhere, each digit gives the plain model's groups and changes nothi
   opening_cut = before.cut
   before.move_line(levels % 14)
   before.move_by_batches(steps % 14)
-  groupings = model.cuts(rows).map(cut => cut.groups)
-  counts = groupings.map(groups => groups.size)
+  groups_by_cut = model.cuts(rows).map(cut => cut.groups)
+  counts = groups_by_cut.map(groups => groups.size)
 
   for digit in 0..=9 {
     var app = copy before
@@ -597,7 +596,7 @@ test "from anywhere, each digit gives the plain model's groups and changes nothi
     if digit == 0 {
       expect app.cut == opening_cut and app.notice is none
     } else if counts.find(digit) is some(cut) {
-      expect group_names(app).sorted() == groupings[cut] and app.notice is none
+      expect groups_of(app).sorted() == groups_by_cut[cut] and app.notice is none
     } else if counts.last_where(count => count > digit) is some(more) {
       fewer = counts.first_where(count => count < digit) else panic("the top is one group")
       expect app.cut == before.cut and screen.contains(" {fewer} or {more} groups, but not {digit}")
