@@ -1,4 +1,4 @@
-import ./sheet
+import ./apps { app_of }
 import ./tastings { Panel, csv_rows }
 
 // Z keeps all three columns in the table.
@@ -21,7 +21,7 @@ type Column = Int where 0 <= it <= 2
 type Moves = List<(Column, i8, u8)> where it.size <= 6
 
 test "any switches give the tree of the table without those columns" (panel: Panel, moves: Moves) {
-  var is_on = [true, true, true], app = App.new("", sheet.parse(table_with(panel, is_on)))
+  var is_on = [true, true, true], app = app_of(table_with(panel, is_on))
   for (quality, levels, steps) in moves {
     app.move_line(levels % 4)
     app.move_by_batches(steps % 8 - 2)
@@ -33,7 +33,7 @@ test "any switches give the tree of the table without those columns" (panel: Pan
     }
 
     is_on[quality] = not is_on[quality]
-    without = App.new("", sheet.parse(table_with(panel, is_on)))
+    without = app_of(table_with(panel, is_on))
     expect app.tasting.value == without.sheet.tasting
     expect app.tree == without.tree and app.cut == without.cut
     for group in app.groups() { expect app.contrasts(group) == without.contrasts(group) }
@@ -49,13 +49,13 @@ test "any switches give the tree of the table without those columns" (panel: Pan
 
 test "a quality that's off doesn't decide a tie" {
   // B is as near to A as to C, and the vats would put C first.
-  var app = App.new("", sheet.parse("Batch,Vat,Salt\nA,3,1\nB,2,2\nC,1,3"))
+  var app = app_of("Batch,Vat,Salt\nA,3,1\nB,2,2\nC,1,3")
   app.switch_quality(0)
   expect app.groups().map(group => group.size()) == [2, 1] and app.batch_at(2).name == "C"
 }
 
 test "the qualities that are off are named in the table's order" {
-  var app = App.new("", sheet.parse("Batch,Vat,Notes,Acid,Salt (1-9)\nA,1,mild,2,3"))
+  var app = app_of("Batch,Vat,Notes,Acid,Salt (1-9)\nA,1,mild,2,3")
   expect app.names_of_off().is_empty()
   app.switch_quality(2)
   app.switch_quality(0)

@@ -1,8 +1,8 @@
+import ./apps { app_of, app_of_rows }
 import ./groupings { names_by_group }
 import ./palette
 import ./pictures { branches_below_line }
-import ./sheet
-import ./tastings { Panel, csv_rows, sheet_of }
+import ./tastings { Panel, csv_rows }
 
 fn picture_of(app: App, size: (Int, Int)) -> Frame {
   var frame = Frame.new(size)
@@ -18,7 +18,7 @@ test "the branches that are drawn below the line are the groups" (
   panel: Panel,
   row_count: RowCount,
 ) {
-  var app = App.new("", sheet_of(csv_rows(panel)) else return)
+  var app = app_of_rows(csv_rows(panel)) else return
   app.move_line(-100)
   for _ in 0..=app.tree.highest_cut() {
     cells = lines_of(picture_of(app, (80, row_count))).map(line => line.char_list())
@@ -29,7 +29,7 @@ test "the branches that are drawn below the line are the groups" (
 }
 
 test "a small tree" {
-  app = App.new("", sheet.parse("Batch,Salt\nA,0\nB,1\nC,2\nD,8\nE,10\n"))
+  app = app_of("Batch,Salt\nA,0\nB,1\nC,2\nD,8\nE,10\n")
   expect lines_of(picture_of(app, (25, 9))) == [
     "80%       ┌────────┐",
     "          │        │",
@@ -45,7 +45,7 @@ test "a small tree" {
 
 test "a wide tree scrolls, and long names go down with their ends showing" {
   rows = List.filled_by(30, i => "Cheddar {i.zero_pad(2)},{i}").join("\n")
-  var app = App.new("", sheet.parse("Batch,Salt\n{rows}"))
+  var app = app_of("Batch,Salt\n{rows}")
   app.move_line(-100)
   app.move_by_groups(12)
   lines = lines_of(picture_of(app, (25, 21)))

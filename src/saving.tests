@@ -1,10 +1,10 @@
-import ./sheet
-import ./tastings { Panel, csv_rows, sheet_of }
+import ./apps { app_of, app_of_rows }
+import ./tastings { Panel, csv_rows }
 
-fn saved_text(table_text: Str) -> Text { grouping_csv(App.new("", sheet.parse(table_text))) }
+fn saved_text(table_text: Str) -> Text { grouping_csv(app_of(table_text)) }
 
 test "each batch is saved once, in the group that the line puts it in" (panel: Panel, steps: i8) {
-  var app = App.new("", sheet_of(csv_rows(panel)) else return)
+  var app = app_of_rows(csv_rows(panel)) else return
   app.move_line(steps % 8)
   rows = csv.rows(grouping_csv(app), ',').split_off(1)
   expect rows.map(row => row[0]).sorted() == List.filled_by(panel.size, i => "B{i}").sorted()
@@ -23,7 +23,7 @@ test "a batch with no scores is saved with no group" {
 
 test "each batch is saved with the qualities that it has no score for" (panel: Panel) {
   // Z keeps all three columns in the table.
-  app = App.new("", sheet_of(csv_rows(panel) + ["Z,1,1,1"]) else panic("Z has scores"))
+  app = app_of_rows(csv_rows(panel) + ["Z,1,1,1"]) else panic("Z has scores")
   saved = Map.of(csv.rows(grouping_csv(app), ','), row => (row[0], row[3]))
   for i, (salt, acid, firmness) in panel {
     cells = [("Salt", salt), ("Acid", acid), ("Firmness", firmness)]
@@ -94,12 +94,11 @@ test "with qualities off, it saves the table without them, and names them in eve
     "{name},{i % 3},{marks else ""},{if i % 2 == 0 { "4" } else { "" }}"
   })
 
-  var app =
-    App.new("", sheet.parse("Batch,=Vat,Salt,Acid,Firmness,Age (0-9)\n" + with_more.join("\n")))
+  var app = app_of("Batch,=Vat,Salt,Acid,Firmness,Age (0-9)\n" + with_more.join("\n"))
   app.switch_quality(4)
   app.switch_quality(0)
   saved = csv.rows(grouping_csv(app), ',')
-  without = App.new("", sheet_of(rows) else panic("Z has scores"))
+  without = app_of_rows(rows) else panic("Z has scores")
   expect saved.map(row => copy row[..4]) == csv.rows(grouping_csv(without), ',')
   expect saved[0][4..] == ["Switched off"] and saved[1..].all(row => row[4..] == ["'=Vat, Age"])
 }

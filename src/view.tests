@@ -1,10 +1,9 @@
 // A Session runs the view with no terminal.
+import ./apps { app_of, app_of_rows, sample_app }
 import ./groupings { group_texts }
 import ./model { Ladder }
 import ./pictures { DrawnBranch, branches_below_line }
-import ./sample
-import ./sheet
-import ./tastings
+import ./tastings { Panel, csv_rows }
 
 const up = "\x1b[A"
 const down = "\x1b[B"
@@ -12,6 +11,8 @@ const right = "\x1b[C"
 const left = "\x1b[D"
 const page_up = "\x1b[5~"
 const page_down = "\x1b[6~"
+const home = "\x1b[H"
+const end = "\x1b[F"
 const escape = "\x1b"
 
 // Returns the screen after these keys are typed.
@@ -21,14 +22,18 @@ fn frame_after(edit app: App, keys: Str, size: (Int, Int) = (80, 24)) -> tui.Fra
   session.render((edit provider) => with ui.View = edit provider { show(edit app) })
 }
 
-fn sample_after(keys: Str) -> Text {
-  var app = App.new("sample", sample.load())
-  frame_after(edit app, keys).text()
+fn screen_after(edit app: App, keys: Str, size: (Int, Int) = (80, 24)) -> Text {
+  frame_after(edit app, keys, size).text()
 }
 
-fn table_after(text: Str, keys: Str) -> Text {
-  var app = App.new("table", sheet.parse(text))
-  frame_after(edit app, keys).text()
+fn sample_after(keys: Str, size: (Int, Int) = (80, 24)) -> Text {
+  var app = sample_app()
+  screen_after(edit app, keys, size)
+}
+
+fn table_after(text: Str, keys: Str, size: (Int, Int) = (80, 24)) -> Text {
+  var app = app_of(text)
+  screen_after(edit app, keys, size)
 }
 
 fn groups_of(app: App) -> List<Text> {
@@ -60,7 +65,7 @@ test "moving onto a group shows its batches and what sets it apart" {
 }
 
 test "the cursor stays on its batch while the line moves" {
-  var app = App.new("sample", sample.load())
+  var app = sample_app()
   _ = frame_after(edit app, "Nnp" + "KK" + "JJJ")
   expect app.cursor == 10 and app.selected() == 10
 }
@@ -68,7 +73,7 @@ test "the cursor stays on its batch while the line moves" {
 test "a group that's too long for its panel scrolls to the cursor" {
   rows = List.filled_by(200, i => "Vat {i.zero_pad(3)},5").join("\n")
   expect table_after("Batch,Salt\n{rows}", "").contains("│Vat 000  Vat 001")
-  expect table_after("Batch,Salt\n{rows}", "\x1b[F").contains("│Vat 198  Vat 199")
+  expect table_after("Batch,Salt\n{rows}", end).contains("│Vat 198  Vat 199")
 }
 
 test "what has no scores is named" {
@@ -127,10 +132,9 @@ test "all three warnings show at once" {
   ]
 }
 
-test "the batches that are named are those with one score of three" (panel: tastings.Panel) {
+test "the batches that are named are those with one score of three" (panel: Panel) {
   // Z keeps all three columns in the table.
-  screen =
-    table_after("Batch,Salt,Acid,Firmness\nZ,1,1,1\n" + tastings.csv_rows(panel).join("\n"), "")
+  screen = table_after("Batch,Salt,Acid,Firmness\nZ,1,1,1\n" + csv_rows(panel).join("\n"), "")
   var thin = List<Text>()
   for i, (salt, acid, firmness) in panel {
     if [salt, acid, firmness].count(mark => mark is none) == 2 { thin.push("B{i}") }
@@ -151,8 +155,7 @@ test "thinly scored batches hide no other warning, however short the screen is" 
     + List.filled_by(batches, i => "Lost-{i},,,,\n").join("")
   [without, with_thin] = ["2,2,2,", "2,,,"].map(scores => {
     thin = List.filled_by(batches, i => "Vat-{i},{scores}\n").join("")
-    var app = App.new("table", sheet.parse(others + thin))
-    frame_after(edit app, "", (80, rows)).text()
+    table_after(others + thin, "", (80, rows))
   }) else panic("there are two")
 
   for line in without.lines().filter(line => line.contains("left out") or line.contains("Lost-")) {
@@ -167,12 +170,12 @@ test "thinly scored batches hide no other warning, however short the screen is" 
 type Cells = Int where 1 <= it <= 60
 
 test "any keys work on a screen of any size" (
-  panel: tastings.Panel,
+  panel: Panel,
   columns: Cells,
   rows: Cells,
   choices: List<u8>,
 ) {
-  var app = App.new("table", tastings.sheet_of(tastings.csv_rows(panel)) else return)
+  var app = app_of_rows(csv_rows(panel)) else return
   keys = "kjKJhlnpNPcc  0123456789" + escape
   for choice in choices.first_items(9) {
     _ = frame_after(edit app, "{Char(keys[choice % keys.size])}", (columns, rows))
@@ -189,13 +192,11 @@ test "qualities that don't fit are counted" {
 }
 
 test "a narrow screen still says how many groups there are" {
-  var app = App.new("sample", sample.load())
-  expect frame_after(edit app, "", (40, 14)).text().contains("16 batches in 5 groups")
+  expect sample_after("", (40, 14)).contains("16 batches in 5 groups")
 }
 
 test "a short screen still lists the chosen group" {
-  var app = App.new("sample", sample.load())
-  expect frame_after(edit app, "l", (80, 12)).text().contains("│2 (3)  ▲Salt")
+  expect sample_after("l", (80, 12)).contains("│2 (3)  ▲Salt")
 }
 
 test "long names that differ at the end can be told apart beside the tree" {
@@ -224,8 +225,7 @@ test "a name beside the tree keeps both ends, and is whole if half the screen ho
   letter = each("x", "酪")
   batch = "Vat{letter.repeat(batch_size)}123"
   quality = "Rind{letter.repeat(quality_size)}end"
-  var app = App.new("table", sheet.parse("Batch,{quality}\nA,1\n{batch},2\nZ,9"))
-  lines = frame_after(edit app, "", (columns, 24)).text().lines()
+  lines = table_after("Batch,{quality}\nA,1\n{batch},2\nZ,9", "", (columns, 24)).lines()
   batch_row =
     lines.first_where(line => line.contains("Vat") and line.contains("123")) else panic("no batch")
   quality_row = lines.first_where(line => line.contains("▼ Rind")) else panic("no quality")
@@ -236,7 +236,7 @@ test "a name beside the tree keeps both ends, and is whole if half the screen ho
 
 // Returns the number of colors in the row of the tree that has the batches' first letters.
 fn name_colors_after(keys: Str) -> Int {
-  var app = App.new("sample", sample.load())
+  var app = sample_app()
   frame = frame_after(edit app, keys)
   row = frame.text().lines().find_where(line => line.contains("V V V")) else panic("no names")
   letters = frame.runs()[row].filter(run => run.text.contains("V"))
@@ -324,7 +324,7 @@ fn expect_batches_listed(screen: Screen, names: [Text]) {
 
 // Moves the cursor over every batch, and compares the boxes with the strokes beside them.
 fn expect_lists_to_match_tree(edit app: App, rows: Int) {
-  var screen = read_screen(frame_after(edit app, "\x1b[H", (wide_screen, rows)))
+  var screen = read_screen(frame_after(edit app, home, (wide_screen, rows)))
   branches = copy screen.branches
   expect branches.flat_map(branch => branch.names).sorted()
     == app.tasting.batches.map(batch => batch.name).sorted()
@@ -345,19 +345,19 @@ fn expect_lists_to_match_tree(edit app: App, rows: Int) {
 type ScreenRows = Int where 12 <= it <= 30
 
 test "the groups and batches that are listed are the branches drawn below the line" (
-  panel: tastings.Panel,
+  panel: Panel,
   rows: ScreenRows,
   choice: u8,
 ) {
   set_time_limit(120s)
-  var app = App.new("table", tastings.sheet_of(tastings.csv_rows(panel)) else return)
+  var app = app_of_rows(csv_rows(panel)) else return
   _ = frame_after(edit app, "JJ" + "k".repeat(Int(choice) % (app.tree.highest_cut() + 1)))
   expect_lists_to_match_tree(edit app, rows)
 }
 
 test "the lists match the tree at every cut, on a screen that makes both of them scroll" {
   rows = List.filled_by(14, i => "B{i},{i * i}").join("\n")
-  var app = App.new("table", sheet.parse("Batch,Salt\n{rows}"))
+  var app = app_of("Batch,Salt\n{rows}")
   screen_rows = each(9, 10, 14)  // At 9, the box of batches has a single row.
   app.move_line(-100)
   for _ in 0..=app.tree.highest_cut() {
@@ -369,26 +369,25 @@ test "the lists match the tree at every cut, on a screen that makes both of them
 test "warnings on a short screen leave the listed batches whole" {
   thin = "B0,,,0\nB1,0,,\nB2,,,0\nB3,,,1\nB4,1,,\nB5,,,0\nB6,,,2\nB7,2,,\nB8,,0,"
   more = each("", "\nB9,,,", "\nB9,,,\nB10,1,,\nB11,1,,\nB12,1,,\nB13,1,,")
-  var app = App.new("table", sheet.parse("Batch,Salt,Acid,Firmness\n{thin}{more}"))
+  var app = app_of("Batch,Salt,Acid,Firmness\n{thin}{more}")
   app.move_line(100)
   expect_lists_to_match_tree(edit app, 12)
 }
 
 test "a box with a single row says in its title which batches it shows" {
-  var app = App.new("sample", sample.load())
-  start = frame_after(edit app, "1", (80, 9)).text()
+  var app = sample_app()
+  start = screen_after(edit app, "1", (80, 9))
   expect start.contains("╭ 1-6 of 16 batches ─")
     and start.contains("│V14  V02  V10  V06  V04  V12 ")
-  expect frame_after(edit app, "\x1b[F", (80, 9)).text().contains("╭ 13-16 of 16 batches ─")
+  expect screen_after(edit app, end, (80, 9)).contains("╭ 13-16 of 16 batches ─")
 
-  taller = frame_after(edit app, "", (80, 10)).text()
+  taller = screen_after(edit app, "", (80, 10))
   expect taller.contains("╭ 16 batches ─") and taller.contains("│13-16 of 16, n/p for more ")
-  expect frame_after(edit app, "5", (80, 9)).text().contains("╭ 4 batches ─")
+  expect screen_after(edit app, "5", (80, 9)).contains("╭ 4 batches ─")
 }
 
 test "a box with no rows claims to show no batches, and doesn't overflow its border" {
-  var app = App.new("sample", sample.load())
-  lines = frame_after(edit app, "1", (80, 8)).text().lines()
+  lines = sample_after("1", (80, 8)).lines()
   expect lines[4].contains("╭ 16 batches ─") and lines[5].ends_with("╰{"─".repeat(32)}╯")
 }
 
@@ -446,29 +445,29 @@ fn figures(screen: Str) -> List<Text> {
 }
 
 test "switching qualities off and on again redraws the tree each time" {
-  var app = App.new("table", sheet.parse(with_vats))
-  opening = frame_after(edit app, "").text()
+  var app = app_of(with_vats)
+  opening = screen_after(edit app, "")
   expect figures(opening) == ["0%", "14%", "21%", "53%"] and groups_of(app) == ["A C", "B D E"]
   expect opening.contains("1 batch placed on fewer than half of its scores: E")
-  expect frame_after(edit app, "nn").text().contains("\nE  Vat 2")
+  expect screen_after(edit app, "nn").contains("\nE  Vat 2")
 
-  no_vat = frame_after(edit app, "c ").text()
+  no_vat = screen_after(edit app, "c ")
   expect figures(no_vat) == ["13%", "34%"] and groups_of(app) == ["A B", "C D"]
   expect no_vat.contains("\nA  Salt 2  Acidity 5") and not no_vat.contains("placed on")
   expect no_vat.contains("\n1 quality switched off: Vat")
   expect no_vat.contains("\n1 batch left out for having no scores: E")
 
-  no_salt = frame_after(edit app, "j ").text()
+  no_salt = screen_after(edit app, "j ")
   expect figures(no_salt) == ["0%", "13%"] and groups_of(app) == ["A C", "B D"]
   expect no_salt.contains("\n2 qualities switched off: Vat, Salt")
   expect quality_rows(no_salt)
     == ["off Vat 1 to 2 as scored", "off Salt 1 to 9", "on Acidity 1 to 9"]
 
-  on_acidity = frame_after(edit app, "j").text()
-  refused = frame_after(edit app, " ").text()
+  on_acidity = screen_after(edit app, "j")
+  refused = screen_after(edit app, " ")
   expect refused.lines()[..23] == on_acidity.lines()[..23]
   expect refused.contains("At least one quality has to count")
-  expect frame_after(edit app, "k k " + escape).text() == opening
+  expect screen_after(edit app, "k k " + escape) == opening
 }
 
 type ManyQualities = Int where 1 <= it <= 40
@@ -482,7 +481,7 @@ test "the list scrolls to the chosen quality, and shows its scale and both ends 
   letter = each("x", "酪")
   headings = List.filled_by(count, i => ",Rind{letter.repeat(name_size)}-{i}").join("")
   text = "Batch{headings}\nA{",-1000.25".repeat(count)}\nB{",2500.75".repeat(count)}"
-  var app = App.new("table", sheet.parse(text))
+  var app = app_of(text)
   chosen = Int(steps) % count
   shown = ui.highlighted_text(frame_after(edit app, "c" + "j".repeat(chosen), (80, rows)))
   expect shown.contains("on  Rind") and shown.words().has("-1000.25")
@@ -493,11 +492,8 @@ test "the list scrolls to the chosen quality, and shows its scale and both ends 
 test "qualities that are off hide no other warning, however long each one is" {
   headings = List.filled_by(30, i => ",Quality-{i},Remark-{i}").join("")
   rows = List.filled_by(30, i => "Thin-{i},1,,{",,".repeat(30)}\nLost-{i},,,{",1,".repeat(30)}")
-  var app = App.new(
-    "table",
-    sheet.parse("Batch,Salt,Acid,Rind{headings}\nA,1,1,1{",1,".repeat(30)}\n{rows.join("\n")}"),
-  )
-  screen = frame_after(edit app, "cjj" + "j ".repeat(30) + each("", "c")).text()
+  text = "Batch,Salt,Acid,Rind{headings}\nA,1,1,1{",1,".repeat(30)}\n{rows.join("\n")}"
+  screen = table_after(text, "cjj" + "j ".repeat(30) + each("", "c"))
   expect screen.contains("30 qualities switched off: Quality-0, Quality-1")
   expect screen.contains("30 batches placed on fewer than half of their scores: Thin-0")
   expect screen.contains("30 columns left out for having no plain numbers: Remark-0")
@@ -506,20 +502,20 @@ test "qualities that are off hide no other warning, however long each one is" {
 }
 
 test "digits go straight to that many of the sample's groups, and 0 goes back" {
-  var app = App.new("sample", sample.load())
-  opening = frame_after(edit app, "").text()
-  four = frame_after(edit app, "4").text()
+  var app = sample_app()
+  opening = screen_after(edit app, "")
+  four = screen_after(edit app, "4")
   expect four.contains("16 batches in 4 groups") and four.contains("joined up to 36% apart")
   expect groups_of(app)[..2] == ["V02 V04 V06 V08 V10 V12 V14", "V16"]
 
-  three = frame_after(edit app, "3").text()
+  three = screen_after(edit app, "3")
   expect three.contains("in 3 groups") and three.contains("joined up to 41% apart")
   expect groups_of(app)[0] == "V02 V04 V06 V08 V10 V12 V14 V16"
 
-  nine = frame_after(edit app, "9").text()
+  nine = screen_after(edit app, "9")
   expect nine.contains("in 9 groups") and nine.contains("joined up to 11% apart")
   expect opening.contains("in 5 groups") and opening.contains("joined up to 14% apart")
-  expect frame_after(edit app, "0").text() == opening
+  expect screen_after(edit app, "0") == opening
 }
 
 const five_scored = "Batch,Salt (1-9),Acidity (1-9)\nA,1,1\nB,2,1\nC,5,2\nD,9,6\nE,9,9\nF,,"
@@ -550,39 +546,39 @@ test "where a tie skips the number the line stays, and the screen gives the near
 }
 
 test "the cursor stays on its batch at a digit, and the arrows go on from there" {
-  var app = App.new("table", sheet.parse(five_scored))
-  expect frame_after(edit app, "nn").text().contains("\nC  Salt 5")
-  expect frame_after(edit app, "1").text().contains("│A  B  C  D  E  ")
+  var app = app_of(five_scored)
+  expect screen_after(edit app, "nn").contains("\nC  Salt 5")
+  expect screen_after(edit app, "1").contains("│A  B  C  D  E  ")
 
-  four = frame_after(edit app, "4").text()
+  four = screen_after(edit app, "4")
   expect four.contains("╭ 1 batch ") and four.contains("│C  ") and four.contains("\nC  Salt 5")
   _ = frame_after(edit app, up)
   expect groups_of(app) == ["A B", "C", "D E"]
-  expect frame_after(edit app, "0").text().contains("\nC  Salt 5")
+  expect screen_after(edit app, "0").contains("\nC  Salt 5")
 }
 
 test "digits wait for the list to close, and then go by the qualities that are on" {
-  var app = App.new("table", sheet.parse(five_scored))
-  listing = frame_after(edit app, "c ").text()
-  expect listing.contains("in 2 groups") and frame_after(edit app, "3").text() == listing
+  var app = app_of(five_scored)
+  listing = screen_after(edit app, "c ")
+  expect listing.contains("in 2 groups") and screen_after(edit app, "3") == listing
   expect table_after(five_scored, "4c{each(0..=9)}") == table_after(five_scored, "4c")
 
-  expect frame_after(edit app, "c3").text().contains("joined up to 13% apart")
+  expect screen_after(edit app, "c3").contains("joined up to 13% apart")
   expect groups_of(app) == ["A B C", "D", "E"]
 
-  reset = frame_after(edit app, "0").text()
+  reset = screen_after(edit app, "0")
   expect reset.contains("joined up to 38% apart") and reset.contains("switched off: Salt")
   expect groups_of(app) == ["A B C", "D E"]
 }
 
 test "from anywhere, each digit gives the plain model's groups and changes nothing else" (
-  panel: tastings.Panel,
+  panel: Panel,
   ladders: (Ladder, Ladder, Ladder),
   levels: i8,
   steps: u8,
 ) {
   rows = model.rows_of(panel, ladders)
-  var before = App.new("table", tastings.sheet_of(rows.map(row => row.csv())) else return)
+  var before = app_of_rows(rows.map(row => row.csv())) else return
   opening_cut = before.cut
   before.move_line(levels % 14)
   before.move_by_batches(steps % 14)
@@ -591,7 +587,7 @@ test "from anywhere, each digit gives the plain model's groups and changes nothi
 
   for digit in 0..=9 {
     var app = copy before
-    screen = frame_after(edit app, "{digit}").text()
+    screen = screen_after(edit app, "{digit}")
     expect app.tree == before.tree and app.is_on == before.is_on and app.cursor == before.cursor
     if digit == 0 {
       expect app.cut == opening_cut and app.notice is none
@@ -608,7 +604,6 @@ test "from anywhere, each digit gives the plain model's groups and changes nothi
 
 test "the help line has the digits, and names PgUp and PgDn where they fit" {
   (columns, tens) = each((80, "N/P"), (89, "N/P"), (90, "PgUp/PgDn N/P"))
-  var app = App.new("sample", sample.load())
-  expect frame_after(edit app, "", (columns, 24)).text().lines()[23].trim_end()
+  expect sample_after("", (columns, 24)).lines()[23].trim_end()
     == "↑↓ line  ←→ group  n/p batch  s save  q quit  c qualities  1-9 groups  {tens} by 10"
 }
