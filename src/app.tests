@@ -1,18 +1,18 @@
 import ./apps { app_of }
-import ./tastings { Panel, csv_rows }
+import ./tastings { Panel, csv_rows_with_z }
 
-// Z keeps all three columns in the table.
-fn table_with(panel: Panel, is_kept: [Bool]) -> Text {
-  lines = ["Batch,Salt (0-8),Acid,Firmness", "Z,1,2,3"] + csv_rows(panel)
+// Writes the panel's table with only the columns that are on.
+fn narrowed_table(panel: Panel, is_on: [Bool]) -> Text {
+  lines = ["Batch,Salt (0-8),Acid,Firmness"] + csv_rows_with_z(panel)
   lines
     .map(line => {
       cells = line.split(',').list()
-      var kept = "{cells[0]}"
-      for quality in 0..is_kept.size {
-        if is_kept[quality] { kept.add(",{cells[quality + 1]}") }
+      var narrowed = "{cells[0]}"
+      for quality in 0..is_on.size {
+        if is_on[quality] { narrowed.add(",{cells[quality + 1]}") }
       }
 
-      kept
+      narrowed
     })
     .join("\n")
 }
@@ -21,7 +21,7 @@ type Column = Int where 0 <= it <= 2
 type Moves = List<(Column, i8, u8)> where it.size <= 6
 
 test "any switches give the tree of the table without those columns" (panel: Panel, moves: Moves) {
-  var is_on = [true, true, true], app = app_of(table_with(panel, is_on))
+  var is_on = [true, true, true], app = app_of(narrowed_table(panel, is_on))
   for (quality, levels, steps) in moves {
     app.move_line(levels % 4)
     app.move_by_batches(steps % 8 - 2)
@@ -33,7 +33,7 @@ test "any switches give the tree of the table without those columns" (panel: Pan
     }
 
     is_on[quality] = not is_on[quality]
-    without = app_of(table_with(panel, is_on))
+    without = app_of(narrowed_table(panel, is_on))
     expect app.tasting.value == without.sheet.tasting
     expect app.tree == without.tree and app.cut == without.cut
     for group in app.groups() { expect app.contrasts(group) == without.contrasts(group) }

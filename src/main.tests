@@ -258,20 +258,25 @@ test "a scale can have typeset dashes and capitals" with scenarios {
   })
 }
 
-fn table_with(heading: Str) -> Text { "Batch,Salt (1-9),{heading}\nA,2,5\nB,3,6\nC,7,5\nD,8,6" }
+fn table_with_heading(heading: Str) -> Text {
+  "Batch,Salt (1-9),{heading}\nA,2,5\nB,3,6\nC,7,5\nD,8,6"
+}
 
 test "it refuses what only looks like a scale" with scenarios {
   heading = each("Acid (1-9 pts)", "Acid (1..9)", "Acid (1/9)")
   advice = "Write a scale like (1-9), or drop the brackets"
   on_machine(() => {
-    expect_refusal(table_with(heading), "the brackets in \"{heading}\" aren't a scale. {advice}")
+    expect_refusal(
+      table_with_heading(heading),
+      "the brackets in \"{heading}\" aren't a scale. {advice}",
+    )
   })
 }
 
 test "brackets with one number stay in the name" with scenarios {
   heading = each("Acid (g/100 g)", "Acid (0.5 ml)")
   on_machine(() => {
-    _ = open_and_save(table_with(heading), "31%")
+    _ = open_and_save(table_with_heading(heading), "31%")
     expect saved_groups() == ["A C: lower {heading}", "B D: higher {heading}"]
   })
 }

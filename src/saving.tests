@@ -1,5 +1,5 @@
 import ./apps { app_of, app_of_rows }
-import ./tastings { Panel, csv_rows }
+import ./tastings { Panel, csv_rows, csv_rows_with_z, with_headings }
 
 fn saved_text(table_text: Str) -> Text { grouping_csv(app_of(table_text)) }
 
@@ -22,9 +22,8 @@ test "a batch with no scores is saved with no group" {
 }
 
 test "each batch is saved with the qualities that it has no score for" (panel: Panel) {
-  // Z keeps all three columns in the table.
-  app = app_of_rows(csv_rows(panel) + ["Z,1,1,1"]) else panic("Z has scores")
-  saved = Map.of(csv.rows(grouping_csv(app), ','), row => (row[0], row[3]))
+  text = with_headings(csv_rows_with_z(panel))
+  saved = Map.of(csv.rows(saved_text(text), ','), row => (row[0], row[3]))
   for i, (salt, acid, firmness) in panel {
     cells = [("Salt", salt), ("Acid", acid), ("Firmness", firmness)]
     expect saved["B{i}"] == cells.filter(cell => cell.1 is none).map(cell => cell.0).join(", ")
@@ -87,8 +86,7 @@ test "a tenth of a stated scale doesn't set a group apart" {
 test "with qualities off, it saves the table without them, and names them in every row" (
   panel: Panel,
 ) {
-  // Z keeps all the columns in the table.
-  rows = csv_rows(panel) + ["Z,1,1,1"]
+  rows = csv_rows_with_z(panel)
   with_more = List.filled_by(rows.size, i => {
     (name, marks) = rows[i].cut(',')
     "{name},{i % 3},{marks else ""},{if i % 2 == 0 { "4" } else { "" }}"
@@ -98,7 +96,6 @@ test "with qualities off, it saves the table without them, and names them in eve
   app.switch_quality(4)
   app.switch_quality(0)
   saved = csv.rows(grouping_csv(app), ',')
-  without = app_of_rows(rows) else panic("Z has scores")
-  expect saved.map(row => copy row[..4]) == csv.rows(grouping_csv(without), ',')
+  expect saved.map(row => copy row[..4]) == csv.rows(saved_text(with_headings(rows)), ',')
   expect saved[0][4..] == ["Switched off"] and saved[1..].all(row => row[4..] == ["'=Vat, Age"])
 }

@@ -358,19 +358,13 @@ fn Skipped.cell(self) -> Text {
   @ending.words.char_list().filter(c => ",;\t|".contains("{c}")).map(c => "{c}3").join("")
 }
 
-// Returns what's read from a table, or else why it's refused.
-fn outcome_of(text: Str) -> (Sheet?, Problem?) {
-  sheet = parse(text) catch problem { return (none, problem) }
-  (sheet, none)
-}
-
 test "with any columns skipped, a table is read or refused as it is without them" (
   columns: SkippedColumns,
 ) {
   separator = each(",", ";", "\t")
   name = each("C", "103", "a", "", "Total")
   var rows: List<List<Text>> = [["Batch", "Salt"], ["A", "1"], ["B", ""], [name, "9"]]
-  without = outcome_of(table_of(rows, separator))
+  without = table_of(rows, separator)
   for column in columns {
     at = Int(column.place) % (rows[0].size + 1)
     rows[0].insert(at, "Vat{column.ending.words} (skip)")
@@ -379,7 +373,15 @@ test "with any columns skipped, a table is read or refused as it is without them
 
   // This is also a good table at its commas, with the same one column skipped. See the next test.
   is_ambiguous = columns.size == 1 and separator != "," and rows[1][2] == ",3,3"
-  if not is_ambiguous { expect outcome_of(table_of(rows, separator)) == without }
+  if is_ambiguous { return }
+
+  skipping = table_of(rows, separator)
+  sheet = parse(without) catch problem {
+    expect refusal_of(skipping) == problem
+    return
+  }
+
+  expect parse(skipping) == sheet
 }
 
 test "if two separators each skip the last column, the one with more scores is chosen" {

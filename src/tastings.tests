@@ -19,11 +19,17 @@ pub fn csv_rows(panel: Panel, factor: Int = 1, offset: Int = 0) -> List<Text> {
   })
 }
 
-// Returns none if every score is blank. The scales are the ends that some of the columns state.
-pub fn sheet_of(rows: [Text], scales: Map<Int, (Int, Int)> = Map()) -> Sheet? {
+// Adds a batch Z that has every score, so that no column is left out for being blank.
+pub fn csv_rows_with_z(panel: Panel) -> List<Text> { csv_rows(panel) + ["Z,1,2,3"] }
+
+// Puts headings over the rows. The scales are the ends that some of the columns state.
+pub fn with_headings(rows: [Text], scales: Map<Int, (Int, Int)> = Map()) -> Text {
   var headings: List<Text> = ["Salt", "Acid", "Firmness"]
   for column, (lowest, highest) in scales { headings[column] += " ({lowest}-{highest})" }
-  sheet.parse("Batch,{headings.join(",")}\n" + rows.join("\n")) catch sheet.Problem.no_scores {
-    none
-  }
+  "Batch,{headings.join(",")}\n" + rows.join("\n")
+}
+
+// Returns none if every score is blank.
+pub fn sheet_of(rows: [Text], scales: Map<Int, (Int, Int)> = Map()) -> Sheet? {
+  sheet.parse(with_headings(rows, scales)) catch sheet.Problem.no_scores { none }
 }

@@ -3,7 +3,7 @@ import ./apps { app_of, app_of_rows, sample_app }
 import ./groupings { group_texts }
 import ./model { Ladder }
 import ./pictures { DrawnBranch, branches_below_line }
-import ./tastings { Panel, csv_rows }
+import ./tastings { Panel, csv_rows, csv_rows_with_z, with_headings }
 
 const up = "\x1b[A"
 const down = "\x1b[B"
@@ -133,8 +133,7 @@ test "all three warnings show at once" {
 }
 
 test "the batches that are named are those with one score of three" (panel: Panel) {
-  // Z keeps all three columns in the table.
-  screen = table_after("Batch,Salt,Acid,Firmness\nZ,1,1,1\n" + csv_rows(panel).join("\n"), "")
+  screen = table_after(with_headings(csv_rows_with_z(panel)), "")
   var thin = List<Text>()
   for i, (salt, acid, firmness) in panel {
     if [salt, acid, firmness].count(mark => mark is none) == 2 { thin.push("B{i}") }
