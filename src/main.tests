@@ -22,6 +22,48 @@ fn press(program: HostProcess, keys: Str, expected: Str) {
   expect becomes_true(5s, () => screen(program).contains(expected))
 }
 
+fn refusal(message: Str) -> CommandResult {
+  CommandResult { exit_code: 1, stderr: "cheese-tree: {message}\n" }
+}
+
+fn expect_refusal(text: Str, reason: Str) {
+  write_file("table.csv", text)
+  expect run_command("table.csv") == refusal("can't use the table: {reason}")
+}
+
+fn open_table(text: Str) -> HostProcess {
+  write_file("table.csv", text)
+  start_command("table.csv", has_terminal: true)
+}
+
+// Types the keys and saves for the first time. Returns the screen as it is then.
+fn save_after(program: HostProcess, keys: Str) -> Text {
+  press(program, keys + "s", "Saved as table-groups-1.csv")
+  screen(program)
+}
+
+// Opens a table with its line at this height, and saves it. Returns the screen as it opened.
+fn open_and_save(text: Str, height: Str) -> Text {
+  program = open_table(text)
+  press(program, "", "joined up to {height} apart")
+  opening = screen(program)
+  _ = save_after(program, "")
+  opening
+}
+
+fn saved_text(file: Str = "table-groups-1.csv") -> Text {
+  read_file(file) else panic("{file} wasn't saved")
+}
+
+// Returns each saved group's batches, number and description, as in "A B,1,lower Salt".
+fn saved_groups(file: Str = "table-groups-1.csv") -> List<Text> {
+  rows = csv.rows(saved_text(file), ',')
+  expect rows.all(row => row.size == 4)
+  rows[1..].chunks_by(row => row[1]).map(group => {
+    "{group.map(row => row[0]).join(" ")},{group[0][1]},{group[0][2]}"
+  })
+}
+
 test "it opens a table or the sample, and q quits" with scenarios {
   on_machine(() => {
     for (arguments, title) in [("may.csv", "may.csv"), ("", "sample")] {
@@ -42,26 +84,25 @@ test "Ctrl-C isn't a success" with scenarios {
   })
 }
 
-fn refusal(message: Str) -> CommandResult {
-  CommandResult { exit_code: 1, stderr: "cheese-tree: {message}\n" }
-}
-
-test "it says why it can't start" with scenarios {
+test "it says why it can't read the file or use the terminal" with scenarios {
   on_machine(() => {
-    write_file("twice.csv", "Batch,Salt\nA,1\nA,2\n")
     write_file("book.xlsx", [u8(0x50), 0x4b, 0xff])
-    write_file("mixed.csv", "Batch,Salt,Moisture\nA,1,36%\nB,2,0.41\nC,4,37%")
     expect run_command("june.csv") == refusal(`"june.csv": no such file or folder`)
-    expect run_command("twice.csv")
-      == refusal("can't use the table: line 3: there's already a batch called A")
-    expect run_command("mixed.csv") == refusal(
-      `can't use the table: line 3: 0.41 under Moisture has to be blank or a percentage, like most of its column`
-    )
     expect run_command("book.xlsx") == refusal("can't read the table. Save it as CSV, in UTF-8")
 
     without_terminal = run_command("may.csv")
     expect without_terminal.exit_code == 1
     expect without_terminal.stderr.contains("can't use the terminal")
+  })
+}
+
+test "it refuses a repeated batch, and a plain number among percentages" with scenarios {
+  on_machine(() => {
+    expect_refusal("Batch,Salt\nA,1\nA,2\n", "line 3: there's already a batch called A")
+    expect_refusal(
+      "Batch,Salt,Moisture\nA,1,36%\nB,2,0.41\nC,4,37%",
+      "line 3: 0.41 under Moisture has to be blank or a percentage, like most of its column",
+    )
   })
 }
 
@@ -81,10 +122,7 @@ test "it refuses a score outside its scale, and a scale that can't be used" with
     ("Salt (5-5),Acidity (1-9)", 7, `the scale in "Salt (5-5)" has to run from low to high`),
     ("Salt (1-9),salt (0-10)", 7, "two columns are called salt"),
   )
-  on_machine(() => {
-    write_file("scales.csv", "Batch,{headings}\nA,2,5\nB,3,6\nC,{salt},5\nD,8,6")
-    expect run_command("scales.csv") == refusal("can't use the table: {reason}")
-  })
+  on_machine(() => expect_refusal("Batch,{headings}\nA,2,5\nB,3,6\nC,{salt},5\nD,8,6", reason))
 }
 
 const two_groups = """
@@ -122,20 +160,17 @@ const without_vat = """
 
 test "a save names the qualities that are off, and is as it was once they're on" with scenarios {
   on_machine(() => {
-    write_file(
-      "vats.csv",
-      "Batch,Vat,Salt (1-9),Acidity (1-9)\nA,1,2,5\nB,2,3,6\nC,1,7,5\nD,2,8,6\nE,2,,",
-    )
-    program = start_command("vats.csv", has_terminal: true)
-    press(program, "s", "Saved as vats-groups-1.csv")
-    press(program, "nnc s", "Saved as vats-groups-2.csv")
+    program =
+      open_table("Batch,Vat,Salt (1-9),Acidity (1-9)\nA,1,2,5\nB,2,3,6\nC,1,7,5\nD,2,8,6\nE,2,,")
+    press(program, "s", "Saved as table-groups-1.csv")
+    press(program, "nnc s", "Saved as table-groups-2.csv")
     press(program, "j j ", "At least one quality has to count")
 
     // The s comes right behind the Esc, as it would if both were typed during a slow switch.
-    press(program, "k k \x1bs", "Saved as vats-groups-3.csv")
+    press(program, "k k \x1bs", "Saved as table-groups-3.csv")
     expect screen(program).contains("Group 1 of 2")
-    expect read_file("vats-groups-2.csv") == without_vat
-    expect read_file("vats-groups-3.csv") == read_file("vats-groups-1.csv")
+    expect read_file("table-groups-2.csv") == without_vat
+    expect read_file("table-groups-3.csv") == read_file("table-groups-1.csv")
 
     program.type_text("cq")
     expect program.wait_for_exit(1s) == 0
@@ -144,13 +179,15 @@ test "a save names the qualities that are off, and is as it was once they're on"
 
 test "a save has the number of groups that a digit asked for" with scenarios {
   on_machine(() => {
-    write_file("lots.csv", "Batch,Salt (1-9),Acidity (1-9)\nA,1,1\nB,2,1\nC,5,2\nD,9,6\nE,9,9\nF,,")
-    program = start_command("lots.csv", has_terminal: true)
+    program = open_table("Batch,Salt (1-9),Acidity (1-9)\nA,1,1\nB,2,1\nC,5,2\nD,9,6\nE,9,9\nF,,")
     press(program, "", "in 2 groups")
-    press(program, "3s", "Saved as lots-groups-1.csv")
-    rows = csv.rows(read_file("lots-groups-1.csv") else panic("it was saved"), ',')
-    expect rows[1..].map(row => "{row[0]}{row[1]}") == ["A1", "B1", "C2", "D3", "E3", "F"]
-    expect rows.all(row => row.size == 4) and rows[6][2] == "not scored"
+    _ = save_after(program, "3")
+    expect saved_groups() == [
+      "A B,1,lower Salt, lower Acidity",
+      "C,2,in-between Salt, lower Acidity",
+      "D E,3,higher Salt, higher Acidity",
+      "F,,not scored",
+    ]
   })
 }
 
@@ -191,32 +228,6 @@ test "SIGTERM puts the terminal back" with scenarios {
   })
 }
 
-fn expect_refusal(text: Str, reason: Str) {
-  write_file("table.csv", text)
-  expect run_command("table.csv") == refusal("can't use the table: {reason}")
-}
-
-// Opens a table with its line at this height, and saves it. Returns the screen as it opened.
-fn open_and_save(text: Str, height: Str) -> Text {
-  write_file("table.csv", text)
-  program = start_command("table.csv", has_terminal: true)
-  press(program, "", "joined up to {height} apart")
-  opening = screen(program)
-  press(program, "s", "Saved as table-groups-1.csv")
-  opening
-}
-
-// Returns each saved group's batches and description, as in "A B: lower Salt".
-fn saved_groups() -> List<Text> {
-  text = read_file("table-groups-1.csv") else panic("it was saved")
-  var groups = List<Text>()
-  for _, rows in csv.rows(text, ',')[1..].group_by(row => row[1]) {
-    groups.push("{rows.map(row => row[0]).sorted().join(" ")}: {rows[0][2]}")
-  }
-
-  groups
-}
-
 test "it refuses ditto marks that would hide a batch" with scenarios {
   (text, last_line) = each(
     ("Batch,Notes (skip),Salt\nA,mild,1\nB,\",2\nC,\",8\nD,sharp,9", 4),
@@ -235,7 +246,7 @@ test "a remark can have a line break" with scenarios {
   )
   on_machine(() => {
     _ = open_and_save(text, "14%")
-    expect saved_groups() == ["A B: lower Salt", "C: higher Salt"]
+    expect saved_groups() == ["A B,1,lower Salt", "C,2,higher Salt"]
   })
 }
 
@@ -243,7 +254,7 @@ test "ditto marks are read as a spreadsheet saves them" with scenarios {
   text = "Batch,Salt,Notes (skip)\nA,1,mild\nB,2,\"\"\"\"\nC,8,\"\"\"\"\nD,9,sharp"
   on_machine(() => {
     _ = open_and_save(text, "13%")
-    expect saved_groups() == ["A B: lower Salt", "C D: higher Salt"]
+    expect saved_groups() == ["A B,1,lower Salt", "C D,2,higher Salt"]
   })
 }
 
@@ -254,7 +265,7 @@ test "a scale can have typeset dashes and capitals" with scenarios {
   )
   on_machine(() => {
     expect open_and_save(text, height).contains(scores)
-    expect saved_groups() == ["A B: lower Salt", "C D: higher Salt"]
+    expect saved_groups() == ["A B,1,lower Salt", "C D,2,higher Salt"]
   })
 }
 
@@ -277,7 +288,7 @@ test "brackets with one number stay in the name" with scenarios {
   heading = each("Acid (g/100 g)", "Acid (0.5 ml)")
   on_machine(() => {
     _ = open_and_save(table_with_heading(heading), "31%")
-    expect saved_groups() == ["A C: lower {heading}", "B D: higher {heading}"]
+    expect saved_groups() == ["A C,1,lower {heading}", "B D,2,higher {heading}"]
   })
 }
 
@@ -314,7 +325,7 @@ test "the first column that isn't skipped names the batches" with scenarios {
   )
   on_machine(() => {
     expect not open_and_save(text, "13%").contains("left out")
-    expect saved_groups() == ["{lower}: lower Salt", "{higher}: higher Salt"]
+    expect saved_groups() == ["{lower},1,lower Salt", "{higher},2,higher Salt"]
   })
 }
 
@@ -327,49 +338,36 @@ test "a table with bars or tabs is saved with the same" with scenarios {
   (separator, saved_row) = each(("|", `"A"|"1"|"lower Salt"|""`), ("\t", "A\t1\tlower Salt\t"))
   on_machine(() => {
     opening = open_and_save("Batch,Salt\nA,1\nB,2\nC,9".replace(",", separator), "13%")
-    expect opening.contains("3 batches in 2 groups") and saved_lines()[1] == saved_row
+    expect opening.contains("3 batches in 2 groups") and saved_text().lines()[1] == saved_row
   })
-}
-
-fn saved_lines() -> List<Text> {
-  text = read_file("table-groups-1.csv") else panic("it was saved")
-  text.lines().map(line => copy line)
-}
-
-// Opens a table, types the keys and saves. Returns the screen as it is then.
-fn save_after(text: Str, keys: Str) -> Text {
-  write_file("table.csv", text)
-  program = start_command("table.csv", has_terminal: true)
-  press(program, keys + "s", "Saved as table-groups-1.csv")
-  screen(program)
 }
 
 test "a group between the others is shown and saved as in-between" with scenarios {
   on_machine(() => {
-    shown = save_after("Batch,Salt\nA,1\nB,5\nC,9", "3l")
+    shown = save_after(open_table("Batch,Salt\nA,1\nB,5\nC,9"), "3l")
     expect shown.contains("│2 (1)  ◆Salt ") and shown.contains("│◆ Salt                 5.0   5.0│")
-    expect saved_lines()[2] == "B,2,in-between Salt,"
+    expect saved_text().lines()[2] == "B,2,in-between Salt,"
   })
 }
 
 test "a group in which nothing stands out says so, and is saved with no description"
     with scenarios {
   on_machine(() => {
-    shown = save_after("Batch,Salt (1-9)\nA,5\nB,6", "2")
+    shown = save_after(open_table("Batch,Salt (1-9)\nA,5\nB,6"), "2")
     expect shown.contains("│Nothing stands out ")
     expect shown.contains("│  Salt                 5.0   6.0│")
-    expect saved_lines()[1..] == ["A,1,,", "B,2,,"]
+    expect saved_text().lines()[1..] == ["A,1,,", "B,2,,"]
   })
 }
 
 test "a group has no average for a quality that it was left blank on" with scenarios {
   on_machine(() => {
-    shown = save_after("Batch,Salt,Rind\nA,,1\nB,8,2\nC,9,2", "")
+    shown = save_after(open_table("Batch,Salt,Rind\nA,,1\nB,8,2\nC,9,2"), "")
     (above, some(below)) =
       shown.cut_text("│▼ Rind                1.00  2.00│") else panic("no Rind")
     expect above.contains("╭ 1 batch ") and above.contains("│A  ")
     expect below.contains("│  Salt                   -  8.50│")
-    expect saved_lines()[1] == "A,1,lower Rind,Salt"
+    expect saved_text().lines()[1] == "A,1,lower Rind,Salt"
   })
 }
 
@@ -410,9 +408,10 @@ test "a screen that's too short for the tree still counts and saves the groups" 
     press(program, "s", "Saved as sample-groups-2.csv")
     expect screen(program).contains("16 batches in 5 groups")
       and not screen(program).contains("cut╌")
-    saved = read_file("sample-groups-2.csv") else panic("it was saved")
-    expect csv.rows(saved, ',')[1..].group_by(row => row[1]).size == 5
-    expect read_file("sample-groups-1.csv") == saved
+    numbers =
+      saved_groups("sample-groups-2.csv").filter_map(group => group.split(',').get(1)).join(" ")
+    expect numbers == "1 2 3 4 5"
+    expect saved_text("sample-groups-2.csv") == saved_text("sample-groups-1.csv")
 
     program.resize(80, 9)
     press(program, "", "cut╌")
