@@ -1,3 +1,6 @@
+// These tests read whole tables, so they also cover splitting.stet, numbers.stet and headings.stet.
+// They're in sections by topic, after the helpers that several topics share.
+
 fn scores_of(text: Str, name: Str) -> List<Score?> {
   sheet = parse(text)
   batch = sheet.tasting.batches.first_where(batch => batch.name == name) else panic("no {name}")
@@ -9,12 +12,56 @@ fn refusal_of(text: Str) -> Problem {
   panic("it wasn't refused")
 }
 
-test "a blank stays blank, and a zero stays zero" {
-  blank = each("", "  ", "-", "?", "NA", "n/a")
-  text = "Batch,Salt,Acid\nA,{blank},0\nB,2.5,-1\n"
-  expect scores_of(text, "A") == [none, 0]
-  expect scores_of(text, "B") == [2.5, -1]
+// Like a spreadsheet, this quotes only the cells that hold its own separator.
+fn table_of(rows: [List<Text>], separator: Str) -> Text {
+  rows
+    .map(row => row.map(cell => if cell.contains(separator) { "\"{cell}\"" } else { cell }))
+    .map(row => row.join(separator))
+    .join("\n")
 }
+
+type Cell = blank(BlankMark) | hundredths(i16)
+type BlankMark = Int where 0 <= it <= 5
+
+fn Cell.written(self, separator: Str, sign: Str = "") -> Text {
+  match self {
+    :blank(mark) => ["", " ", "-", "?", "NA", "n/a"][mark]
+    :hundredths(number) => {
+      size = Int(number).abs()
+      point = if separator == ";" { "," } else { "." }
+      "{if number < 0 { "-" } else { "" }}{size / 100}{point}{(size % 100).zero_pad(2)}{sign}"
+    }
+  }
+}
+
+fn Cell.score(self) -> Score? {
+  if self is :hundredths(number) { Score.units(Int(number) * 10_000_000) } else { none }
+}
+
+// What a name or a heading may end in.
+table Ending | words: Str {
+  plain      | ""
+  comma      | ", north"
+  two_commas | ", low, high"
+  semicolon  | "; dry"
+  tab        | "\tvat"
+  bar        | "|top"
+}
+
+// Each of these could get a table refused, or split elsewhere, if it were read.
+table Clutter | cell: Str {
+  empty       | ""
+  word        | "mild"
+  number      | "5"
+  huge        | "1e10"
+  percentage  | "36%"
+  thousands   | "1.200"
+  commas      | "1,2,3,4,5,6,7"
+  semicolons  | "1;2;3;4;5;6;7"
+  tabs        | "1\t2\t3\t4\t5\t6\t7"
+}
+
+// The table as a whole
 
 test "it reads what spreadsheets save" {
   text = each(
@@ -62,7 +109,7 @@ test "the order of the rows is forgotten" {
     == parse("Batch,Salt,Acid\nD,,\nB,1,\nA,2,2\nE,,\nC,1,\n")
 }
 
-expect parse("Batch,\"Salt\n(dry)\"\nA,1\n").tasting.quality_names() == ["Salt (dry)"]
+// The separator
 
 test "the separator doesn't depend on which rows come first" {
   (headings, usual, odd) = each(
@@ -76,46 +123,6 @@ test "the separator doesn't depend on which rows come first" {
 
 // A table that no separator suits is refused by the likeliest.
 expect parse("Batch;Salt;Acid\nA;1,5;2\nB;1\n") fails Problem.wrong_cell_count(3, 2, 3)
-
-type Cell = blank(BlankMark) | hundredths(i16)
-type BlankMark = Int where 0 <= it <= 5
-
-fn Cell.written(self, separator: Str, sign: Str = "") -> Text {
-  match self {
-    :blank(mark) => ["", " ", "-", "?", "NA", "n/a"][mark]
-    :hundredths(number) => {
-      size = Int(number).abs()
-      point = if separator == ";" { "," } else { "." }
-      "{if number < 0 { "-" } else { "" }}{size / 100}{point}{(size % 100).zero_pad(2)}{sign}"
-    }
-  }
-}
-
-fn Cell.score(self) -> Score? {
-  if self is :hundredths(number) { Score.units(Int(number) * 10_000_000) } else { none }
-}
-
-test "every score and blank is read into its own place" (rows: List<(Cell, Cell)>) {
-  separator = each(",", ";", "\t")
-  sign = each("", "%", " %", "\u{a0}%", "\u{202f}%")
-  var lines: List<Text> = [
-    ["Batch", "Salt", "Acid"].join(separator),
-    ["Z", "0", "0{sign}"].join(separator),
-  ]
-  for i, (salt, acid) in rows {
-    lines.push(["B{i}", salt.written(separator), acid.written(separator, sign)].join(separator))
-  }
-
-  tasting = parse(lines.join("\n")).tasting
-  expect tasting.batches.size + tasting.unscored.size == rows.size + 1
-  for i, (salt, acid) in rows {
-    if salt is :blank(_) and acid is :blank(_) {
-      expect tasting.unscored.has("B{i}")
-    } else {
-      expect tasting.batches.has(Batch { name: "B{i}", scores: [salt.score(), acid.score()] })
-    }
-  }
-}
 
 test "decimal commas aren't taken for separators, though they line up" {
   text = "Batch, vat;Salt, %\nA, north;1,9\nB, south;2,0\n"
@@ -139,22 +146,9 @@ test "a long number in a remark doesn't outweigh the scores" {
   expect scores_of(text, "A") == [5]
 }
 
-// What a name or a heading may end in.
-table Ending | words: Str {
-  plain      | ""
-  comma      | ", north"
-  two_commas | ", low, high"
-  semicolon  | "; dry"
-  tab        | "\tvat"
-  bar        | "|top"
-}
-
-// Like a spreadsheet, this quotes only the cells that hold its own separator.
-fn table_of(rows: [List<Text>], separator: Str) -> Text {
-  rows
-    .map(row => row.map(cell => if cell.contains(separator) { "\"{cell}\"" } else { cell }))
-    .map(row => row.join(separator))
-    .join("\n")
+test "a percentage that ends a remark doesn't outweigh the scores" {
+  text = "Batch;Salt;Notes (fat, rind)\nA;5;soft, 30,5%\n"
+  expect scores_of(text, "A") == [5]
 }
 
 type Scores = List<i16> where 1 <= it.size <= 30
@@ -192,6 +186,126 @@ test "a short row is refused, whatever punctuation its table has" (scores: Score
   expect parse(table_of(rows, separator)) fails Problem.wrong_cell_count(_, 2, 3)
 }
 
+test "a (skip) doesn't choose a separator that gives no scores" {
+  expect scores_of("Batch,Salt,Notes (skip);;;\nA,1,mild;;;", "A") == [1]
+}
+
+test "the numbers in a skipped column don't choose the separator" {
+  text = each(
+    "Batch;Salt;Notes, day (skip)\nA;1;mild, 3\nB;;ok, 4",
+    "Vat (skip);Batch;Salt;Notes, day, hour (skip)\n1;A;1;mild, 3, 9\n2;B;;ok, 4, 9",
+  )
+  expect parse(text) == parse("Batch;Salt\nA;1\nB;")
+}
+
+test "if two separators each skip the last column, the one with more scores is chosen" {
+  (salt, quality) = each(("2", "Salt"), ("", "low"))
+  text = "Batch;Salt;Vat, low, high (skip)\nA;1;,3,3\nB;{salt};,3,3\nC;9;,3,3"
+  expect parse(text).tasting.quality_names() == [quality]
+}
+
+// Stray quotes
+
+test "wherever two stray quotes fall, every batch is read or the table is refused" {
+  separator = each(",", ";", "\t")
+  line_end = each("\n", "\r\n", "\r")
+  lines = ["Lot,Rind,Salt,(skip)", "A,x,1,y", "B,,2,", "C,,,", "D,x,9,"]
+  clean = lines.join(line_end).replace(",", separator)
+  for second in 0..=clean.size {
+    for first in 0..=second {
+      text = [clean[..first], clean[first..second], clean[second..]].join("\"")
+      tasting = parse(text).tasting catch _ { continue }
+      expect tasting.batches.map(batch => batch.name) == ["A", "B", "D"]
+      expect tasting.unscored == ["C"]
+    }
+  }
+}
+
+// How many separators a quoted cell has on each of its lines.
+type Wrapping = List<SeparatorCount> where 1 <= it.size <= 4
+type SeparatorCount = Int where 0 <= it <= 4
+
+test "a row is refused just when two of its lines have a cell for each heading" (
+  wrapping: Wrapping,
+) {
+  separator = each(",", ";", "\t")
+  line_end = each("\n", "\r\n", "\r")
+  word = each("x", "")
+  (before, after) = each(("B,", ",2,ok"), ("B,ok,2,", ""))
+  remark = wrapping.map(count => word + ",{word}".repeat(count)).join("\n")
+  written =
+    "Batch,Rind,Salt,Notes (skip)\nA,\"thin\ndry\",1,ok\n\n{before}\"{remark}\"{after}\nC,ok,8,ok"
+  text = written.replace(",", separator).replace("\n", line_end)
+  if (before + remark + after).lines().count(line => line.count(",") >= 3) >= 2 {
+    expect "{refusal_of(text)}"
+      == "line 5: a quote runs on to line {4 + wrapping.size}, and may hide a batch"
+  } else {
+    expect parse(text).tasting == parse("Batch,Salt\nA,1\nB,2\nC,8").tasting
+  }
+}
+
+// Rows that sum up the batches
+
+const summary_words: List<Text> = ["Total", "Totals", "Sum", "Average", "Avg", "Mean"]
+
+test "a summary is refused as one, whatever its case, its place and its cells" (
+  capitals: [Bool; 7],
+  cells: List<Clutter>,
+) {
+  word = each(summary_words)
+  letters = List.filled_by(word.size, i => {
+    if capitals[i] { word[i..i + 1].upper_ascii() } else { word[i..i + 1].lower_ascii() }
+  })
+
+  name = letters.join("")
+  at = each(1..=3)
+  var rows: List<List<Text>> = [
+    ["Batch", "Salt (1-9)", "Fat"],
+    ["A", "1", "30%"],
+    ["B", "9", "40%"],
+  ]
+  rows.insert(at, [" {name} "] + cells.map(clutter => copy clutter.cell))
+  expect "{refusal_of(table_of(rows, each(",", ";", "\t")))}"
+    == "line {at + 1}: {name} looks like a summary. Remove or rename it"
+}
+
+test "any other name is a batch, and the words are harmless outside the names" {
+  word = each(summary_words)
+  name = each("{word}mer", "Sub{word}", "{word} 2", "Grand {word}", "{word}:")
+  expect scores_of("{word},{word},Notes\n{name},1,{word}", name) == [1]
+}
+
+// Scores, blanks and decimal marks
+
+test "a blank stays blank, and a zero stays zero" {
+  blank = each("", "  ", "-", "?", "NA", "n/a")
+  text = "Batch,Salt,Acid\nA,{blank},0\nB,2.5,-1\n"
+  expect scores_of(text, "A") == [none, 0]
+  expect scores_of(text, "B") == [2.5, -1]
+}
+
+test "every score and blank is read into its own place" (rows: List<(Cell, Cell)>) {
+  separator = each(",", ";", "\t")
+  sign = each("", "%", " %", "\u{a0}%", "\u{202f}%")
+  var lines: List<Text> = [
+    ["Batch", "Salt", "Acid"].join(separator),
+    ["Z", "0", "0{sign}"].join(separator),
+  ]
+  for i, (salt, acid) in rows {
+    lines.push(["B{i}", salt.written(separator), acid.written(separator, sign)].join(separator))
+  }
+
+  tasting = parse(lines.join("\n")).tasting
+  expect tasting.batches.size + tasting.unscored.size == rows.size + 1
+  for i, (salt, acid) in rows {
+    if salt is :blank(_) and acid is :blank(_) {
+      expect tasting.unscored.has("B{i}")
+    } else {
+      expect tasting.batches.has(Batch { name: "B{i}", scores: [salt.score(), acid.score()] })
+    }
+  }
+}
+
 test "a point for thousands isn't read as a decimal point beside decimal commas" {
   expect parse("Batch;Salt;Grams\nA;1,5;980\nB;1,5;1.010\n") fails Problem.unclear_mark(3, "1.010")
 }
@@ -215,6 +329,8 @@ test "a number with a mark for thousands is refused, and other mixed marks are r
   expect scores_of(before.replace(decimal, other) + grouped, "B")[1]
     == Score.read(grouped.replace(",", "."))
 }
+
+// Percentages
 
 test "a column of percentages is the same quality as its plain numbers" {
   text = each(
@@ -277,10 +393,7 @@ test "a percentage is a heading over plain numbers, and a score over percentages
 
 expect parse("Batch,%\nA,36%\n").tasting.quality_names() == ["%"]
 
-test "a percentage that ends a remark doesn't outweigh the scores" {
-  text = "Batch;Salt;Notes (fat, rind)\nA;5;soft, 30,5%\n"
-  expect scores_of(text, "A") == [5]
-}
+// Skipped columns
 
 test "a skipped column is ignored without a warning" {
   skipping = "Batch,Vat (skip),Salt (1-9),Acidity (1-9),Notes (SKIP)\n"
@@ -300,31 +413,6 @@ expect parse("Vat (skip),Batch,Salt,\n1,A,2,3\n") fails Problem.unnamed_quality(
 expect parse("Vat (skip),Batch,Salt\n1,A,2\n1\n") fails Problem.wrong_cell_count(3, 1, 3)
 expect parse("Batch,Vat (skip),Salt,\nA,1,2,3\n") fails Problem.unnamed_quality(4)
 expect parse("Batch,Salt,Vat (skip)\nA,1\n") fails Problem.wrong_cell_count(2, 2, 3)
-
-test "a (skip) doesn't choose a separator that gives no scores" {
-  expect scores_of("Batch,Salt,Notes (skip);;;\nA,1,mild;;;", "A") == [1]
-}
-
-test "the numbers in a skipped column don't choose the separator" {
-  text = each(
-    "Batch;Salt;Notes, day (skip)\nA;1;mild, 3\nB;;ok, 4",
-    "Vat (skip);Batch;Salt;Notes, day, hour (skip)\n1;A;1;mild, 3, 9\n2;B;;ok, 4, 9",
-  )
-  expect parse(text) == parse("Batch;Salt\nA;1\nB;")
-}
-
-// Each of these could get a table refused, or split elsewhere, if it were read.
-table Clutter | cell: Str {
-  empty       | ""
-  word        | "mild"
-  number      | "5"
-  huge        | "1e10"
-  percentage  | "36%"
-  thousands   | "1.200"
-  commas      | "1,2,3,4,5,6,7"
-  semicolons  | "1;2;3;4;5;6;7"
-  tabs        | "1\t2\t3\t4\t5\t6\t7"
-}
 
 type ClutteredRows = List<(Cell, Clutter)> where it.size <= 8
 
@@ -384,11 +472,9 @@ test "with any columns skipped, a table is read or refused as it is without them
   expect parse(skipping) == sheet
 }
 
-test "if two separators each skip the last column, the one with more scores is chosen" {
-  (salt, quality) = each(("2", "Salt"), ("", "low"))
-  text = "Batch;Salt;Vat, low, high (skip)\nA;1;,3,3\nB;{salt};,3,3\nC;9;,3,3"
-  expect parse(text).tasting.quality_names() == [quality]
-}
+// Headings and their scales
+
+expect parse("Batch,\"Salt\n(dry)\"\nA,1\n").tasting.quality_names() == ["Salt (dry)"]
 
 // Returns the name and the scale that are read from a heading, over a score of 1.
 fn heading_read_as(heading: Str) -> Text {
@@ -539,71 +625,4 @@ test "the ends of a scale are written as the table's scores are" {
 test "a column that's left out has no scale to be refused for" {
   sheet = parse("Batch (9-1),Salt,Made (2026-11),Mould (0-5)\nA,1,Monday,")
   expect sheet.ignored_columns == ["Made (2026-11)", "Mould (0-5)"]
-}
-
-test "wherever two stray quotes fall, every batch is read or the table is refused" {
-  separator = each(",", ";", "\t")
-  line_end = each("\n", "\r\n", "\r")
-  lines = ["Lot,Rind,Salt,(skip)", "A,x,1,y", "B,,2,", "C,,,", "D,x,9,"]
-  clean = lines.join(line_end).replace(",", separator)
-  for second in 0..=clean.size {
-    for first in 0..=second {
-      text = [clean[..first], clean[first..second], clean[second..]].join("\"")
-      tasting = parse(text).tasting catch _ { continue }
-      expect tasting.batches.map(batch => batch.name) == ["A", "B", "D"]
-      expect tasting.unscored == ["C"]
-    }
-  }
-}
-
-// How many separators a quoted cell has on each of its lines.
-type Wrapping = List<SeparatorCount> where 1 <= it.size <= 4
-type SeparatorCount = Int where 0 <= it <= 4
-
-test "a row is refused just when two of its lines have a cell for each heading" (
-  wrapping: Wrapping,
-) {
-  separator = each(",", ";", "\t")
-  line_end = each("\n", "\r\n", "\r")
-  word = each("x", "")
-  (before, after) = each(("B,", ",2,ok"), ("B,ok,2,", ""))
-  remark = wrapping.map(count => word + ",{word}".repeat(count)).join("\n")
-  written =
-    "Batch,Rind,Salt,Notes (skip)\nA,\"thin\ndry\",1,ok\n\n{before}\"{remark}\"{after}\nC,ok,8,ok"
-  text = written.replace(",", separator).replace("\n", line_end)
-  if (before + remark + after).lines().count(line => line.count(",") >= 3) >= 2 {
-    expect "{refusal_of(text)}"
-      == "line 5: a quote runs on to line {4 + wrapping.size}, and may hide a batch"
-  } else {
-    expect parse(text).tasting == parse("Batch,Salt\nA,1\nB,2\nC,8").tasting
-  }
-}
-
-const summary_words: List<Text> = ["Total", "Totals", "Sum", "Average", "Avg", "Mean"]
-
-test "a summary is refused as one, whatever its case, its place and its cells" (
-  capitals: [Bool; 7],
-  cells: List<Clutter>,
-) {
-  word = each(summary_words)
-  letters = List.filled_by(word.size, i => {
-    if capitals[i] { word[i..i + 1].upper_ascii() } else { word[i..i + 1].lower_ascii() }
-  })
-
-  name = letters.join("")
-  at = each(1..=3)
-  var rows: List<List<Text>> = [
-    ["Batch", "Salt (1-9)", "Fat"],
-    ["A", "1", "30%"],
-    ["B", "9", "40%"],
-  ]
-  rows.insert(at, [" {name} "] + cells.map(clutter => copy clutter.cell))
-  expect "{refusal_of(table_of(rows, each(",", ";", "\t")))}"
-    == "line {at + 1}: {name} looks like a summary. Remove or rename it"
-}
-
-test "any other name is a batch, and the words are harmless outside the names" {
-  word = each(summary_words)
-  name = each("{word}mer", "Sub{word}", "{word} 2", "Grand {word}", "{word}:")
-  expect scores_of("{word},{word},Notes\n{name},1,{word}", name) == [1]
 }
