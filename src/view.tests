@@ -40,6 +40,15 @@ fn groups_of(app: App) -> List<Text> {
   group_texts(app.tasting.value, app.tree.value, app.groups())
 }
 
+const with_vats = "Batch,Vat,Salt (1-9),Acidity (1-9)\nA,1,2,5\nB,2,3,6\nC,1,7,5\nD,2,8,6\nE,2,,"
+
+type NameSize = Int where 0 <= it <= 70
+type ScreenColumns = Int where 80 <= it <= 200
+
+type ScreenRows = Int where 12 <= it <= 30
+
+// The line and the cursor
+
 test "the line joins and separates groups, and stops at each end" {
   expect sample_after("").contains("16 batches in 5 groups")
   expect sample_after(up).contains("in 4 groups") and sample_after("k").contains("in 4 groups")
@@ -56,35 +65,136 @@ test "PgDn and PgUp move the line by ten joins, and stop at each end" {
   expect sample_after(bottom + page_up + page_up).contains("in 1 group ")
 }
 
-test "moving onto a group shows its batches and what sets it apart" {
-  screen = table_after("Batch,Salt,Rind\nA,1,0.2\nB,2,0.2\nC,9,0.2\nD,8,\n", right + right)
-  expect screen.contains("Group 2 of 2") and screen.contains("│D  C  ")
-  expect screen.contains("▲ Salt                 8.5   1.5")
-  expect screen.contains("D  Salt 8  Rind blank")
-  expect sample_after(right + right + left).contains("Group 2 of 5")
-}
-
 test "the cursor stays on its batch while the line moves" {
   var app = sample_app()
   _ = frame_after(edit app, "Nnp" + "KK" + "JJJ")
   expect app.cursor == 10 and app.selected() == 10
 }
 
-test "a group that's too long for its panel scrolls to the cursor" {
-  rows = List.filled_by(200, i => "Vat {i.zero_pad(3)},5").join("\n")
-  expect table_after("Batch,Salt\n{rows}", "").contains("│Vat 000  Vat 001")
-  expect table_after("Batch,Salt\n{rows}", end).contains("│Vat 198  Vat 199")
+// Returns the number of colors in the row of the tree that has the batches' first letters.
+fn name_colors_after(keys: Str) -> Int {
+  var app = sample_app()
+  frame = frame_after(edit app, keys)
+  row = frame.text().lines().find_where(line => line.contains("V V V")) else panic("no names")
+  letters = frame.runs()[row].filter(run => run.text.contains("V"))
+  Set.of(letters.map(run => "{run.style.color}")).size
 }
 
-test "what has no scores is named" {
-  screen = table_after("Batch,Salt,Notes\nA,1,fine\nB,,\n", "")
-  expect screen.contains("1 column left out for having no plain numbers: Notes")
-  expect screen.contains("1 batch left out for having no scores: B")
+test "the batches are recolored as groups join and separate" {
+  expect [name_colors_after(""), name_colors_after(up), name_colors_after(down)] == [5, 4, 6]
 }
 
-test "batches that weren't tasted don't hide a quality that's left out" {
-  untasted = List.filled_by(4, i => "Vat 10{i},,").join("\n")
-  expect table_after("Batch,Salt,Rind\nA,1,7/10\n{untasted}", "").contains("numbers: Rind")
+// The digits
+
+const five_scored = "Batch,Salt (1-9),Acidity (1-9)\nA,1,1\nB,2,1\nC,5,2\nD,9,6\nE,9,9\nF,,"
+
+test "digits go straight to that many of the sample's groups, and 0 goes back" {
+  var app = sample_app()
+  opening = screen_after(edit app, "")
+  four = screen_after(edit app, "4")
+  expect four.contains("16 batches in 4 groups") and four.contains("joined up to 36% apart")
+  expect groups_of(app)[..2] == ["V02 V04 V06 V08 V10 V12 V14", "V16"]
+
+  three = screen_after(edit app, "3")
+  expect three.contains("in 3 groups") and three.contains("joined up to 41% apart")
+  expect groups_of(app)[0] == "V02 V04 V06 V08 V10 V12 V14 V16"
+
+  nine = screen_after(edit app, "9")
+  expect nine.contains("in 9 groups") and nine.contains("joined up to 11% apart")
+  expect opening.contains("in 5 groups") and opening.contains("joined up to 14% apart")
+  expect screen_after(edit app, "0") == opening
+}
+
+test "with too few batches the line stays, and the screen says so until the next key" {
+  five = table_after(five_scored, "5")
+  expect five.contains("in 5 groups") and five.contains("nothing is joined")
+
+  refused = table_after(five_scored, "536")
+  expect refused.contains("in 3 groups") and refused.contains("\nOnly 5 batches to group")
+  expect table_after(five_scored, "536" + each("3", "x")) == table_after(five_scored, "3")
+
+  expect table_after("Batch,Salt\nA,4", "2").contains("\nOnly 1 batch to group")
+  expect table_after("Batch,Salt\nA,4", each("1", "21")) == table_after("Batch,Salt\nA,4", "")
+}
+
+test "a batch whose scores are all switched off isn't there to group" {
+  expect table_after(with_vats, "c c5").contains("\nOnly 4 batches to group")
+}
+
+test "where a tie skips the number the line stays, and the screen gives the nearest two" {
+  pairs = "Batch,Salt\nA,1\nB,2\nC,8\nD,9"
+  start = each("1", "2", "4")
+  refused = table_after(pairs, start + "3").lines().map(line => line.trim_end())
+  expect refused[..23] == table_after(pairs, start).lines().map(line => line.trim_end())[..23]
+  expect refused[23] == "Tied joins give 2 or 4 groups, but not 3"
+  expect table_after("Batch,Salt\nA,4\nB,4\nC,4", "2").contains("give 1 or 3 groups, but not 2")
+}
+
+test "the cursor stays on its batch at a digit, and the arrows go on from there" {
+  var app = app_of(five_scored)
+  expect screen_after(edit app, "nn").contains("\nC  Salt 5")
+  expect screen_after(edit app, "1").contains("│A  B  C  D  E  ")
+
+  four = screen_after(edit app, "4")
+  expect four.contains("╭ 1 batch ") and four.contains("│C  ") and four.contains("\nC  Salt 5")
+  _ = frame_after(edit app, up)
+  expect groups_of(app) == ["A B", "C", "D E"]
+  expect screen_after(edit app, "0").contains("\nC  Salt 5")
+}
+
+test "digits wait for the list to close, and then go by the qualities that are on" {
+  var app = app_of(five_scored)
+  listing = screen_after(edit app, "c ")
+  expect listing.contains("in 2 groups") and screen_after(edit app, "3") == listing
+  expect table_after(five_scored, "4c{each(0..=9)}") == table_after(five_scored, "4c")
+
+  expect screen_after(edit app, "c3").contains("joined up to 13% apart")
+  expect groups_of(app) == ["A B C", "D", "E"]
+
+  reset = screen_after(edit app, "0")
+  expect reset.contains("joined up to 38% apart") and reset.contains("switched off: Salt")
+  expect groups_of(app) == ["A B C", "D E"]
+}
+
+test "from anywhere, each digit gives the plain model's groups and changes nothing else" (
+  panel: Panel,
+  ladders: (Ladder, Ladder, Ladder),
+  levels: i8,
+  steps: u8,
+) {
+  rows = model.rows_of(panel, ladders)
+  var before = app_of_rows(rows.map(row => row.csv())) else return
+  opening_cut = before.cut
+  before.move_line(levels % 14)
+  before.move_by_batches(steps % 14)
+  groups_by_cut = model.cuts(rows).map(cut => cut.groups)
+  counts = groups_by_cut.map(groups => groups.size)
+
+  for digit in 0..=9 {
+    var app = copy before
+    screen = screen_after(edit app, "{digit}")
+    expect app.tree == before.tree and app.is_on == before.is_on and app.cursor == before.cursor
+    if digit == 0 {
+      expect app.cut == opening_cut and app.notice is none
+    } else if counts.find(digit) is some(cut) {
+      expect groups_of(app).sorted() == groups_by_cut[cut] and app.notice is none
+    } else if counts.last_where(count => count > digit) is some(more) {
+      fewer = counts.first_where(count => count < digit) else panic("the top is one group")
+      expect app.cut == before.cut and screen.contains(" {fewer} or {more} groups, but not {digit}")
+    } else {
+      expect app.cut == before.cut and screen.contains("Only {batch_count(counts[0])} to group")
+    }
+  }
+}
+
+// What the screen says of a batch and its group
+
+test "moving onto a group shows its batches and what sets it apart" {
+  screen = table_after("Batch,Salt,Rind\nA,1,0.2\nB,2,0.2\nC,9,0.2\nD,8,\n", right + right)
+  expect screen.contains("Group 2 of 2") and screen.contains("│D  C  ")
+  expect screen.contains("▲ Salt                 8.5   1.5")
+  expect screen.contains("D  Salt 8  Rind blank")
+  expect sample_after(right + right + left).contains("Group 2 of 5")
 }
 
 test "percentages are grouped and shown like any other scores" {
@@ -94,92 +204,10 @@ test "percentages are grouped and shown like any other scores" {
   expect screen.contains("\n60% ") and screen.contains("\n70% ") and not screen.contains("left out")
 }
 
-type FewColumns = Int where 1 <= it <= 8
-type ManyBatches = Int where 1 <= it <= 200
-
-test "what's left out is counted, and each kind has room for its names" (
-  columns: FewColumns,
-  batches: ManyBatches,
-) {
-  headings = List.filled_by(columns, i => "Remark-{i}")
-  names = List.filled_by(batches, i => "Vat-{i.zero_pad(3)}")
-  rows = ["A,1"] + names.map(name => "{name},")
-  text = "Batch,Salt,{headings.join(",")}\n" + rows.map(row => row + ",".repeat(columns)).join("\n")
-  screen = table_after(text, "")
-  for name in headings + names.first_items(10) { expect screen.contains(name) }
-  expect screen.contains("{columns.with_noun("column", "columns")} left out")
-  expect screen.contains("{batch_count(batches)} left out") and screen.contains("q quit")
-}
-
-test "a batch is named if it has fewer than half of its scores, and not if it has just half" {
-  faults = "Batch,Salt,Bitter,Mould,Rancid\nA,1,0,0,0\nB,2,0,0,0\nC,4,0,0,0\nD,5,0,0,0\nE,3,,,"
-  for text in [faults, faults + "\nF,3,5,4,5"] {
-    expect table_after(text, "").contains("\n1 batch placed on fewer than half of its scores: E")
-  }
-
-  half = "Batch,Salt,Acidity,Bitter,Mould\nA,2,2,0,0\nB,3,3,0,0\nC,7,7,0,0\nD,8,8,0,0\n"
-    + "E,4,5,,\nF,8,7,0,3"
-  expect not table_after(half, "").contains("placed on")
-}
-
-test "all three warnings show at once" {
-  text =
-    "Batch,Salt,Acidity,Aroma,Notes\nA,1,,,mild\nB,3,,,sharp\nC,,2,5,dry\nD,,6,1,wet\nG,,,,lost"
-  expect table_after(text, "").lines().last_items(4)[..3].map(line => line.trim_end()) == [
-    "2 batches placed on fewer than half of their scores: A, B",
-    "1 column left out for having no plain numbers: Notes",
-    "1 batch left out for having no scores: G",
-  ]
-}
-
-test "the batches that are named are those with one score of three" (panel: Panel) {
-  screen = table_after(with_headings(csv_rows_with_z(panel)), "")
-  var thin = List<Text>()
-  for i, (salt, acid, firmness) in panel {
-    if [salt, acid, firmness].count(mark => mark is none) == 2 { thin.push("B{i}") }
-  }
-
-  expect screen.contains("placed on") == not thin.is_empty()
-  if thin.is_empty() { return }
-  words = screen.words().list().join(" ")
-  expect words.contains(" {batch_count(thin.size)} placed on")
-  expect words.contains(" scores: {thin.sorted().join(", ")} ")
-}
-
-test "thinly scored batches hide no other warning, however short the screen is" (
-  batches: ManyBatches,
-) {
-  rows = each(2, 3, 4, 5, 6, 7, 8, 9, 12, 24)
-  others = "Batch,Salt,Acid,Rind,Notes\nA,1,1,1,mild\n"
-    + List.filled_by(batches, i => "Lost-{i},,,,\n").join("")
-  [without, with_thin] = ["2,2,2,", "2,,,"].map(scores => {
-    thin = List.filled_by(batches, i => "Vat-{i},{scores}\n").join("")
-    table_after(others + thin, "", (80, rows))
-  }) else panic("there are two")
-
-  for line in without.lines().filter(line => line.contains("left out") or line.contains("Lost-")) {
-    expect with_thin.contains(line)
-  }
-
-  if rows >= 9 {
-    expect with_thin.contains("{batch_count(batches)} placed on") and with_thin.contains("q quit")
-  }
-}
-
-type Cells = Int where 1 <= it <= 60
-
-test "any keys work on a screen of any size" (
-  panel: Panel,
-  columns: Cells,
-  rows: Cells,
-  choices: List<u8>,
-) {
-  var app = app_of_rows(csv_rows(panel)) else return
-  keys = "kjKJhlnpNPcc  0123456789" + escape
-  for choice in choices.first_items(9) {
-    _ = frame_after(edit app, "{Char(keys[choice % keys.size])}", (columns, rows))
-    expect app.groups()[app.selected()].has(app.cursor)
-  }
+test "a blank is shown as one, and a join with nothing to compare has no height" {
+  screen = table_after("Batch,Salt,Acid\nA,0,\nB,,0\n", "")
+  expect screen.contains("joined without shared scores") and screen.contains("\n  ? ")
+  expect screen.contains("B  Salt blank  Acid 0")
 }
 
 test "qualities that don't fit are counted" {
@@ -190,12 +218,27 @@ test "qualities that don't fit are counted" {
     and screen.contains("and 11 more")
 }
 
-test "a narrow screen still says how many groups there are" {
-  expect sample_after("", (40, 14)).contains("16 batches in 5 groups")
+test "a group that's too long for its panel scrolls to the cursor" {
+  rows = List.filled_by(200, i => "Vat {i.zero_pad(3)},5").join("\n")
+  expect table_after("Batch,Salt\n{rows}", "").contains("│Vat 000  Vat 001")
+  expect table_after("Batch,Salt\n{rows}", end).contains("│Vat 198  Vat 199")
 }
 
-test "a short screen still lists the chosen group" {
-  expect sample_after("l", (80, 12)).contains("│2 (3)  ▲Salt")
+test "a box with a single row says in its title which batches it shows" {
+  var app = sample_app()
+  start = screen_after(edit app, "1", (80, 9))
+  expect start.contains("╭ 1-6 of 16 batches ─")
+    and start.contains("│V14  V02  V10  V06  V04  V12 ")
+  expect screen_after(edit app, end, (80, 9)).contains("╭ 13-16 of 16 batches ─")
+
+  taller = screen_after(edit app, "", (80, 10))
+  expect taller.contains("╭ 16 batches ─") and taller.contains("│13-16 of 16, n/p for more ")
+  expect screen_after(edit app, "5", (80, 9)).contains("╭ 4 batches ─")
+}
+
+test "a box with no rows claims to show no batches, and doesn't overflow its border" {
+  lines = sample_after("1", (80, 8)).lines()
+  expect lines[4].contains("╭ 16 batches ─") and lines[5].ends_with("╰{"─".repeat(32)}╯")
 }
 
 test "long names that differ at the end can be told apart beside the tree" {
@@ -212,9 +255,6 @@ test "long names that differ at the end can be told apart beside the tree" {
     and screen.contains("firm   1.5")
     and screen.contains("creamy   5.0")
 }
-
-type NameSize = Int where 0 <= it <= 70
-type ScreenColumns = Int where 80 <= it <= 200
 
 test "a name beside the tree keeps both ends, and is whole if half the screen holds it" (
   batch_size: NameSize,
@@ -233,18 +273,7 @@ test "a name beside the tree keeps both ends, and is whole if half the screen ho
   if tui.display_width(quality) + 16 <= columns / 2 { expect quality_row.contains(quality) }
 }
 
-// Returns the number of colors in the row of the tree that has the batches' first letters.
-fn name_colors_after(keys: Str) -> Int {
-  var app = sample_app()
-  frame = frame_after(edit app, keys)
-  row = frame.text().lines().find_where(line => line.contains("V V V")) else panic("no names")
-  letters = frame.runs()[row].filter(run => run.text.contains("V"))
-  Set.of(letters.map(run => "{run.style.color}")).size
-}
-
-test "the batches are recolored as groups join and separate" {
-  expect [name_colors_after(""), name_colors_after(up), name_colors_after(down)] == [5, 4, 6]
-}
+// The boxes agree with the drawn tree
 
 // This is wide enough for every name in a generated table to be written across.
 const wide_screen = 100
@@ -341,8 +370,6 @@ fn expect_lists_to_match_tree(edit app: App, rows: Int) {
   }
 }
 
-type ScreenRows = Int where 12 <= it <= 30
-
 test "the groups and batches that are listed are the branches drawn below the line" (
   panel: Panel,
   rows: ScreenRows,
@@ -373,28 +400,7 @@ test "warnings on a short screen leave the listed batches whole" {
   expect_lists_to_match_tree(edit app, 12)
 }
 
-test "a box with a single row says in its title which batches it shows" {
-  var app = sample_app()
-  start = screen_after(edit app, "1", (80, 9))
-  expect start.contains("╭ 1-6 of 16 batches ─")
-    and start.contains("│V14  V02  V10  V06  V04  V12 ")
-  expect screen_after(edit app, end, (80, 9)).contains("╭ 13-16 of 16 batches ─")
-
-  taller = screen_after(edit app, "", (80, 10))
-  expect taller.contains("╭ 16 batches ─") and taller.contains("│13-16 of 16, n/p for more ")
-  expect screen_after(edit app, "5", (80, 9)).contains("╭ 4 batches ─")
-}
-
-test "a box with no rows claims to show no batches, and doesn't overflow its border" {
-  lines = sample_after("1", (80, 8)).lines()
-  expect lines[4].contains("╭ 16 batches ─") and lines[5].ends_with("╰{"─".repeat(32)}╯")
-}
-
-test "a blank is shown as one, and a join with nothing to compare has no height" {
-  screen = table_after("Batch,Salt,Acid\nA,0,\nB,,0\n", "")
-  expect screen.contains("joined without shared scores") and screen.contains("\n  ? ")
-  expect screen.contains("B  Salt blank  Acid 0")
-}
+// The list of qualities
 
 // Returns the rows of the list of qualities that aren't empty, with single spaces between words.
 fn quality_rows(screen: Str) -> List<Text> {
@@ -403,8 +409,6 @@ fn quality_rows(screen: Str) -> List<Text> {
     .map(line => line.split_text("│").list().reversed()[1].words().list().join(" "))
     .filter(row => not row.is_empty())
 }
-
-const with_vats = "Batch,Vat,Salt (1-9),Acidity (1-9)\nA,1,2,5\nB,2,3,6\nC,1,7,5\nD,2,8,6\nE,2,,"
 
 test "c lists the qualities and their scales in place of the boxes" {
   text = "Batch,Vat (skip),Salt (tasted),Acidity (1 to 9),Notes (SKIP)\n"
@@ -488,6 +492,91 @@ test "the list scrolls to the chosen quality, and shows its scale and both ends 
   expect shown.contains("-1000.25 to 2500.75 as scored")
 }
 
+// The warnings
+
+test "what has no scores is named" {
+  screen = table_after("Batch,Salt,Notes\nA,1,fine\nB,,\n", "")
+  expect screen.contains("1 column left out for having no plain numbers: Notes")
+  expect screen.contains("1 batch left out for having no scores: B")
+}
+
+test "batches that weren't tasted don't hide a quality that's left out" {
+  untasted = List.filled_by(4, i => "Vat 10{i},,").join("\n")
+  expect table_after("Batch,Salt,Rind\nA,1,7/10\n{untasted}", "").contains("numbers: Rind")
+}
+
+type FewColumns = Int where 1 <= it <= 8
+type ManyBatches = Int where 1 <= it <= 200
+
+test "what's left out is counted, and each kind has room for its names" (
+  columns: FewColumns,
+  batches: ManyBatches,
+) {
+  headings = List.filled_by(columns, i => "Remark-{i}")
+  names = List.filled_by(batches, i => "Vat-{i.zero_pad(3)}")
+  rows = ["A,1"] + names.map(name => "{name},")
+  text = "Batch,Salt,{headings.join(",")}\n" + rows.map(row => row + ",".repeat(columns)).join("\n")
+  screen = table_after(text, "")
+  for name in headings + names.first_items(10) { expect screen.contains(name) }
+  expect screen.contains("{columns.with_noun("column", "columns")} left out")
+  expect screen.contains("{batch_count(batches)} left out") and screen.contains("q quit")
+}
+
+test "a batch is named if it has fewer than half of its scores, and not if it has just half" {
+  faults = "Batch,Salt,Bitter,Mould,Rancid\nA,1,0,0,0\nB,2,0,0,0\nC,4,0,0,0\nD,5,0,0,0\nE,3,,,"
+  for text in [faults, faults + "\nF,3,5,4,5"] {
+    expect table_after(text, "").contains("\n1 batch placed on fewer than half of its scores: E")
+  }
+
+  half = "Batch,Salt,Acidity,Bitter,Mould\nA,2,2,0,0\nB,3,3,0,0\nC,7,7,0,0\nD,8,8,0,0\n"
+    + "E,4,5,,\nF,8,7,0,3"
+  expect not table_after(half, "").contains("placed on")
+}
+
+test "the batches that are named are those with one score of three" (panel: Panel) {
+  screen = table_after(with_headings(csv_rows_with_z(panel)), "")
+  var thin = List<Text>()
+  for i, (salt, acid, firmness) in panel {
+    if [salt, acid, firmness].count(mark => mark is none) == 2 { thin.push("B{i}") }
+  }
+
+  expect screen.contains("placed on") == not thin.is_empty()
+  if thin.is_empty() { return }
+  words = screen.words().list().join(" ")
+  expect words.contains(" {batch_count(thin.size)} placed on")
+  expect words.contains(" scores: {thin.sorted().join(", ")} ")
+}
+
+test "all three warnings show at once" {
+  text =
+    "Batch,Salt,Acidity,Aroma,Notes\nA,1,,,mild\nB,3,,,sharp\nC,,2,5,dry\nD,,6,1,wet\nG,,,,lost"
+  expect table_after(text, "").lines().last_items(4)[..3].map(line => line.trim_end()) == [
+    "2 batches placed on fewer than half of their scores: A, B",
+    "1 column left out for having no plain numbers: Notes",
+    "1 batch left out for having no scores: G",
+  ]
+}
+
+test "thinly scored batches hide no other warning, however short the screen is" (
+  batches: ManyBatches,
+) {
+  rows = each(2, 3, 4, 5, 6, 7, 8, 9, 12, 24)
+  others = "Batch,Salt,Acid,Rind,Notes\nA,1,1,1,mild\n"
+    + List.filled_by(batches, i => "Lost-{i},,,,\n").join("")
+  [without, with_thin] = ["2,2,2,", "2,,,"].map(scores => {
+    thin = List.filled_by(batches, i => "Vat-{i},{scores}\n").join("")
+    table_after(others + thin, "", (80, rows))
+  }) else panic("there are two")
+
+  for line in without.lines().filter(line => line.contains("left out") or line.contains("Lost-")) {
+    expect with_thin.contains(line)
+  }
+
+  if rows >= 9 {
+    expect with_thin.contains("{batch_count(batches)} placed on") and with_thin.contains("q quit")
+  }
+}
+
 test "qualities that are off hide no other warning, however long each one is" {
   headings = List.filled_by(30, i => ",Quality-{i},Remark-{i}").join("")
   rows = List.filled_by(30, i => "Thin-{i},1,,{",,".repeat(30)}\nLost-{i},,,{",1,".repeat(30)}")
@@ -500,105 +589,30 @@ test "qualities that are off hide no other warning, however long each one is" {
   expect screen.contains("cut╌") and screen.contains("q quit")
 }
 
-test "digits go straight to that many of the sample's groups, and 0 goes back" {
-  var app = sample_app()
-  opening = screen_after(edit app, "")
-  four = screen_after(edit app, "4")
-  expect four.contains("16 batches in 4 groups") and four.contains("joined up to 36% apart")
-  expect groups_of(app)[..2] == ["V02 V04 V06 V08 V10 V12 V14", "V16"]
+// The size of the screen
 
-  three = screen_after(edit app, "3")
-  expect three.contains("in 3 groups") and three.contains("joined up to 41% apart")
-  expect groups_of(app)[0] == "V02 V04 V06 V08 V10 V12 V14 V16"
+type Cells = Int where 1 <= it <= 60
 
-  nine = screen_after(edit app, "9")
-  expect nine.contains("in 9 groups") and nine.contains("joined up to 11% apart")
-  expect opening.contains("in 5 groups") and opening.contains("joined up to 14% apart")
-  expect screen_after(edit app, "0") == opening
-}
-
-const five_scored = "Batch,Salt (1-9),Acidity (1-9)\nA,1,1\nB,2,1\nC,5,2\nD,9,6\nE,9,9\nF,,"
-
-test "with too few batches the line stays, and the screen says so until the next key" {
-  five = table_after(five_scored, "5")
-  expect five.contains("in 5 groups") and five.contains("nothing is joined")
-
-  refused = table_after(five_scored, "536")
-  expect refused.contains("in 3 groups") and refused.contains("\nOnly 5 batches to group")
-  expect table_after(five_scored, "536" + each("3", "x")) == table_after(five_scored, "3")
-
-  expect table_after("Batch,Salt\nA,4", "2").contains("\nOnly 1 batch to group")
-  expect table_after("Batch,Salt\nA,4", each("1", "21")) == table_after("Batch,Salt\nA,4", "")
-}
-
-test "a batch whose scores are all switched off isn't there to group" {
-  expect table_after(with_vats, "c c5").contains("\nOnly 4 batches to group")
-}
-
-test "where a tie skips the number the line stays, and the screen gives the nearest two" {
-  pairs = "Batch,Salt\nA,1\nB,2\nC,8\nD,9"
-  start = each("1", "2", "4")
-  refused = table_after(pairs, start + "3").lines().map(line => line.trim_end())
-  expect refused[..23] == table_after(pairs, start).lines().map(line => line.trim_end())[..23]
-  expect refused[23] == "Tied joins give 2 or 4 groups, but not 3"
-  expect table_after("Batch,Salt\nA,4\nB,4\nC,4", "2").contains("give 1 or 3 groups, but not 2")
-}
-
-test "the cursor stays on its batch at a digit, and the arrows go on from there" {
-  var app = app_of(five_scored)
-  expect screen_after(edit app, "nn").contains("\nC  Salt 5")
-  expect screen_after(edit app, "1").contains("│A  B  C  D  E  ")
-
-  four = screen_after(edit app, "4")
-  expect four.contains("╭ 1 batch ") and four.contains("│C  ") and four.contains("\nC  Salt 5")
-  _ = frame_after(edit app, up)
-  expect groups_of(app) == ["A B", "C", "D E"]
-  expect screen_after(edit app, "0").contains("\nC  Salt 5")
-}
-
-test "digits wait for the list to close, and then go by the qualities that are on" {
-  var app = app_of(five_scored)
-  listing = screen_after(edit app, "c ")
-  expect listing.contains("in 2 groups") and screen_after(edit app, "3") == listing
-  expect table_after(five_scored, "4c{each(0..=9)}") == table_after(five_scored, "4c")
-
-  expect screen_after(edit app, "c3").contains("joined up to 13% apart")
-  expect groups_of(app) == ["A B C", "D", "E"]
-
-  reset = screen_after(edit app, "0")
-  expect reset.contains("joined up to 38% apart") and reset.contains("switched off: Salt")
-  expect groups_of(app) == ["A B C", "D E"]
-}
-
-test "from anywhere, each digit gives the plain model's groups and changes nothing else" (
+test "any keys work on a screen of any size" (
   panel: Panel,
-  ladders: (Ladder, Ladder, Ladder),
-  levels: i8,
-  steps: u8,
+  columns: Cells,
+  rows: Cells,
+  choices: List<u8>,
 ) {
-  rows = model.rows_of(panel, ladders)
-  var before = app_of_rows(rows.map(row => row.csv())) else return
-  opening_cut = before.cut
-  before.move_line(levels % 14)
-  before.move_by_batches(steps % 14)
-  groups_by_cut = model.cuts(rows).map(cut => cut.groups)
-  counts = groups_by_cut.map(groups => groups.size)
-
-  for digit in 0..=9 {
-    var app = copy before
-    screen = screen_after(edit app, "{digit}")
-    expect app.tree == before.tree and app.is_on == before.is_on and app.cursor == before.cursor
-    if digit == 0 {
-      expect app.cut == opening_cut and app.notice is none
-    } else if counts.find(digit) is some(cut) {
-      expect groups_of(app).sorted() == groups_by_cut[cut] and app.notice is none
-    } else if counts.last_where(count => count > digit) is some(more) {
-      fewer = counts.first_where(count => count < digit) else panic("the top is one group")
-      expect app.cut == before.cut and screen.contains(" {fewer} or {more} groups, but not {digit}")
-    } else {
-      expect app.cut == before.cut and screen.contains("Only {batch_count(counts[0])} to group")
-    }
+  var app = app_of_rows(csv_rows(panel)) else return
+  keys = "kjKJhlnpNPcc  0123456789" + escape
+  for choice in choices.first_items(9) {
+    _ = frame_after(edit app, "{Char(keys[choice % keys.size])}", (columns, rows))
+    expect app.groups()[app.selected()].has(app.cursor)
   }
+}
+
+test "a narrow screen still says how many groups there are" {
+  expect sample_after("", (40, 14)).contains("16 batches in 5 groups")
+}
+
+test "a short screen still lists the chosen group" {
+  expect sample_after("l", (80, 12)).contains("│2 (3)  ▲Salt")
 }
 
 test "the help line has the digits, and names PgUp and PgDn where they fit" {
