@@ -64,6 +64,8 @@ fn saved_groups(file: Str = "table-groups-1.csv") -> List<Text> {
   })
 }
 
+// Starting and stopping
+
 test "it opens a table or the sample, and q quits" with scenarios {
   on_machine(() => {
     for (arguments, title) in [("may.csv", "may.csv"), ("", "sample")] {
@@ -84,6 +86,27 @@ test "Ctrl-C isn't a success" with scenarios {
   })
 }
 
+test "SIGTERM puts the terminal back" with scenarios {
+  on_machine(() => {
+    program = start_command("", has_terminal: true)
+    press(program, "", "sample")
+    program.signal(:term)
+    expect program.wait_for_exit(10s) == 143
+    expect program.terminal_output().contains("\x1b[?1049l")  // This leaves the full screen.
+  })
+}
+
+test "a wrong command line exits with 2, and asking for help with 0" with scenarios {
+  on_machine(() => {
+    unknown = run_command("--nope")
+    expect unknown.exit_code == 2 and unknown.stderr.contains("unknown option --nope")
+    expect run_command("may.csv may.csv").exit_code == 2
+
+    help = run_command("--help")
+    expect help.exit_code == 0 and help.stdout.starts_with("usage: cheese-tree [FILE]")
+  })
+}
+
 test "it says why it can't read the file or use the terminal" with scenarios {
   on_machine(() => {
     write_file("book.xlsx", [u8(0x50), 0x4b, 0xff])
@@ -96,6 +119,16 @@ test "it says why it can't read the file or use the terminal" with scenarios {
   })
 }
 
+test "whenever reading the table is denied, it suggests the real path" with scenarios {
+  advice = "If the path goes through a link, give the table's real path"
+  on_machine(() => {
+    main_host().edit_disk(disk => { disk.denied = ["may.csv"] })
+    expect run_command("may.csv") == refusal("\"may.csv\": access is denied. {advice}")
+  })
+}
+
+// Reading rows and columns
+
 test "it refuses a repeated batch, and a plain number among percentages" with scenarios {
   on_machine(() => {
     expect_refusal("Batch,Salt\nA,1\nA,2\n", "line 3: there's already a batch called A")
@@ -106,127 +139,42 @@ test "it refuses a repeated batch, and a plain number among percentages" with sc
   })
 }
 
-test "whenever reading the table is denied, it suggests the real path" with scenarios {
-  advice = "If the path goes through a link, give the table's real path"
-  on_machine(() => {
-    main_host().edit_disk(disk => { disk.denied = ["may.csv"] })
-    expect run_command("may.csv") == refusal("\"may.csv\": access is denied. {advice}")
-  })
-}
+const two_pairs = "A,1,2\nB,2,2\nC,8,9\nD,9,8"
 
-test "it refuses a score outside its scale, and a scale that can't be used" with scenarios {
-  (headings, salt, reason) = each(
-    ("Salt (1-9),Acidity (1-9)", 77, `line 4: 77 under Salt is outside its scale of "1 to 9"`),
-    ("Salt (9-1),Acidity (1-9)", 7, `the scale in "Salt (9-1)" has to run from low to high`),
-    ("Salt (5–5),Acidity (1-9)", 7, `the scale in "Salt (5–5)" has to run from low to high`),
-    ("Salt (5-5),Acidity (1-9)", 7, `the scale in "Salt (5-5)" has to run from low to high`),
-    ("Salt (1-9),salt (0-10)", 7, "two columns are called salt"),
+test "it refuses a row of totals or averages" with scenarios {
+  (rows, culprit) = each(
+    ("{two_pairs}\nTotal,20,21", "line 6: Total"),
+    ("AVERAGE,5,5.25\n{two_pairs}", "line 2: AVERAGE"),
   )
-  on_machine(() => expect_refusal("Batch,{headings}\nA,2,5\nB,3,6\nC,{salt},5\nD,8,6", reason))
-}
-
-const two_groups = """
-  Batch,Group,What sets the group apart,Left blank\r
-  A,1,"lower Firmness, lower Salt",\r
-  B,1,"lower Firmness, lower Salt",\r
-  D,2,"higher Firmness, higher Salt",Firmness\r
-  C,2,"higher Firmness, higher Salt",\r\n
-  """
-
-const one_group =
-  "Batch,Group,What sets the group apart,Left blank\r\nA,1,,\r\nB,1,,\r\nD,1,,Firmness\r\nC,1,,\r\n"
-
-test "each save goes to a new file, and leaves the others alone" with scenarios {
   on_machine(() => {
-    write_file("may-groups-1.csv", "last week's")
-    program = start_command("may.csv", has_terminal: true)
-    press(program, "s", "Saved as may-groups-2.csv")
-    press(program, "k", "s save")
-    press(program, "s", "Saved as may-groups-3.csv")
-    expect read_file("may.csv") == may_scores and read_file("may-groups-1.csv") == "last week's"
-    expect read_file("may-groups-2.csv") == two_groups
-    expect read_file("may-groups-3.csv") == one_group
+    expect_refusal("Batch,Salt,Acid\n{rows}", "{culprit} looks like a summary. Remove or rename it")
   })
 }
 
-const without_vat = """
-  Batch,Group,What sets the group apart,Left blank,Switched off\r
-  A,1,lower Salt,,Vat\r
-  B,1,lower Salt,,Vat\r
-  C,2,higher Salt,,Vat\r
-  D,2,higher Salt,,Vat\r
-  E,,not scored,"Salt, Acidity",Vat\r\n
-  """
-
-test "a save names the qualities that are off, and is as it was once they're on" with scenarios {
+test "a name that only begins like a summary's is a batch" with scenarios {
   on_machine(() => {
-    program =
-      open_table("Batch,Vat,Salt (1-9),Acidity (1-9)\nA,1,2,5\nB,2,3,6\nC,1,7,5\nD,2,8,6\nE,2,,")
-    press(program, "s", "Saved as table-groups-1.csv")
-    press(program, "nnc s", "Saved as table-groups-2.csv")
-    press(program, "j j ", "At least one quality has to count")
-
-    // The s comes right behind the Esc, as it would if both were typed during a slow switch.
-    press(program, "k k \x1bs", "Saved as table-groups-3.csv")
-    expect screen(program).contains("Group 1 of 2")
-    expect read_file("table-groups-2.csv") == without_vat
-    expect read_file("table-groups-3.csv") == read_file("table-groups-1.csv")
-
-    program.type_text("cq")
-    expect program.wait_for_exit(1s) == 0
+    opening = open_and_save("Batch,Salt,Acid\n{two_pairs}\nSummer,20,21", "36%")
+    expect opening.contains("5 batches in 2 groups")
   })
 }
 
-test "a save has the number of groups that a digit asked for" with scenarios {
+test "the first column that isn't skipped names the batches" with scenarios {
+  (text, lower, higher) = each(
+    ("Vat (skip),Batch,Salt\n1,101,1\n2,150,2\n3,102,8\n4,151,9", "101 150", "102 151"),
+    ("Vat (SKIP),Day (skip),Batch,Salt\n1,,A,1\n1,Mon,B,2\n,Mon,C,8\n2,Tue,D,9", "A B", "C D"),
+  )
   on_machine(() => {
-    program = open_table("Batch,Salt (1-9),Acidity (1-9)\nA,1,1\nB,2,1\nC,5,2\nD,9,6\nE,9,9\nF,,")
-    press(program, "", "in 2 groups")
-    _ = save_after(program, "3")
-    expect saved_groups() == [
-      "A B,1,lower Salt, lower Acidity",
-      "C,2,in-between Salt, lower Acidity",
-      "D E,3,higher Salt, higher Acidity",
-      "F,,not scored",
-    ]
+    expect not open_and_save(text, "13%").contains("left out")
+    expect saved_groups() == ["{lower},1,lower Salt", "{higher},2,higher Salt"]
   })
 }
 
-test "two graders who save at once each get a file" with scenarios {
-  on_machine(() => {
-    first = start_command("may.csv", has_terminal: true)
-    second = start_command("may.csv", has_terminal: true)
-    press(first, "", "in 2 groups")
-    press(second, "k", "in 1 group")
-    first.type_text("s")
-    press(second, "s", "Saved as")
-    press(first, "", "Saved as")
-    saved = [read_file("may-groups-1.csv"), read_file("may-groups-2.csv")]
-    expect saved.has(two_groups) and saved.has(one_group)
-  })
+test "a table whose columns are all skipped has no scores" with scenarios {
+  reason = "it has no scores. Each row needs a batch's name and then its scores"
+  on_machine(() => expect_refusal("Vat (skip),Salt (skip)\n1,2", reason))
 }
 
-test "a save that fails says so, leaves no file and can be tried again" with scenarios {
-  on_machine(() => {
-    program = start_command("may.csv", has_terminal: true)
-    main_host().edit_disk(disk => { disk.free_bytes = 0 })
-    press(program, "s", "Not saved")
-    expect read_file("may-groups-1.csv") is none
-
-    main_host().edit_disk(disk => { disk.free_bytes = 1 << 20 })
-    press(program, "s", "Saved as may-groups-1.csv")
-    expect read_file("may-groups-1.csv") == two_groups
-  })
-}
-
-test "SIGTERM puts the terminal back" with scenarios {
-  on_machine(() => {
-    program = start_command("", has_terminal: true)
-    press(program, "", "sample")
-    program.signal(:term)
-    expect program.wait_for_exit(10s) == 143
-    expect program.terminal_output().contains("\x1b[?1049l")  // This leaves the full screen.
-  })
-}
+// Reading quotes
 
 test "it refuses ditto marks that would hide a batch" with scenarios {
   (text, last_line) = each(
@@ -256,6 +204,19 @@ test "ditto marks are read as a spreadsheet saves them" with scenarios {
     _ = open_and_save(text, "13%")
     expect saved_groups() == ["A B,1,lower Salt", "C D,2,higher Salt"]
   })
+}
+
+// Reading scales
+
+test "it refuses a score outside its scale, and a scale that can't be used" with scenarios {
+  (headings, salt, reason) = each(
+    ("Salt (1-9),Acidity (1-9)", 77, `line 4: 77 under Salt is outside its scale of "1 to 9"`),
+    ("Salt (9-1),Acidity (1-9)", 7, `the scale in "Salt (9-1)" has to run from low to high`),
+    ("Salt (5–5),Acidity (1-9)", 7, `the scale in "Salt (5–5)" has to run from low to high`),
+    ("Salt (5-5),Acidity (1-9)", 7, `the scale in "Salt (5-5)" has to run from low to high`),
+    ("Salt (1-9),salt (0-10)", 7, "two columns are called salt"),
+  )
+  on_machine(() => expect_refusal("Batch,{headings}\nA,2,5\nB,3,6\nC,{salt},5\nD,8,6", reason))
 }
 
 test "a scale can have typeset dashes and capitals" with scenarios {
@@ -299,39 +260,118 @@ test "a column of remarks isn't refused for its brackets" with scenarios {
   })
 }
 
-const two_pairs = "A,1,2\nB,2,2\nC,8,9\nD,9,8"
+// Where a save goes
 
-test "it refuses a row of totals or averages" with scenarios {
-  (rows, culprit) = each(
-    ("{two_pairs}\nTotal,20,21", "line 6: Total"),
-    ("AVERAGE,5,5.25\n{two_pairs}", "line 2: AVERAGE"),
+const two_groups = """
+  Batch,Group,What sets the group apart,Left blank\r
+  A,1,"lower Firmness, lower Salt",\r
+  B,1,"lower Firmness, lower Salt",\r
+  D,2,"higher Firmness, higher Salt",Firmness\r
+  C,2,"higher Firmness, higher Salt",\r\n
+  """
+
+const one_group =
+  "Batch,Group,What sets the group apart,Left blank\r\nA,1,,\r\nB,1,,\r\nD,1,,Firmness\r\nC,1,,\r\n"
+
+test "each save goes to a new file, and leaves the others alone" with scenarios {
+  on_machine(() => {
+    write_file("may-groups-1.csv", "last week's")
+    program = start_command("may.csv", has_terminal: true)
+    press(program, "s", "Saved as may-groups-2.csv")
+    press(program, "k", "s save")
+    press(program, "s", "Saved as may-groups-3.csv")
+    expect read_file("may.csv") == may_scores and read_file("may-groups-1.csv") == "last week's"
+    expect read_file("may-groups-2.csv") == two_groups
+    expect read_file("may-groups-3.csv") == one_group
+  })
+}
+
+test "a save is named after the table's file, and goes in the working folder" with scenarios {
+  (path, title, saved) = each(
+    ("old/may.2026.csv", "may.2026.csv", "may.2026-groups-1.csv"),
+    ("may", "may", "may-groups-1.csv"),
   )
   on_machine(() => {
-    expect_refusal("Batch,Salt,Acid\n{rows}", "{culprit} looks like a summary. Remove or rename it")
+    write_file(path, may_scores)
+    program = start_command(path, has_terminal: true)
+    press(program, "", " groups  {title} ")
+    press(program, "s", "Saved as {saved}")
+    expect read_file(saved) == two_groups
+    main_host().edit_disk(disk => {
+      expect disk.files.keys().all(name => name == path or not name.contains("old/"))
+    })
   })
 }
 
-test "a name that only begins like a summary's is a batch" with scenarios {
+test "two graders who save at once each get a file" with scenarios {
   on_machine(() => {
-    opening = open_and_save("Batch,Salt,Acid\n{two_pairs}\nSummer,20,21", "36%")
-    expect opening.contains("5 batches in 2 groups")
+    first = start_command("may.csv", has_terminal: true)
+    second = start_command("may.csv", has_terminal: true)
+    press(first, "", "in 2 groups")
+    press(second, "k", "in 1 group")
+    first.type_text("s")
+    press(second, "s", "Saved as")
+    press(first, "", "Saved as")
+    saved = [read_file("may-groups-1.csv"), read_file("may-groups-2.csv")]
+    expect saved.has(two_groups) and saved.has(one_group)
   })
 }
 
-test "the first column that isn't skipped names the batches" with scenarios {
-  (text, lower, higher) = each(
-    ("Vat (skip),Batch,Salt\n1,101,1\n2,150,2\n3,102,8\n4,151,9", "101 150", "102 151"),
-    ("Vat (SKIP),Day (skip),Batch,Salt\n1,,A,1\n1,Mon,B,2\n,Mon,C,8\n2,Tue,D,9", "A B", "C D"),
-  )
+test "a save that fails says so, leaves no file and can be tried again" with scenarios {
   on_machine(() => {
-    expect not open_and_save(text, "13%").contains("left out")
-    expect saved_groups() == ["{lower},1,lower Salt", "{higher},2,higher Salt"]
+    program = start_command("may.csv", has_terminal: true)
+    main_host().edit_disk(disk => { disk.free_bytes = 0 })
+    press(program, "s", "Not saved")
+    expect read_file("may-groups-1.csv") is none
+
+    main_host().edit_disk(disk => { disk.free_bytes = 1 << 20 })
+    press(program, "s", "Saved as may-groups-1.csv")
+    expect read_file("may-groups-1.csv") == two_groups
   })
 }
 
-test "a table whose columns are all skipped has no scores" with scenarios {
-  reason = "it has no scores. Each row needs a batch's name and then its scores"
-  on_machine(() => expect_refusal("Vat (skip),Salt (skip)\n1,2", reason))
+// What a save holds
+
+test "a save has the number of groups that a digit asked for" with scenarios {
+  on_machine(() => {
+    program = open_table("Batch,Salt (1-9),Acidity (1-9)\nA,1,1\nB,2,1\nC,5,2\nD,9,6\nE,9,9\nF,,")
+    press(program, "", "in 2 groups")
+    _ = save_after(program, "3")
+    expect saved_groups() == [
+      "A B,1,lower Salt, lower Acidity",
+      "C,2,in-between Salt, lower Acidity",
+      "D E,3,higher Salt, higher Acidity",
+      "F,,not scored",
+    ]
+  })
+}
+
+const without_vat = """
+  Batch,Group,What sets the group apart,Left blank,Switched off\r
+  A,1,lower Salt,,Vat\r
+  B,1,lower Salt,,Vat\r
+  C,2,higher Salt,,Vat\r
+  D,2,higher Salt,,Vat\r
+  E,,not scored,"Salt, Acidity",Vat\r\n
+  """
+
+test "a save names the qualities that are off, and is as it was once they're on" with scenarios {
+  on_machine(() => {
+    program =
+      open_table("Batch,Vat,Salt (1-9),Acidity (1-9)\nA,1,2,5\nB,2,3,6\nC,1,7,5\nD,2,8,6\nE,2,,")
+    press(program, "s", "Saved as table-groups-1.csv")
+    press(program, "nnc s", "Saved as table-groups-2.csv")
+    press(program, "j j ", "At least one quality has to count")
+
+    // The s comes right behind the Esc, as it would if both were typed during a slow switch.
+    press(program, "k k \x1bs", "Saved as table-groups-3.csv")
+    expect screen(program).contains("Group 1 of 2")
+    expect read_file("table-groups-2.csv") == without_vat
+    expect read_file("table-groups-3.csv") == read_file("table-groups-1.csv")
+
+    program.type_text("cq")
+    expect program.wait_for_exit(1s) == 0
+  })
 }
 
 test "a table with bars or tabs is saved with the same" with scenarios {
@@ -368,34 +408,6 @@ test "a group has no average for a quality that it was left blank on" with scena
     expect above.contains("╭ 1 batch ") and above.contains("│A  ")
     expect below.contains("│  Salt                   -  8.50│")
     expect saved_text().lines()[1] == "A,1,lower Rind,Salt"
-  })
-}
-
-test "a save is named after the table's file, and goes in the working folder" with scenarios {
-  (path, title, saved) = each(
-    ("old/may.2026.csv", "may.2026.csv", "may.2026-groups-1.csv"),
-    ("may", "may", "may-groups-1.csv"),
-  )
-  on_machine(() => {
-    write_file(path, may_scores)
-    program = start_command(path, has_terminal: true)
-    press(program, "", " groups  {title} ")
-    press(program, "s", "Saved as {saved}")
-    expect read_file(saved) == two_groups
-    main_host().edit_disk(disk => {
-      expect disk.files.keys().all(name => name == path or not name.contains("old/"))
-    })
-  })
-}
-
-test "a wrong command line exits with 2, and asking for help with 0" with scenarios {
-  on_machine(() => {
-    unknown = run_command("--nope")
-    expect unknown.exit_code == 2 and unknown.stderr.contains("unknown option --nope")
-    expect run_command("may.csv may.csv").exit_code == 2
-
-    help = run_command("--help")
-    expect help.exit_code == 0 and help.stdout.starts_with("usage: cheese-tree [FILE]")
   })
 }
 
