@@ -42,7 +42,7 @@ test "every cut matches a plain model" (panel: Panel) {
   expect_tree_to_match_model(model.rows_of(panel, (:even, :even, :even)))
 }
 
-test "so does every cut of a table that has ties on awkward ranges" (
+test "every cut matches a plain model when there are ties on awkward ranges" (
   panel: Panel,
   ladders: (Ladder, Ladder, Ladder),
 ) {
@@ -52,7 +52,7 @@ test "so does every cut of a table that has ties on awkward ranges" (
 type FineMark = Int where -1000 <= it <= 1000
 type FinePanel = List<(FineMark?, FineMark?, FineMark?)> where it.size <= 10
 
-test "so does every cut of a table of any marks" (panel: FinePanel) {
+test "every cut matches a plain model, whatever the marks are" (panel: FinePanel) {
   expect_tree_to_match_model(List.filled_by(panel.size, i => {
     (salt, acid, firmness) = panel[i]
     marks = [salt, acid, firmness].map(entry => entry.map(mark => Int(mark)))
@@ -63,7 +63,7 @@ test "so does every cut of a table of any marks" (panel: FinePanel) {
 // How far each column's scale goes below and above its ladder, if it states one.
 type Margins = [(u8, u8)?; 3]
 
-test "so does every cut of a table that states some of its scales" (
+test "every cut matches a plain model when some of the scales are stated" (
   panel: Panel,
   ladders: (Ladder, Ladder, Ladder),
   margins: Margins,
@@ -116,7 +116,11 @@ test "rescaling a quality changes nothing" (panel: Panel, factor: u16, offset: i
   expect every_grouping(rescaled) == every_grouping(tasting)
 }
 
-test "nor does rescaling it along with its stated scale" (panel: Panel, factor: u16, offset: i16) {
+test "rescaling a quality along with its stated scale changes nothing" (
+  panel: Panel,
+  factor: u16,
+  offset: i16,
+) {
   tasting = sheet_of(csv_rows(panel), Map.of_pairs([(0, (-1, 6))]))?.tasting else return
   times = Int(factor) + 1
   scales = Map.of_pairs([(0, (offset - times, offset + 6 * times))])

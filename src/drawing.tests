@@ -28,7 +28,7 @@ test "the branches that are drawn below the line are the groups" (
   }
 }
 
-test "a small tree" {
+test "a small tree is drawn with its figures, its line, its group numbers and its names" {
   app = app_of("Batch,Salt\nA,0\nB,1\nC,2\nD,8\nE,10\n")
   expect lines_of(picture_of(app, (25, 9))) == [
     "80%       ┌────────┐",

@@ -374,7 +374,7 @@ test "a save names the qualities that are off, and is as it was once they're on"
   })
 }
 
-test "a table with bars or tabs is saved with the same" with scenarios {
+test "a table with bars or tabs is saved with the same separator" with scenarios {
   (separator, saved_row) = each(("|", `"A"|"1"|"lower Salt"|""`), ("\t", "A\t1\tlower Salt\t"))
   on_machine(() => {
     opening = open_and_save("Batch,Salt\nA,1\nB,2\nC,9".replace(",", separator), "13%")

@@ -47,12 +47,12 @@ test "the file suits the spreadsheet that the table came from" {
     == "\u{feff}Batch;Group;What sets the group apart;Left blank\r\nComté;1;;\r\n"
 }
 
-test "a name can't break its row or run as a formula" {
+test "a batch's name can't break its row or run as a formula" {
   rows = csv.rows(saved_text("Batch,Salt\n\"Vat 1, \"\"top\"\"\",1\n=1+1,2\n"), ',')
   expect rows[1][0] == `Vat 1, "top"` and rows[2][0] == "'=1+1"
 }
 
-test "nor can a quality that was left blank" {
+test "the name of a quality that was left blank can't run as a formula" {
   expect csv.rows(saved_text("Batch,=1+1,Salt\nA,1,1\nB,,2\n"), ',')[1][3] == "'=1+1"
 }
 

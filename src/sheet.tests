@@ -269,7 +269,7 @@ test "a summary is refused as one, whatever its case, its place and its cells" (
     == "line {at + 1}: {name} looks like a summary. Remove or rename it"
 }
 
-test "any other name is a batch, and the words are harmless outside the names" {
+test "a summary's word is harmless in a longer name, a heading or a remark" {
   word = each(summary_words)
   name = each("{word}mer", "Sub{word}", "{word} 2", "Grand {word}", "{word}:")
   expect scores_of("{word},{word},Notes\n{name},1,{word}", name) == [1]
@@ -495,7 +495,7 @@ test heading_read_as {
   "Grams (-9e9 to 9e9)" => "Grams: -9000000000 to 9000000000"
 }
 
-test "other last brackets with two numbers are refused" {
+test "last brackets that hold two numbers but aren't a scale are refused" {
   heading = "Age " + each(
     "(1-9 g)",
     "(1-9-10)",
@@ -509,7 +509,7 @@ test "other last brackets with two numbers are refused" {
   expect refusal_of("Batch;{heading}\nA;1") == :not_a_scale(heading)
 }
 
-test "any other bracket stays in the name" {
+test "a bracket stays in the name unless it's round, comes last and holds two numbers" {
   heading = "Age " + each(
     "(months)",
     "(1-9) dry",

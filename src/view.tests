@@ -494,7 +494,7 @@ test "the list scrolls to the chosen quality, and shows its scale and both ends 
 
 // The warnings
 
-test "what has no scores is named" {
+test "warnings name the columns and the batches that have no scores" {
   screen = table_after("Batch,Salt,Notes\nA,1,fine\nB,,\n", "")
   expect screen.contains("1 column left out for having no plain numbers: Notes")
   expect screen.contains("1 batch left out for having no scores: B")
@@ -533,7 +533,9 @@ test "a batch is named if it has fewer than half of its scores, and not if it ha
   expect not table_after(half, "").contains("placed on")
 }
 
-test "the batches that are named are those with one score of three" (panel: Panel) {
+test "the batches that are named as thinly scored are those with one score of three" (
+  panel: Panel,
+) {
   screen = table_after(with_headings(csv_rows_with_z(panel)), "")
   var thin = List<Text>()
   for i, (salt, acid, firmness) in panel {
@@ -547,7 +549,7 @@ test "the batches that are named are those with one score of three" (panel: Pane
   expect words.contains(" scores: {thin.sorted().join(", ")} ")
 }
 
-test "all three warnings show at once" {
+test "thinly scored batches, and columns and batches that are left out, are warned of at once" {
   text =
     "Batch,Salt,Acidity,Aroma,Notes\nA,1,,,mild\nB,3,,,sharp\nC,,2,5,dry\nD,,6,1,wet\nG,,,,lost"
   expect table_after(text, "").lines().last_items(4)[..3].map(line => line.trim_end()) == [
