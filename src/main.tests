@@ -64,6 +64,39 @@ fn saved_groups(file: Str = "table-groups-1.csv") -> List<Text> {
   })
 }
 
+// The example in README.md
+
+const example_table = """
+  Batch,Salt (1-9),Acidity (1-9),Firmness (0-100)
+  V01,2,3,30
+  V02,3,3,35
+  V03,7,8,60
+  V04,8,7,
+  V05,8,2,90
+  """
+
+const example_groups = """
+  Batch,Group,What sets the group apart,Left blank\r
+  V01,1,"lower Salt, lower Firmness, lower Acidity",\r
+  V02,1,"lower Salt, lower Firmness, lower Acidity",\r
+  V03,2,"higher Salt, higher Firmness, higher Acidity",\r
+  V04,2,"higher Salt, higher Firmness, higher Acidity",Firmness\r
+  V05,2,"higher Salt, higher Firmness, higher Acidity",\r\n
+  """
+
+test "the example in README.md opens, regroups and saves as shown" with scenarios {
+  on_machine(() => {
+    write_file("may.csv", example_table)
+    program = start_command("may.csv", has_terminal: true)
+    press(program, "", "5 batches in 3 groups")
+    press(program, "\x1b[A", "5 batches in 2 groups")  // ↑
+    press(program, "\x1b[C", "│V03  V04  V05 ")        // →
+    press(program, "s", "Saved as may-groups-1.csv")
+    program.type_text("q")
+    expect program.wait_for_exit(1s) == 0 and read_file("may-groups-1.csv") == example_groups
+  })
+}
+
 // Starting and stopping
 
 test "it opens a table or the sample, and q quits" with scenarios {
